@@ -1,0 +1,25 @@
+import ./samples { exact, row_criteria, west }
+
+fn is_accepted_with(station: Station, time: Time) -> Bool {
+  var estimate = exact(west, 50_000, [0, 1])
+  estimate.onsets[station] = time
+  row_criteria().accepts(estimate)
+}
+
+test "the tolerance includes both of its edges" {
+  expect is_accepted_with(2, 53_900) and is_accepted_with(2, 54_100)
+  expect not is_accepted_with(2, 53_899) and not is_accepted_with(2, 54_101)
+}
+
+test "a station that reports twice counts once" { expect not is_accepted_with(1, 52_001) }
+
+test "a station that's out of range, or isn't in the table, doesn't agree" {
+  expect not is_accepted_with(5, 60_000) and not is_accepted_with(6, 62_000)
+}
+
+test "estimates share a report only if both its station and its time are the same" {
+  estimate = exact(west, 0, [0, 1, 2])
+  expect estimate.shares_report(exact(west, 0, [2, 3, 4]))
+  expect not estimate.shares_report(exact(west, 0, [3, 4]))
+  expect not estimate.shares_report(exact(west, 2000, [0, 1, 2]))
+}

@@ -1,0 +1,33 @@
+// A small network for tests. Six stations, A to F, stand in a row, and shaking takes 2 s to get
+// from one to the next. The locations are at A, at C and at F, and F can't feel a quake at A.
+import ./estimates { Criteria, Estimate }
+import ./millis { Time }
+import ./travel { Location, Station }
+
+pub const row_table = """
+  location,A,B,C,D,E,F
+  west,0,2,4,6,8,
+  middle,4,2,0,2,4,6
+  east,10,8,6,4,2,0
+  """
+
+pub const west: Location = 0
+pub const middle: Location = 1
+pub const east: Location = 2
+
+// Three stations have to agree within 100 ms.
+pub fn row_criteria() -> Criteria {
+  times = travel.parse(row_table) catch e { panic("the sample table is bad: {e.message}") }
+  Criteria { times: Frozen.of(times), min_stations: 3, tolerance: 100 }
+}
+
+// Returns an estimate whose stations all reported exactly on time.
+pub fn exact(location: Location, origin: Time, stations: [Station]) -> Estimate {
+  times = row_criteria().times
+  var onsets = Map<Station, Time>()
+  for station in stations {
+    onsets[station] = origin + (times.travel_time(location, station) else panic("out of range"))
+  }
+
+  Estimate { location, origin, onsets }
+}
