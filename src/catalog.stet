@@ -1,0 +1,185 @@
+// The quakes that have been announced. Every update comes from here, so this is where rules 1 to 4
+// of NOTES.md are kept, whatever the searches propose and in whatever order they end.
+import ./estimates { Criteria, Estimate, are_disjoint, is_agreed }
+
+pub type QuakeId = Int
+
+// How many reports had been heard when a search began, so that more is newer.
+pub type Evidence = Int
+
+// A quake's latest update.
+pub data Quake { number: Int, evidence: Evidence, estimate: Estimate }
+
+// An update with no estimate withdraws its quake.
+pub data Update { quake: QuakeId, number: Int, evidence: Evidence, estimate: Estimate? }
+
+pub type Refusal = not_agreed | outdated
+
+pub type Catalog {
+  pub readonly criteria: Criteria,
+  pub readonly quakes: Map<QuakeId, Quake> = Map(),
+  pub readonly last_id: QuakeId = 0,
+  // Every update that has been returned, in order.
+  history: ProofOnly<List<Update>> = proof_only([]),
+}
+  // Rule 1: no update has an estimate that too few stations agree with.
+  claim every update in @history {
+    if update.estimate is some(estimate) { is_agreed(@criteria, estimate) }
+  }
+
+  // Rule 2: no report supports two quakes, going by the latest update of each.
+  claim every i in 0..@history.size {
+    every j in 0..i {
+      if is_latest(@history, i) and is_latest(@history, j) {
+        have_no_common_report(@history[i], @history[j])
+      }
+    }
+  }
+
+  // Rules 3 and 4: a quake's numbers rise, its evidence never gets older, and a withdrawal is
+  // final.
+  claim every i in 0..@history.size {
+    every j in 0..i {
+      if @history[j].quake == @history[i].quake { may_follow(@history[j], @history[i]) }
+    }
+  }
+
+  // The rest say how the state stands for that history.
+  claim every id, quake in @quakes { id <= @last_id and is_agreed(@criteria, quake.estimate) }
+  claim every id, quake in @quakes {
+    every other_id, other in @quakes {
+      id == other_id or are_disjoint(quake.estimate, other.estimate)
+    }
+  }
+  claim every update in @history {
+    update.quake <= @last_id
+      and if @quakes.get(update.quake) is some(quake) {
+        update.estimate is not none
+          and update.number <= quake.number
+          and update.evidence <= quake.evidence
+      }
+  }
+  claim every i in 0..@history.size {
+    if is_latest(@history, i) and @history[i].estimate is some(estimate) {
+      @quakes.get(@history[i].quake) is some(quake) and identical(quake.estimate, estimate)
+    }
+  }
+
+spec fn is_latest(history: [Update], at: Int) -> Bool {
+  0 <= at < history.size
+    and every later in at + 1..history.size { history[later].quake != history[at].quake }
+}
+
+spec fn have_no_common_report(first: Update, second: Update) -> Bool {
+  if first.estimate is some(a) and second.estimate is some(b) { are_disjoint(a, b) } else { true }
+}
+
+spec fn may_follow(earlier: Update, later: Update) -> Bool {
+  earlier.number < later.number
+    and earlier.evidence <= later.evidence
+    and earlier.estimate is not none
+}
+
+pub fn Catalog.new(criteria: Criteria) -> Catalog { Catalog { criteria } }
+
+// Publishes what a search found, as a revision of the quake `revises` or else as a new quake. Other
+// quakes give up its reports first, so that none is ever in two.
+pub fn Catalog.adopt(
+  edit self,
+  estimate: Estimate,
+  evidence: Evidence,
+  revises: QuakeId?,
+) -> List<Update> {
+  require if revises is some(id) { @quakes.has(id) }
+  claim if succeeds { identical(@history, old @history + result) }
+  claim if fails { identical(self, old self) }
+
+  claim fails == old (not is_agreed(@criteria, estimate) or @has_newer(estimate, evidence, revises))
+  claim if succeeds {
+    result.last() is some(update) and identical(update.estimate, estimate)
+  }
+
+  if not @criteria.accepts(estimate) { fail Refusal.not_agreed }
+  if @has_newer(estimate, evidence, revises) { fail Refusal.outdated }
+
+  var updates = List<Update>()
+  while @find_rival(estimate, revises) is some(id) {
+    invariant identical(@history, old @history + updates) and identical(@criteria, old @criteria)
+    invariant not @has_newer(estimate, evidence, revises)
+    invariant if revises is some(revised) { @quakes.has(revised) }
+
+    var remainder = copy @quakes[id].estimate
+    remainder.onsets.retain((station, time) => estimate.onsets.get(station) != time)
+    updates.push(@shrink(id, remainder, evidence))
+  }
+
+  updates.push(match revises {
+    some(id) => @revise(id, estimate, evidence)
+    none => @announce(estimate, evidence)
+  })
+
+  updates
+}
+
+// Returns whether adopting an estimate would change a quake that is based on newer evidence.
+fn Catalog.has_newer(self, estimate: Estimate, evidence: Evidence, revises: QuakeId?) -> Bool {
+  @quakes.any((id, quake) => {
+    quake.evidence > evidence and (id == revises or quake.estimate.shares_report(estimate))
+  })
+}
+
+// Returns a quake, other than `except`, that holds one of an estimate's reports.
+fn Catalog.find_rival(self, estimate: Estimate, except: QuakeId?) -> QuakeId? {
+  for id, quake in @quakes {
+    if id != except and quake.estimate.shares_report(estimate) { return id }
+  }
+
+  none
+}
+
+// Leaves a quake with just some of its reports, or withdraws it if they're too few.
+fn Catalog.shrink(edit self, id: QuakeId, remainder: Estimate, evidence: Evidence) -> Update {
+  proved require @quakes.get(id) is some(quake)
+    and quake.evidence <= evidence
+    and every station, time in remainder.onsets { quake.estimate.onsets.get(station) == time }
+
+  if @criteria.accepts(remainder) {
+    @revise(id, remainder, evidence)
+  } else {
+    @withdraw(id, evidence)
+  }
+}
+
+fn Catalog.announce(edit self, estimate: Estimate, evidence: Evidence) -> Update {
+  proved require is_agreed(@criteria, estimate)
+  proved require every _, quake in @quakes { are_disjoint(quake.estimate, estimate) }
+
+  @last_id += 1
+  @quakes[@last_id] = Quake { number: 1, evidence, estimate }
+  update = Update { quake: @last_id, number: 1, evidence, estimate }
+  @history = proof_only(@history + [update])
+  update
+}
+
+fn Catalog.revise(edit self, id: QuakeId, estimate: Estimate, evidence: Evidence) -> Update {
+  proved require is_agreed(@criteria, estimate)
+  proved require @quakes.get(id) is some(quake) and quake.evidence <= evidence
+  proved require every other_id, other in @quakes {
+    other_id == id or are_disjoint(other.estimate, estimate)
+  }
+
+  number = @quakes[id].number + 1
+  @quakes[id] = Quake { number, evidence, estimate }
+  update = Update { quake: id, number, evidence, estimate }
+  @history = proof_only(@history + [update])
+  update
+}
+
+fn Catalog.withdraw(edit self, id: QuakeId, evidence: Evidence) -> Update {
+  proved require @quakes.get(id) is some(quake) and quake.evidence <= evidence
+
+  update = Update { quake: id, number: @quakes[id].number + 1, evidence, estimate: none }
+  @quakes.swap_remove(id)
+  @history = proof_only(@history + [update])
+  update
+}

@@ -1,0 +1,54 @@
+import ./samples { exact, middle, row_criteria, west }
+
+// Returns a catalog with one quake, at A, B, C and D, based on four reports.
+fn with_one_quake() -> Catalog {
+  var catalog = Catalog.new(row_criteria())
+  _ = catalog.adopt(exact(west, 0, [0, 1, 2, 3]), 4, none)
+  catalog
+}
+
+// Returns each update's quake, its number, and the stations that support it.
+fn outline(updates: [Update]) -> Text {
+  updates
+    .map(update => {
+      stations = update.estimate.map(estimate => "{estimate.onsets.keys()}") else "withdrawn"
+      "{update.quake}.{update.number} {stations}"
+    })
+    .join("; ")
+}
+
+test "each quake numbers its own updates" {
+  var catalog = with_one_quake()
+  expect outline(catalog.adopt(exact(west, 30_000, [0, 1, 2]), 7, none)) == "2.1 [0, 1, 2]"
+  expect outline(catalog.adopt(exact(west, 0, [0, 1, 2, 3, 4]), 8, 1)) == "1.2 [0, 1, 2, 3, 4]"
+}
+
+test "too few stations can neither announce a quake nor revise one" {
+  var catalog = with_one_quake()
+  expect catalog.adopt(exact(west, 30_000, [0, 1]), 9, each(none, 1)) fails :not_agreed
+}
+
+// From C onward, a quake in the middle at 4 s looks just like one in the west at 0 s.
+test "a quake gives up a report before another takes it" {
+  var catalog = with_one_quake()
+  expect outline(catalog.adopt(exact(middle, 4000, [3, 4, 5]), 6, none))
+    == "1.2 [0, 1, 2]; 2.1 [3, 4, 5]"
+}
+
+test "a quake that's left with too few reports is withdrawn, and its id isn't used again" {
+  var catalog = with_one_quake()
+  expect outline(catalog.adopt(exact(middle, 4000, [2, 3, 4, 5]), 6, none))
+    == "1.2 withdrawn; 2.1 [2, 3, 4, 5]"
+  expect catalog.quakes.keys() == [2]
+}
+
+test "a slow search can neither revise a newer estimate nor take its reports" {
+  var catalog = with_one_quake()
+  expect catalog.adopt(exact(west, 30_000, [0, 1, 2]), 3, 1) fails :outdated
+  expect catalog.adopt(exact(middle, 4000, [3, 4, 5]), 3, none) fails :outdated
+}
+
+test "a slow search may still announce a quake that touches no other" {
+  var catalog = with_one_quake()
+  expect outline(catalog.adopt(exact(west, 30_000, [0, 1, 2]), 3, none)) == "2.1 [0, 1, 2]"
+}
