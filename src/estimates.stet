@@ -61,3 +61,7 @@ pub fn Criteria.residual(self, estimate: Estimate, report: Report) -> Int? {
 
 // Returns the longest time that can separate two reports of one quake.
 pub fn Criteria.reach(self) -> Int { @times.longest + 2 * @tolerance }
+
+pub fn Criteria.may_share_quake(self, first: Report, second: Report) -> Bool {
+  (first.time - second.time).abs() <= @reach()
+}
