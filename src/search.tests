@@ -1,0 +1,91 @@
+import ./catalog { Catalog }
+import ./estimates { Criteria, Report }
+import ./samples { east, exact, middle, row_criteria, west }
+
+fn search_beside(quakes: [Estimate], loose: [Report], seed: Report) -> Estimate? {
+  var known = Catalog.new(row_criteria())
+  for quake in quakes { _ = known.adopt(quake, 0, none) }
+  run_pass(Snapshot.new(known, loose, seed, 0), 0)?.estimate
+}
+
+test "a search tells two overlapping quakes apart" {
+  first = exact(west, 0, [0, 1, 2, 3, 4])
+  second = exact(east, 1000, [0, 1, 2, 3, 4, 5])
+  loose = first.reports() + second.reports()
+  for quake in [first, second] {
+    for seed in quake.reports() { expect search_beside([], loose, seed) == quake }
+  }
+}
+
+test "a new report can move a quake" {
+  seed = Report { station: 0, time: 8000 }
+  expect search_beside([exact(west, 0, [2, 3, 4])], [seed], seed)
+    == exact(middle, 4000, [0, 2, 3, 4])
+}
+
+test "a report that fits better replaces its station's earlier one" {
+  var early = exact(west, 0, [0, 1, 2])
+  early.onsets[3] = 5920
+  seed = Report { station: 3, time: 6000 }
+  expect search_beside([early], [seed], seed) == exact(west, 0, [0, 1, 2, 3])
+}
+
+test "a report that fits worse changes nothing" {
+  seed = Report { station: 3, time: 6050 }
+  expect search_beside([exact(west, 0, [0, 1, 2, 3])], [seed], seed) is none
+}
+
+test "the passes of a large table cover every location" {
+  rows = List.filled_by(600, n => "at{n},0,{n},{2 * n}").join("\n")
+  criteria = Criteria { ..row_criteria(), times: Frozen.of(travel.parse("location,A,B,C\n{rows}")) }
+  for location in 0..600 {
+    loose = List.filled_by(3, station => Report { station, time: 1000 * station * location })
+    snapshot = Snapshot.new(Catalog.new(criteria), loose, loose[0], 0)
+    found = List.filled_by(pass_count(snapshot), pass => run_pass(snapshot, pass))
+    expect found.filter_map(finding => finding?.estimate.location) == [location]
+  }
+}
+
+// A report of a quake at 10 s in one of the three places, which may be off by up to 150 ms.
+type Place = Int where 0 <= it <= 2
+type Sender = Int where 0 <= it <= 4
+type Offset = Int where -3 <= it <= 3
+data Drawn { place: Place, station: Sender, offset: Offset }
+
+// The sample table again, for A to E, so that the model shares nothing with the code.
+const model_times = [
+  [0, 2000, 4000, 6000, 8000],
+  [4000, 2000, 0, 2000, 4000],
+  [10_000, 8000, 6000, 4000, 2000],
+]
+
+// Tries every location with every origin that could matter.
+fn model_has_quake(reports: [Report], seed: Report) -> Bool {
+  for times in model_times {
+    for error in -100..=100 by 50 {
+      origin = seed.time - times[seed.station] + error
+      agreeing = reports.filter(each => (each.time - origin - times[each.station]).abs() <= 100)
+      if Set.of(agreeing.map(each => each.station)).size >= 3 { return true }
+    }
+  }
+
+  false
+}
+
+test "a search explains a loose report just when enough stations agree with it" (
+  drawn: List<Drawn>,
+) {
+  loose = Set.of(drawn.map(each => Report {
+    station: each.station,
+    time: 10_000 + model_times[each.place][each.station] + 50 * each.offset,
+  })).keys()
+
+  for seed in loose {
+    found = search_beside([], loose, seed)
+    expect (found is not none) == model_has_quake(loose, seed)
+    if found is some(estimate) {
+      expect row_criteria().accepts(estimate) and estimate.has(seed)
+      expect estimate.reports().all(report => loose.has(report))
+    }
+  }
+}
