@@ -1,0 +1,102 @@
+// Each station's reports that support no quake, and the limit on how many it may send.
+//
+// Only those unexplained reports count toward the limit, since in a swarm an honest station reports
+// often too. Ignored ones count as well, so a station stays ignored for as long as it chatters.
+import ./estimates { Report }
+import ./millis { Span, Time }
+
+// A station's older unexplained reports are forgotten. There's no expiry by time, since a station
+// whose clock was wrong could then make everyone's reports expire.
+pub const max_remembered = 100
+
+pub type ReportLimit = Int where 1 <= it <= max_remembered
+pub data ChatterLimit { max_reports: ReportLimit, window: Span }
+
+// A report is loose if searches may use it, and otherwise it was part of some chatter.
+data Entry { time: Time, is_loose: Bool }
+
+// `entries` has a list for each station, in the order that they came.
+pub type Stations { limit: ChatterLimit, entries: List<List<Entry>> }
+  claim every own in @entries { own.size <= max_remembered }
+
+// The times that a station's chatter covers, and whether it has only now been noticed.
+pub data Chatter { from: Time, to: Time, is_new: Bool }
+
+pub fn Stations.new(count: Size, limit: ChatterLimit) -> Stations {
+  Stations { limit, entries: List.filled(count, []) }
+}
+
+// Keeps a new report, and returns none if it's loose. If it's one too many, then it and the
+// station's other reports from around that time are ignored.
+pub fn Stations.hear(edit self, report: Report) -> Chatter? {
+  // Whether a station is heard depends on its own reports alone.
+  claim (result is none)
+    == old (@entries[report.station].count(
+      entry => (entry.time - report.time).abs() < @limit.window
+    ) < @limit.max_reports)
+  claim if result is none { @is_loose(report) }
+
+  // Rule 5: nothing that it sends touches another station's reports.
+  claim every station in 0..@entries.size {
+    station == report.station or @entries[station] == old @entries[station]
+  }
+
+  window = @limit.window
+  edit own = @entries[report.station]
+  var chatter: Chatter? = none
+  if own.count(entry => is_near(entry, report, window)) >= @limit.max_reports {
+    chatter = ignore_near(edit own, report, window)
+  }
+
+  if own.size == max_remembered { own.remove(0) }
+  own.push(Entry { time: report.time, is_loose: chatter is none })
+  chatter
+}
+
+fn is_near(entry: Entry, report: Report, window: Span) -> Bool {
+  (entry.time - report.time).abs() < window
+}
+
+fn ignore_near(edit own: [Entry], report: Report, window: Span) -> Chatter {
+  var chatter = Chatter { from: report.time, to: report.time, is_new: true }
+  for edit entry in own {
+    if not is_near(entry, report, window) { continue }
+    chatter.from = min(chatter.from, entry.time)
+    chatter.to = max(chatter.to, entry.time)
+    if not entry.is_loose { chatter.is_new = false }
+    entry.is_loose = false
+  }
+
+  chatter
+}
+
+// Forgets a report, because a quake has taken it.
+pub fn Stations.remove(edit self, report: Report) {
+  @entries[report.station].retain(entry => entry.time != report.time)
+}
+
+// Takes back a report that a quake has let go.
+pub fn Stations.put_back(edit self, report: Report) {
+  edit own = @entries[report.station]
+  if own.size == max_remembered { own.remove(0) }
+  own.push(Entry { time: report.time, is_loose: true })
+}
+
+pub fn Stations.remembers(self, report: Report) -> Bool {
+  @entries[report.station].any(entry => entry.time == report.time)
+}
+
+pub fn Stations.is_loose(self, report: Report) -> Bool {
+  @entries[report.station].has(Entry { time: report.time, is_loose: true })
+}
+
+pub fn Stations.loose_reports(self) -> List<Report> {
+  var reports = List<Report>()
+  for station, own in @entries {
+    for entry in own {
+      if entry.is_loose { reports.push(Report { station, time: entry.time }) }
+    }
+  }
+
+  reports
+}

@@ -1,0 +1,56 @@
+// Each of two stations may have two unexplained reports within 10 s.
+fn two_stations() -> Stations {
+  Stations.new(2, ChatterLimit { max_reports: 2, window: 10_000 })
+}
+
+fn at(time: Time) -> Report { Report { station: 0, time } }
+
+// Returns the times that are loose after the first station has sent these.
+fn loose_after(times: [Time]) -> List<Time> {
+  var stations = two_stations()
+  for time in times { _ = stations.hear(at(time)) }
+  stations.loose_reports().map(report => report.time)
+}
+
+test "a report that's one too many is ignored, along with those near it" {
+  expect loose_after([0, 5000, 10_000]) == [0, 5000, 10_000]
+  expect loose_after([0, 5000, 9999]) == []
+  expect loose_after([-60_000, 0, 5000, 9999]) == [-60_000]
+}
+
+test "a station is ignored for as long as it chatters, and no longer" {
+  chatter = List.filled_by(500, n => Time(1000 * n))
+  expect loose_after(chatter) == []
+  expect loose_after(chatter + [508_000]) == [508_000]
+}
+
+test "chatter is new once, and doesn't silence another station" {
+  var stations = two_stations()
+  other = Report { station: 1, time: 1 }
+  for report in [at(0), other, at(2)] { expect stations.hear(report) is none }
+  expect stations.hear(at(1)) == Chatter { from: 0, to: 2, is_new: true }
+  expect stations.hear(at(3)) == Chatter { from: 0, to: 3, is_new: false }
+  expect stations.loose_reports() == [other]
+}
+
+test "reports that quakes take don't count" {
+  var stations = two_stations()
+  for time in 0..50 {
+    expect stations.hear(at(time)) is none
+    stations.remove(at(time))
+  }
+
+  stations.put_back(at(7))
+  expect stations.loose_reports() == [at(7)]
+}
+
+test "times far in the future neither hide chatter nor silence a station" {
+  future = 999_000_000_000_000
+  expect loose_after([0, future, 1, future + 60_000, 2]) == [future, future + 60_000]
+  expect loose_after([future, future + 1, future + 2, 0]) == [0]
+}
+
+test "only a station's latest reports are remembered" {
+  times = List.filled_by(150, n => Time(60_000 * n))
+  expect loose_after(times) == times[50..]
+}
