@@ -1,0 +1,100 @@
+// Which reports still need a search, which goes next, and which searches are outdated. Times here
+// are the worker's own, counted from its start, and have nothing to do with the stations' clocks.
+import ./estimates { Criteria, Report }
+import ./travel { Station }
+
+pub type SearchId = Int
+
+pub data Job {
+  seed: Report,
+  deadline: Duration,
+  // The search that's working on it now. A restart gets a new id.
+  search: SearchId? = none,
+  is_restart: Bool = false,
+}
+
+// The jobs are in the order that they were added.
+pub type Schedule { time_limit: Duration, pub readonly jobs: List<Job> = [], last_id: SearchId = 0 }
+
+pub fn Schedule.new(time_limit: Duration) -> Schedule { Schedule { time_limit } }
+
+pub fn Schedule.add(edit self, seed: Report, now: Duration) {
+  @jobs.push(Job { seed, deadline: now + @time_limit })
+}
+
+// Cancels the running searches that a new report bears on, so that they start again with it, and
+// returns how many. In a swarm there's always a newer report, so a search is left to finish if it
+// has been restarted already or has used half of its time.
+pub fn Schedule.cancel_outdated(
+  edit self,
+  criteria: Criteria,
+  report: Report,
+  now: Duration,
+) -> Int {
+  // Rule 6: no job is lost or gets more time, and a restarted search isn't canceled again.
+  claim @jobs.size == (old @jobs).size
+  claim every at, before in old @jobs {
+    @jobs[at] == before
+      or (not before.is_restart and @jobs[at] == Job { ..before, search: none, is_restart: true })
+  }
+
+  var canceled = 0
+  for edit job in @jobs {
+    may_cancel =
+      job.search is not none and not job.is_restart and job.deadline - now > @time_limit / 2
+    if may_cancel and criteria.may_share_quake(job.seed, report) {
+      job.search = none
+      job.is_restart = true
+      canceled += 1
+    }
+  }
+
+  canceled
+}
+
+// Removes the jobs for these seeds, which cancels their searches, and returns how many there were.
+pub fn Schedule.drop_where(edit self, is_unwanted: fn(Report) -> Bool) -> Int {
+  before = @jobs.size
+  @jobs.retain(job => not is_unwanted(job.seed))
+  before - @jobs.size
+}
+
+// Removes the jobs whose deadlines passed while they waited, and returns how many there were.
+pub fn Schedule.drop_overdue(edit self, now: Duration) -> Int {
+  before = @jobs.size
+  @jobs.retain(job => job.search is not none or job.deadline > now)
+  before - @jobs.size
+}
+
+// Starts the most deserving job that's waiting:
+// - A station with few jobs goes before one with many, so a flood only delays its sender.
+// - A restart goes next, as its time is running out.
+// - Then the newest goes. Its search sees the older reports too, and under overload the oldest
+//   would always be about to miss its deadline.
+pub fn Schedule.start_next(edit self) -> Job? {
+  var job_counts = Map<Station, Int>()
+  for job in @jobs { job_counts.increment(job.seed.station) }
+
+  at = try @jobs.find_min_by(job => {
+    (job.search is not none, job_counts[job.seed.station], not job.is_restart, 0s - job.deadline)
+  })
+
+  if @jobs[at].search is not none { return none }
+  @last_id += 1
+  @jobs[at].search = @last_id
+  @jobs[at]
+}
+
+pub fn Schedule.is_running(self, search: SearchId) -> Bool {
+  @jobs.any(job => job.search == search)
+}
+
+// Removes a search's job and returns it, or returns none if the search had been canceled.
+pub fn Schedule.finish(edit self, search: SearchId) -> Job? {
+  @jobs.remove(try @jobs.find_where(job => job.search == search))
+}
+
+// Gives a finished job another try, within its old deadline.
+pub fn Schedule.retry(edit self, job: Job) {
+  @jobs.push(Job { ..job, search: none, is_restart: true })
+}

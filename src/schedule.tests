@@ -1,0 +1,64 @@
+import ./samples { row_criteria }
+
+fn from(station: Station) -> Report { Report { station, time: 0 } }
+
+// Returns a schedule with a time limit of 1 s, and a job from each of these stations 1 ms apart.
+fn with_jobs(stations: [Station]) -> Schedule {
+  var schedule = Schedule.new(1s)
+  for at, station in stations { schedule.add(Report { station, time: Int(at) }, 1ms * at) }
+  schedule
+}
+
+fn Schedule.start(edit self) -> SearchId { @start_next()?.search else panic("a job is waiting") }
+
+fn Schedule.start_all(edit self) -> List<Station> {
+  var started = List<Station>()
+  while @start_next() is some(job) { started.push(job.seed.station) }
+  started
+}
+
+test "the newest job goes first, unless its station has more jobs than another" {
+  var schedule = with_jobs([0, 1, 2, 5, 5, 5])
+  expect schedule.start_all() == [2, 1, 0, 5, 5, 5]
+}
+
+test "newer evidence restarts a search once, ahead of newer jobs and with the same deadline" {
+  var schedule = with_jobs([0])
+  first = schedule.start()
+  expect schedule.cancel_outdated(row_criteria(), from(1), 10ms) == 1
+  schedule.add(from(1), 10ms)
+  expect not schedule.is_running(first) and schedule.finish(first) is none
+
+  second = schedule.start()
+  expect schedule.cancel_outdated(row_criteria(), from(2), 20ms) == 0
+  expect schedule.finish(second)?.deadline == 1s
+}
+
+test "a search isn't canceled once half of its time is gone, or by an unrelated report" {
+  var schedule = with_jobs([0])
+  search = schedule.start()
+  expect schedule.cancel_outdated(row_criteria(), Report { station: 1, time: 10_201 }, 0s) == 0
+  expect schedule.cancel_outdated(row_criteria(), from(1), 500ms) == 0
+  expect schedule.is_running(search)
+}
+
+test "a job that waits past its deadline is dropped, and one that's running is left to end" {
+  var schedule = with_jobs([0, 1, 2])
+  search = schedule.start()
+  expect schedule.drop_overdue(999ms) == 0 and schedule.drop_overdue(1s) == 1
+  expect schedule.drop_overdue(2s) == 1 and schedule.is_running(search)
+}
+
+test "dropping a job cancels its search" {
+  var schedule = with_jobs([0, 1])
+  search = schedule.start()
+  expect schedule.drop_where(seed => seed.station == 1) == 1
+  expect not schedule.is_running(search) and schedule.start_all() == [0]
+}
+
+test "a retry gets no more time" {
+  var schedule = with_jobs([0])
+  search = schedule.start()
+  schedule.retry(schedule.finish(search) else panic("it was running"))
+  expect schedule.start_next()?.deadline == 1s
+}
