@@ -61,6 +61,10 @@ pub fn Snapshot.new(known: Catalog, loose: [Report], seed: Report, evidence: Evi
   Snapshot { criteria, evidence, seed, clues, holders }
 }
 
+pub fn Snapshot.has_enough_stations(self) -> Bool {
+  Set.of(@clues.map(clue => clue.report.station)).size >= @criteria.min_stations
+}
+
 // Returns none if one of the estimate's reports is no longer to be had.
 pub fn Snapshot.appraise(self, estimate: Estimate) -> Appraisal? {
   group = @clues.filter(clue => estimate.has(clue.report))
@@ -68,7 +72,8 @@ pub fn Snapshot.appraise(self, estimate: Estimate) -> Appraisal? {
   @appraise_group(group, score(@criteria, estimate))
 }
 
-// The group revises the quake that it takes the most reports from, if that's over half of them.
+// The group revises the quake that it takes the most reports from, if that's over half of them. The
+// older quake wins a tie, so that the answer doesn't depend on the group's order.
 pub fn Snapshot.appraise_group(self, group: [Clue], group_score: Int) -> Appraisal {
   var taken = Map<QuakeId, Holder>()
   for clue in group {
@@ -78,13 +83,9 @@ pub fn Snapshot.appraise_group(self, group: [Clue], group_score: Int) -> Apprais
     share.score += clue.worth
   }
 
-  var revises: QuakeId? = none, most = 0
-  for id, share in taken {
-    if share.report_count > most and @is_majority(id, share.report_count) {
-      revises = id
-      most = share.report_count
-    }
-  }
+  revises = taken.keys()
+    .filter(id => @is_majority(id, taken[id].report_count))
+    .min_by(id => (-taken[id].report_count, id))
 
   var gain = group_score
   for id, share in taken {

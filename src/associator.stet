@@ -1,0 +1,154 @@
+// All of the worker's state, and how it changes when a report comes or a search ends. It never
+// waits and reads no clock, so a test can try searches that end in any order.
+import ./catalog { Catalog, Evidence, Update }
+import ./estimates { Criteria, Estimate, Report }
+import ./schedule { Schedule, SearchId }
+import ./snapshots { Snapshot }
+import ./stations { ChatterLimit, Stations }
+
+pub data Settings { criteria: Criteria, chatter_limit: ChatterLimit, time_limit: Duration }
+
+// What became of a report.
+pub type Verdict = accepted | repeated | began_chatter | more_chatter
+
+pub data Assignment { id: SearchId, deadline: Duration, snapshot: Snapshot }
+
+// The best that a search found, and whether it had tried every location.
+pub data Outcome { estimate: Estimate?, is_complete: Bool }
+
+pub data Totals {
+  accepted: Int = 0,
+  repeated: Int = 0,
+  chatter: Int = 0,
+  // Searches that newer evidence stopped, or whose results it had overtaken.
+  outdated: Int = 0,
+  // Searches that ran out of time, or never got a turn.
+  cut_short: Int = 0,
+  skipped: Int = 0,
+}
+
+pub type Associator {
+  known: Catalog,
+  senders: Stations,
+  searches: Schedule,
+  evidence: Evidence = 0,
+  outbox: List<Update> = [],
+  pub readonly totals: Totals = Totals {},
+}
+
+pub fn Associator.new(settings: Settings) -> Associator {
+  Associator {
+    known: Catalog.new(settings.criteria),
+    senders: Stations.new(settings.criteria.times.stations.size, settings.chatter_limit),
+    searches: Schedule.new(settings.time_limit),
+  }
+}
+
+pub fn Associator.hear(edit self, report: Report, now: Duration) -> Verdict {
+  @evidence += 1
+  if @senders.remembers(report) or @known.quakes.any((_, quake) => quake.estimate.has(report)) {
+    @totals.repeated += 1
+    return :repeated
+  }
+
+  if @senders.hear(report) is some(chatter) {
+    @totals.chatter += 1
+    _ = @drop_needless_jobs(report)
+    return if chatter.is_new { :began_chatter } else { :more_chatter }
+  }
+
+  @totals.accepted += 1
+  @totals.outdated += @searches.cancel_outdated(@known.criteria, report, now)
+  @add_job(report, now)
+  :accepted
+}
+
+fn Associator.add_job(edit self, seed: Report, now: Duration) {
+  @searches.add(seed, now)
+
+  // The station may have had to forget a report to make room for this one.
+  @totals.skipped += @drop_needless_jobs(seed)
+}
+
+// Drops the jobs of this report's station whose seeds are no longer loose, and returns how many.
+fn Associator.drop_needless_jobs(edit self, report: Report) -> Int {
+  @searches.drop_where(seed => seed.station == report.station and not @senders.is_loose(seed))
+}
+
+pub fn Associator.start_search(edit self, now: Duration) -> Assignment? {
+  @totals.skipped += @searches.drop_overdue(now)
+  while @searches.start_next() is some(job) {
+    id = job.search else panic("a job that has started has a search")
+    snapshot = @snapshot(job.seed)
+    if snapshot.has_enough_stations() { return Assignment { id, deadline: job.deadline, snapshot } }
+    _ = @searches.finish(id)
+  }
+
+  none
+}
+
+fn Associator.snapshot(self, seed: Report) -> Snapshot {
+  Snapshot.new(@known, @senders.loose_reports(), seed, @evidence)
+}
+
+// A search that's no longer wanted should stop, and its result is ignored.
+pub fn Associator.is_wanted(self, search: SearchId) -> Bool { @searches.is_running(search) }
+
+pub fn Associator.finish_search(
+  edit self,
+  assignment: Assignment,
+  outcome: Outcome,
+  now: Duration,
+) {
+  job = @searches.finish(assignment.id) else return
+  if not outcome.is_complete { @totals.cut_short += 1 }
+  estimate = outcome.estimate else return
+  if not @adopt(job.seed, estimate, assignment.snapshot.evidence, now) {
+    @totals.outdated += 1
+    @searches.retry(job)
+  }
+}
+
+// Returns false if the estimate has been overtaken by what happened during its search.
+fn Associator.adopt(
+  edit self,
+  seed: Report,
+  estimate: Estimate,
+  evidence: Evidence,
+  now: Duration,
+) -> Bool {
+  appraisal = @snapshot(seed).appraise(estimate) else return false
+  if appraisal.gain <= 0 { return false }
+
+  var at_stake = List<Report>()
+  for _, quake in @known.quakes {
+    if quake.estimate.shares_report(estimate) { at_stake.append(quake.estimate.reports()) }
+  }
+
+  updates = @known.adopt(estimate, evidence, appraisal.revises) catch refusal {
+    match refusal {
+      :outdated => return false
+      :not_agreed => panic("a search only proposes what enough stations agree with")
+    }
+  }
+
+  for report in estimate.reports() { @senders.remove(report) }
+  _ = @searches.drop_where(report => estimate.has(report))
+  @publish(updates, at_stake, now)
+  true
+}
+
+// Queues updates for output, and looks for a new home for each report that they've let go.
+fn Associator.publish(edit self, updates: [Update], at_stake: [Report], now: Duration) {
+  @outbox.extend(updates)
+  for report in at_stake {
+    if updates.any(update => update.estimate is some(kept) and kept.has(report)) { continue }
+    @senders.put_back(report)
+    @add_job(report, now)
+  }
+}
+
+pub fn Associator.take_updates(edit self) -> List<Update> { replace(edit @outbox, []) }
+
+// Returns whether every search has ended and every update has been taken.
+pub fn Associator.is_idle(self) -> Bool { @searches.jobs.is_empty() and @outbox.is_empty() }

@@ -1,0 +1,127 @@
+import ./samples { east, exact, middle, row_criteria, west }
+import ./search
+
+fn on_the_row() -> Associator {
+  Associator.new(Settings {
+    criteria: row_criteria(),
+    chatter_limit: ChatterLimit { max_reports: 3, window: 10_000 },
+    time_limit: 1s,
+  })
+}
+
+fn Associator.complete(edit self, assignment: Assignment, now: Duration = 0s) {
+  var best: search.Finding? = none
+  for pass in 0..search.pass_count(assignment.snapshot) {
+    best = search.better(best, search.run_pass(assignment.snapshot, pass))
+  }
+
+  @finish_search(assignment, Outcome { estimate: best?.estimate, is_complete: true }, now)
+}
+
+// Hears each report and runs its searches before the next.
+fn Associator.play(edit self, reports: [Report], now: Duration = 0s) {
+  for report in reports {
+    _ = @hear(report, now)
+    while @start_search(now) is some(assignment) { @complete(assignment, now) }
+  }
+}
+
+fn Associator.start(edit self, now: Duration) -> Assignment {
+  @start_search(now) else panic("a search is waiting")
+}
+
+// Takes the updates, and returns each one's quake, number, location and stations.
+fn Associator.outline(edit self) -> List<Text> {
+  @take_updates().map(update => {
+    estimate = update.estimate else return "{update.quake}.{update.number} withdrawn"
+    times = @known.criteria.times
+    names = estimate.onsets.keys().sorted().map(station => times.stations[station]).join("")
+    "{update.quake}.{update.number} {times.locations[estimate.location]} {names}"
+  })
+}
+
+test "an early estimate comes as soon as enough stations agree, and then its revisions" {
+  var associator = on_the_row()
+  reports = exact(west, 0, [0, 1, 2, 3, 4]).reports()
+  associator.play(reports[..2])
+  expect associator.outline() == []
+  associator.play(reports[2..])
+  expect associator.outline() == ["1.1 west ABC", "1.2 west ABCD", "1.3 west ABCDE"]
+  expect associator.is_idle()
+}
+
+test "quakes that overlap are kept apart" {
+  var associator = on_the_row()
+  quakes = [exact(west, 0, [0, 1, 2, 3, 4]), exact(east, 500, [0, 1, 2, 3, 4, 5])]
+  associator.play(quakes.flat_map(quake => quake.reports()).sorted_by(report => report.time))
+  expect associator.known.quakes.map((_, quake) => quake.estimate) == quakes
+}
+
+test "a quake is withdrawn once other quakes explain its reports better" {
+  var associator = on_the_row()
+
+  // A, B and F happen to fit a quake in the middle, until more reports of the real ones come.
+  associator.play(exact(middle, 0, [0, 1, 5]).reports())
+  associator.play(exact(east, 6000, [2, 3, 4]).reports())
+  expect associator.outline() == ["1.1 middle ABF", "1.2 withdrawn", "2.1 east CDEF"]
+  expect associator.senders.loose_reports() == exact(middle, 0, [0, 1]).reports()
+}
+
+test "reports that are sent twice don't make a second quake" {
+  var associator = on_the_row()
+  reports = exact(west, 0, [0, 1, 2]).reports()
+  associator.play(reports[..2] + reports + reports)
+  expect associator.outline() == ["1.1 west ABC"]
+  expect associator.totals == Totals { accepted: 3, repeated: 5 }
+}
+
+test "a chattering station doesn't count toward a quake" {
+  var associator = on_the_row()
+  chatter = List.filled_by(100, n => Report { station: 2, time: 100 * n })
+  expect chatter[..5].map(report => associator.hear(report, 0s))
+    == [:accepted, :accepted, :accepted, :began_chatter, :more_chatter]
+  expect associator.is_idle()
+
+  associator.play(chatter[5..] + exact(west, 0, [0, 1, 3, 4]).reports())
+  expect associator.outline() == ["1.1 west ABD", "1.2 west ABDE"]
+}
+
+test "a search that newer evidence has canceled publishes nothing" {
+  var associator = on_the_row()
+  reports = exact(west, 0, [0, 1, 2, 3]).reports()
+  associator.play(reports[..2])
+  _ = associator.hear(reports[2], 0s)
+  canceled = associator.start(0s)
+  _ = associator.hear(reports[3], 100ms)
+  expect not associator.is_wanted(canceled.id)
+
+  associator.complete(canceled, 200ms)
+  expect associator.outline() == []
+  associator.complete(associator.start(200ms), 200ms)
+  expect associator.outline() == ["1.1 west ABCD"] and associator.is_idle()
+}
+
+test "a slow search doesn't overwrite a newer estimate, and tries again instead" {
+  var associator = on_the_row()
+
+  // C, D and E fit the west and the middle alike. A would settle it for the west.
+  associator.play(exact(middle, 4000, [2, 3, 4]).reports())
+  _ = associator.hear(Report { station: 0, time: 0 }, 0s)
+  slow = associator.start(0s)
+
+  // F's report for the middle fits less well, so only its being newer protects it.
+  associator.play([Report { station: 5, time: 10_090 }], 600ms)
+  expect associator.outline() == ["1.1 west CDE", "1.2 middle CDEF"]
+  associator.complete(slow, 700ms)
+  expect associator.outline() == [] and associator.totals.outdated == 1
+  expect associator.start(700ms).snapshot.evidence == 5
+}
+
+test "a search that doesn't start by its deadline is skipped, but its report still counts" {
+  var associator = on_the_row()
+  reports = exact(west, 0, [0, 1, 2, 3]).reports()
+  for report in reports[..3] { _ = associator.hear(report, 0s) }
+  expect associator.start_search(1s) is none and associator.totals.skipped == 3
+  associator.play(reports[3..], 2s)
+  expect associator.outline() == ["1.1 west ABCD"]
+}
