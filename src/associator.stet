@@ -4,7 +4,8 @@ import ./catalog { Catalog, Evidence, Update }
 import ./estimates { Criteria, Estimate, Report }
 import ./schedule { Schedule, SearchId }
 import ./snapshots { Snapshot }
-import ./stations { ChatterLimit, Stations }
+import ./stations { Chatter, ChatterLimit, Stations }
+import ./travel { Station }
 
 pub data Settings { criteria: Criteria, chatter_limit: ChatterLimit, time_limit: Duration }
 
@@ -54,6 +55,7 @@ pub fn Associator.hear(edit self, report: Report, now: Duration) -> Verdict {
   if @senders.hear(report) is some(chatter) {
     @totals.chatter += 1
     _ = @drop_needless_jobs(report)
+    @strike_chatter(report.station, chatter, now)
     return if chatter.is_new { :began_chatter } else { :more_chatter }
   }
 
@@ -61,6 +63,21 @@ pub fn Associator.hear(edit self, report: Report, now: Duration) -> Verdict {
   @totals.outdated += @searches.cancel_outdated(@known.criteria, report, now)
   @add_job(report, now)
   :accepted
+}
+
+// Some of a station's chatter may have fitted quakes by chance before it was noticed. A report from
+// before the chatter began stays, since it may be the real shaking that set the station off.
+fn Associator.strike_chatter(edit self, station: Station, chatter: Chatter, now: Duration) {
+  misled = @known.quakes.filter_map((id, quake) => {
+    time = try quake.estimate.onsets.get(station)
+    if chatter.from <= time <= chatter.to { id } else { none }
+  })
+
+  for id in misled {
+    others = @known.quakes[id].estimate.reports().filter(report => report.station != station)
+    update = @known.strike(id, station, @evidence)
+    @publish([update], others, now)
+  }
 }
 
 fn Associator.add_job(edit self, seed: Report, now: Duration) {

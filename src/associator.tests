@@ -1,3 +1,4 @@
+import ./millis { Time }
 import ./samples { east, exact, middle, row_criteria, west }
 import ./search
 
@@ -84,6 +85,28 @@ test "a chattering station doesn't count toward a quake" {
 
   associator.play(chatter[5..] + exact(west, 0, [0, 1, 3, 4]).reports())
   expect associator.outline() == ["1.1 west ABD", "1.2 west ABDE"]
+}
+
+fn from_c(times: [Time]) -> List<Report> { times.map(time => Report { station: 2, time }) }
+
+test "a report that turns out to be chatter is struck, which revises or withdraws its quake" {
+  (others, expected) = if each(true, false) {
+    (exact(west, 0, [0, 1, 3]), "1.3 west ABD")
+  } else {
+    (exact(west, 0, [0, 1]), "1.2 withdrawn")
+  }
+
+  var associator = on_the_row()
+  associator.play(others.reports() + from_c([3000, 4000]))
+  _ = associator.outline()
+  associator.play(from_c([4500, 5000, 5500]))
+  expect associator.outline() == [expected]
+}
+
+test "a report that came before its station began to chatter still counts" {
+  var associator = on_the_row()
+  associator.play(exact(west, 0, [0, 1, 2]).reports() + from_c([4500, 5000, 5500, 6000, 6500]))
+  expect associator.outline() == ["1.1 west ABC"] and associator.totals.chatter == 2
 }
 
 test "a search that newer evidence has canceled publishes nothing" {

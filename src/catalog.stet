@@ -1,6 +1,7 @@
 // The quakes that have been announced. Every update comes from here, so this is where rules 1 to 4
 // of NOTES.md are kept, whatever the searches propose and in whatever order they end.
 import ./estimates { Criteria, Estimate, are_disjoint, is_agreed }
+import ./travel { Station }
 
 pub type QuakeId = Int
 
@@ -135,6 +136,18 @@ fn Catalog.find_rival(self, estimate: Estimate, except: QuakeId?) -> QuakeId? {
   }
 
   none
+}
+
+// Takes a station's report away from a quake.
+pub fn Catalog.strike(edit self, id: QuakeId, station: Station, evidence: Evidence) -> Update {
+  require @quakes.get(id) is some(quake) and quake.evidence <= evidence
+  claim identical(@history, old @history + [result])
+  claim result.quake == id
+  claim if result.estimate is some(estimate) { not estimate.onsets.has(station) }
+
+  var remainder = copy @quakes[id].estimate
+  remainder.onsets.retain((other, _) => other != station)
+  @shrink(id, remainder, evidence)
 }
 
 // Leaves a quake with just some of its reports, or withdraws it if they're too few.
