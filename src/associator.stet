@@ -10,7 +10,7 @@ import ./travel { Station }
 pub data Settings { criteria: Criteria, chatter_limit: ChatterLimit, time_limit: Duration }
 
 // What became of a report.
-pub type Verdict = accepted | repeated | began_chatter | more_chatter
+pub type Verdict = accepted | late | repeated | began_chatter | more_chatter
 
 pub data Assignment { id: SearchId, deadline: Duration, snapshot: Snapshot }
 
@@ -19,6 +19,7 @@ pub data Outcome { estimate: Estimate?, is_complete: Bool }
 
 pub data Totals {
   accepted: Int = 0,
+  late: Int = 0,
   repeated: Int = 0,
   chatter: Int = 0,
   // Searches that newer evidence stopped, or whose results it had overtaken.
@@ -47,6 +48,11 @@ pub fn Associator.new(settings: Settings) -> Associator {
 
 pub fn Associator.hear(edit self, report: Report, now: Duration) -> Verdict {
   @evidence += 1
+  if @known.is_late(report.time) {
+    @totals.late += 1
+    return :late
+  }
+
   if @senders.remembers(report) or @known.quakes.any((_, quake) => quake.estimate.has(report)) {
     @totals.repeated += 1
     return :repeated
@@ -97,7 +103,7 @@ pub fn Associator.start_search(edit self, now: Duration) -> Assignment? {
   while @searches.start_next() is some(job) {
     id = job.search else panic("a job that has started has a search")
     snapshot = @snapshot(job.seed)
-    if snapshot.has_enough_stations() { return Assignment { id, deadline: job.deadline, snapshot } }
+    if snapshot.is_worth_searching() { return Assignment { id, deadline: job.deadline, snapshot } }
     _ = @searches.finish(id)
   }
 
@@ -146,12 +152,14 @@ fn Associator.adopt(
     match refusal {
       :outdated => return false
       :not_agreed => panic("a search only proposes what enough stations agree with")
+      :too_late => panic("an estimate with a late report has no appraisal")
     }
   }
 
   for report in estimate.reports() { @senders.remove(report) }
   _ = @searches.drop_where(report => estimate.has(report))
   @publish(updates, at_stake, now)
+  @known.settle_old_quakes()
   true
 }
 

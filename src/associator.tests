@@ -148,3 +148,15 @@ test "a search that doesn't start by its deadline is skipped, but its report sti
   associator.play(reports[3..], 2s)
   expect associator.outline() == ["1.1 west ABCD"]
 }
+
+test "a settled quake isn't announced again when its reports are sent again" {
+  var associator = on_the_row()
+  for n in 0..=100 {
+    associator.play(exact(west, 60_000 * n, [0, 1, 2]).reports())
+  }
+
+  expect associator.outline().size == 101
+
+  associator.play(exact(west, 0, [0, 1, 2]).reports())
+  expect associator.outline() == [] and associator.totals.late == 3
+}

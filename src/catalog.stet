@@ -1,7 +1,11 @@
 // The quakes that have been announced. Every update comes from here, so this is where rules 1 to 4
 // of NOTES.md are kept, whatever the searches propose and in whatever order they end.
 import ./estimates { Criteria, Estimate, are_disjoint, is_agreed }
+import ./millis { Time }
 import ./travel { Station }
+
+// A quake stays open to revision at least until this many more have been announced.
+pub const open_for = 100
 
 pub type QuakeId = Int
 
@@ -14,12 +18,15 @@ pub data Quake { number: Int, evidence: Evidence, estimate: Estimate }
 // An update with no estimate withdraws its quake.
 pub data Update { quake: QuakeId, number: Int, evidence: Evidence, estimate: Estimate? }
 
-pub type Refusal = not_agreed | outdated
+pub type Refusal = not_agreed | too_late | outdated
 
 pub type Catalog {
   pub readonly criteria: Criteria,
+  // The quakes that may still change. Those that have been settled are forgotten.
   pub readonly quakes: Map<QuakeId, Quake> = Map(),
   pub readonly last_id: QuakeId = 0,
+  // The time of the last report that supports a settled quake.
+  settled_through: Time? = none,
   // Every update that has been returned, in order.
   history: ProofOnly<List<Update>> = proof_only([]),
 }
@@ -62,7 +69,11 @@ pub type Catalog {
   }
   claim every i in 0..@history.size {
     if is_latest(@history, i) and @history[i].estimate is some(estimate) {
-      @quakes.get(@history[i].quake) is some(quake) and identical(quake.estimate, estimate)
+      match @quakes.get(@history[i].quake) {
+        some(quake) => identical(quake.estimate, estimate)
+        none => is_settled(estimate, @settled_through)
+          and every _, quake in @quakes { are_disjoint(estimate, quake.estimate) }
+      }
     }
   }
 
@@ -73,6 +84,10 @@ spec fn is_latest(history: [Update], at: Int) -> Bool {
 
 spec fn have_no_common_report(first: Update, second: Update) -> Bool {
   if first.estimate is some(a) and second.estimate is some(b) { are_disjoint(a, b) } else { true }
+}
+
+spec fn is_settled(estimate: Estimate, through: Time?) -> Bool {
+  every _, time in estimate.onsets { through is some(last) and time <= last }
 }
 
 spec fn may_follow(earlier: Update, later: Update) -> Bool {
@@ -94,19 +109,22 @@ pub fn Catalog.adopt(
   require if revises is some(id) { @quakes.has(id) }
   claim if succeeds { identical(@history, old @history + result) }
   claim if fails { identical(self, old self) }
-
-  claim fails == old (not is_agreed(@criteria, estimate) or @has_newer(estimate, evidence, revises))
+  claim fails
+    == old (not is_agreed(@criteria, estimate)
+      or @has_late(estimate)
+      or @has_newer(estimate, evidence, revises))
   claim if succeeds {
     result.last() is some(update) and identical(update.estimate, estimate)
   }
 
   if not @criteria.accepts(estimate) { fail Refusal.not_agreed }
+  if @has_late(estimate) { fail Refusal.too_late }
   if @has_newer(estimate, evidence, revises) { fail Refusal.outdated }
 
   var updates = List<Update>()
   while @find_rival(estimate, revises) is some(id) {
     invariant identical(@history, old @history + updates) and identical(@criteria, old @criteria)
-    invariant not @has_newer(estimate, evidence, revises)
+    invariant not @has_late(estimate) and not @has_newer(estimate, evidence, revises)
     invariant if revises is some(revised) { @quakes.has(revised) }
 
     var remainder = copy @quakes[id].estimate
@@ -120,6 +138,13 @@ pub fn Catalog.adopt(
   })
 
   updates
+}
+
+// A report this old can't be used, since it might support a quake that has been forgotten.
+pub fn Catalog.is_late(self, time: Time) -> Bool { @settled_through is some(last) and time <= last }
+
+fn Catalog.has_late(self, estimate: Estimate) -> Bool {
+  estimate.onsets.any((_, time) => @is_late(time))
 }
 
 // Returns whether adopting an estimate would change a quake that is based on newer evidence.
@@ -150,6 +175,27 @@ pub fn Catalog.strike(edit self, id: QuakeId, station: Station, evidence: Eviden
   @shrink(id, remainder, evidence)
 }
 
+// Forgets old quakes, which stand as they were last published. They go in order of their reports'
+// times, so that a quake which wrong clocks put far in the future doesn't make honest reports late.
+pub fn Catalog.settle_old_quakes(edit self) {
+  claim identical(@history, old @history)
+
+  while @quakes.keys().min_by(id => last_onset(@quakes[id].estimate)) is some(id) {
+    invariant identical(@history, old @history)
+
+    if @last_id - id < open_for { return }
+    last = last_onset(@quakes[id].estimate)
+    @settled_through = max(last, @settled_through else last)
+    @quakes.swap_remove(id)
+  }
+}
+
+fn last_onset(estimate: Estimate) -> Time {
+  claim every _, time in estimate.onsets { time <= result }
+
+  estimate.onsets.values().max() else panic("a quake has reports")
+}
+
 // Leaves a quake with just some of its reports, or withdraws it if they're too few.
 fn Catalog.shrink(edit self, id: QuakeId, remainder: Estimate, evidence: Evidence) -> Update {
   proved require @quakes.get(id) is some(quake)
@@ -164,7 +210,7 @@ fn Catalog.shrink(edit self, id: QuakeId, remainder: Estimate, evidence: Evidenc
 }
 
 fn Catalog.announce(edit self, estimate: Estimate, evidence: Evidence) -> Update {
-  proved require is_agreed(@criteria, estimate)
+  proved require is_agreed(@criteria, estimate) and not @has_late(estimate)
   proved require every _, quake in @quakes { are_disjoint(quake.estimate, estimate) }
 
   @last_id += 1
@@ -177,6 +223,10 @@ fn Catalog.announce(edit self, estimate: Estimate, evidence: Evidence) -> Update
 fn Catalog.revise(edit self, id: QuakeId, estimate: Estimate, evidence: Evidence) -> Update {
   proved require is_agreed(@criteria, estimate)
   proved require @quakes.get(id) is some(quake) and quake.evidence <= evidence
+  proved require every station, time in estimate.onsets {
+    not @is_late(time) or @quakes[id].estimate.onsets.get(station) == time
+  }
+
   proved require every other_id, other in @quakes {
     other_id == id or are_disjoint(other.estimate, estimate)
   }

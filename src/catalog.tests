@@ -52,3 +52,28 @@ test "a slow search may still announce a quake that touches no other" {
   var catalog = with_one_quake()
   expect outline(catalog.adopt(exact(west, 30_000, [0, 1, 2]), 3, none)) == "2.1 [0, 1, 2]"
 }
+
+fn Catalog.announce_many(edit self, count: Int, first_origin: Time) {
+  for n in 0..count {
+    _ = @adopt(exact(west, first_origin + 60_000 * n, [0, 1, 2]), 9, none)
+    @settle_old_quakes()
+  }
+}
+
+test "a quake is settled after 100 more, and its reports can't be used again" {
+  var catalog = with_one_quake()
+  catalog.announce_many(99, 60_000)
+  expect catalog.quakes.has(1) and not catalog.is_late(0)
+
+  catalog.announce_many(1, 30_000)
+  expect not catalog.quakes.has(1) and catalog.quakes.size == 100
+  expect catalog.is_late(6000) and not catalog.is_late(6001)
+  expect catalog.adopt(exact(middle, 4000, [3, 4, 5]), 9, none) fails :too_late
+}
+
+test "a quake far in the future doesn't make later reports late" {
+  var catalog = Catalog.new(row_criteria())
+  catalog.announce_many(1, 999_000_000_000_000)
+  catalog.announce_many(150, 0)
+  expect catalog.quakes.size == 101 and not catalog.is_late(150 * 60_000)
+}

@@ -17,7 +17,8 @@ pub data Snapshot {
   evidence: Evidence,
   // The report that the search has to explain. It supports no quake, so it's called loose.
   seed: Report,
-  // The reports that are close enough in time to share a quake with the seed, and the seed itself.
+  // The reports that are close enough in time to share a quake with the seed. That includes the
+  // seed, unless it has become late.
   clues: List<Clue>,
   holders: Map<QuakeId, Holder>,
 }
@@ -58,11 +59,13 @@ pub fn Snapshot.new(known: Catalog, loose: [Report], seed: Report, evidence: Evi
     }
   }
 
+  clues.retain(clue => not known.is_late(clue.report.time))
   Snapshot { criteria, evidence, seed, clues, holders }
 }
 
-pub fn Snapshot.has_enough_stations(self) -> Bool {
-  Set.of(@clues.map(clue => clue.report.station)).size >= @criteria.min_stations
+pub fn Snapshot.is_worth_searching(self) -> Bool {
+  @clues.any(clue => clue.report == @seed)
+    and Set.of(@clues.map(clue => clue.report.station)).size >= @criteria.min_stations
 }
 
 // Returns none if one of the estimate's reports is no longer to be had.
