@@ -1,5 +1,8 @@
+import random
+import ./listener
+import ./messages
 import ./millis { Time }
-import ./samples { east, exact, middle, row_criteria, west }
+import ./samples { east, exact, middle, row_criteria, row_table, west }
 import ./search
 
 fn on_the_row() -> Associator {
@@ -159,4 +162,54 @@ test "a settled quake isn't announced again when its reports are sent again" {
 
   associator.play(exact(west, 0, [0, 1, 2]).reports())
   expect associator.outline() == [] and associator.totals.late == 3
+}
+
+// Returns the reports of quakes that overlap a great deal, with some noise, roughly in order.
+fn tangle(edit rng: random.Rng) -> List<Report> {
+  var reports = List<Report>()
+  for _ in 0..8 {
+    for report in exact(rng.below(3), 2000 * rng.below(15), [0, 1, 2, 3, 4]).reports() {
+      if rng.chance(0.8) {
+        reports.push(Report { ..report, time: report.time + 50 * rng.between(-2, 2) })
+      }
+    }
+
+    reports.push(Report { station: rng.below(6), time: 2000 * rng.below(20) })
+  }
+
+  reports
+    .map(report => (report.time + rng.below(3000), report))
+    .sorted_by(pair => pair.0)
+    .map(pair => pair.1)
+}
+
+test "the rules hold in whatever order reports come and searches end" (seed: u32) {
+  var rng = random.new(seed), associator = on_the_row(), now = 0s
+  var coming = tangle(edit rng).reversed(), running = List<Assignment>()
+  sent = Set.of(coming)
+  while not coming.is_empty() or not associator.searches.jobs.is_empty() {
+    now += 1ms * rng.below(100)
+    match rng.below(3) {
+      0 => if coming.pop() is some(report) { _ = associator.hear(report, now) }
+      1 => if associator.start_search(now) is some(assignment) { running.push(assignment) }
+      else => if not running.is_empty() {
+        associator.complete(running.remove(rng.below(running.size)), now)
+      }
+    }
+
+    // Each report is in one place at most, and only loose ones are waiting for a search.
+    loose = associator.senders.loose_reports()
+    held = associator.known.quakes.values().flat_map(quake => quake.estimate.reports())
+    expect Set.of(loose + held).size == loose.size + held.size
+      and sent.has_all(Set.of(loose + held))
+    expect associator.searches.jobs.all(job => loose.has(job.seed))
+    if coming.is_empty() and associator.totals.chatter == 0 {
+      expect loose.size + held.size == sent.size
+    }
+  }
+
+  output =
+    associator.take_updates().map(update => messages.format_update(row_criteria().times, update))
+  standing = listener.check_output(row_table, 3, 0.1, output.join(""))
+  expect standing.size == associator.known.quakes.size
 }
