@@ -173,6 +173,8 @@ fn Associator.publish(edit self, updates: [Update], at_stake: [Report], now: Dur
   }
 }
 
+pub fn Associator.update_count(self) -> Size { @outbox.size }
+
 pub fn Associator.take_updates(edit self) -> List<Update> { replace(edit @outbox, []) }
 
 // Returns whether every search has ended and every update has been taken.

@@ -1,0 +1,161 @@
+// The worker's tasks: one reads reports, several search, and one prints updates. They share an
+// Associator, whose methods never wait, so each change to it is whole.
+import cores
+import io
+import system
+import tasks
+import ./associator { Assignment, Associator, Outcome, Settings, Totals, Verdict }
+import ./catalog { Update }
+import ./estimates { Report }
+import ./messages
+import ./schedule { SearchId }
+import ./search
+import ./travel { Table }
+
+// The reader waits while this many updates are unprinted, so a stuck subscriber can't fill memory.
+const max_unprinted = 1000
+
+pub data Options { settings: Settings, searcher_count: Int }
+pub data Summary { totals: Totals, bad_lines: Int }
+pub data OutputLost { cause: io.Error }
+
+// Searchers wait for the first, and the reader and the printer for the second. With just one, idle
+// searchers would keep waking each other.
+const jobs_changed = tasks.Notify.new()
+const progressed = tasks.Notify.new()
+
+shared port Desk = Shared {
+  hear,
+  end_input,
+  start_search,
+  is_wanted,
+  time_left,
+  finish_search,
+  take_updates,
+  is_ready_for_report,
+  totals,
+}
+
+type Shared { state: Associator, started: MonotonicTime, has_input_ended: Bool = false }
+
+fn Shared.now(self) -> Duration { Clock.monotonic() - @started }
+
+fn Shared.hear(edit self, report: Report) -> Verdict {
+  jobs_changed.wake_all()
+  progressed.wake_all()
+  @state.hear(report, @now())
+}
+
+fn Shared.end_input(edit self) {
+  progressed.wake_all()
+  @has_input_ended = true
+}
+
+fn Shared.start_search(edit self) -> Assignment? {
+  progressed.wake_all()
+  @state.start_search(@now())
+}
+
+fn Shared.is_wanted(self, id: SearchId) -> Bool { @state.is_wanted(id) }
+
+fn Shared.time_left(self, deadline: Duration) -> Duration { deadline - @now() }
+
+fn Shared.finish_search(edit self, assignment: Assignment, outcome: Outcome) {
+  jobs_changed.wake_all()
+  progressed.wake_all()
+  @state.finish_search(assignment, outcome, @now())
+}
+
+// Returns none if there are none yet, and an empty list if there will be no more.
+fn Shared.take_updates(edit self) -> List<Update>? {
+  updates = @state.take_updates()
+  if updates.is_empty() and not (@has_input_ended and @state.is_idle()) { return none }
+  progressed.wake_all()
+  updates
+}
+
+fn Shared.is_ready_for_report(self) -> Bool { @state.update_count() < max_unprinted }
+
+fn Shared.totals(self) -> Totals { @state.totals }
+
+// Returns once the input has ended, and so have the searches that it led to.
+pub fn run(options: Options, take input: io.Reader) -> Summary {
+  times = options.settings.criteria.times
+  var reader = input
+  with Desk = Shared { state: Associator.new(options.settings), started: Clock.monotonic() } {
+    (bad_lines, _) = tasks.all(
+      () => read_reports(times, edit reader),
+      () => tasks.cancel_when(
+        () => print_updates(times),
+        () => tasks.each_index(options.searcher_count, _ => keep_searching()),
+      ),
+    )
+    Summary { totals: Desk.totals(), bad_lines }
+  }
+}
+
+// Returns how many lines weren't reports.
+fn read_reports(times: Table, edit input: io.Reader) -> Int {
+  var line_number = 0, bad_lines = 0
+  while input.read_line() is some(line) {
+    line_number += 1
+
+    // Even in a flood of input, the searchers and the printer get their turns.
+    if not (tasks.yield_now()
+        and progressed.wait_until(forever, () => Desk.is_ready_for_report())) {
+      break
+    }
+
+    if line.trim().is_empty() { continue }
+    report = messages.parse_report(times, line) catch e {
+      Log.line("tremor: line {line_number}: {system.unquoted_line(e.message)}")
+      bad_lines += 1
+      continue
+    }
+
+    if Desk.hear(report) is :began_chatter {
+      Log.line(
+        "tremor: line {line_number}: ignoring {times.stations[report.station]} while it chatters"
+      )
+    }
+  }
+
+  Desk.end_input()
+  bad_lines
+}
+
+fn keep_searching() {
+  while jobs_changed.wait_for_item(() => Desk.start_search()) is :ok(assignment) {
+    outcome = tasks.cancel_when(() => run_passes(assignment), () => wait_until_over(assignment))
+    Desk.finish_search(assignment, outcome)
+  }
+}
+
+// Waits until a search is outdated or its deadline comes.
+fn wait_until_over(assignment: Assignment) {
+  _ = jobs_changed.wait_until(
+    Desk.time_left(assignment.deadline),
+    () => not Desk.is_wanted(assignment.id),
+  )
+}
+
+// Searches on a helper thread. If it's canceled, it returns the best of the passes that had ended.
+fn run_passes(assignment: Assignment) -> Outcome {
+  var best: search.Finding? = none
+  for pass in 0..search.pass_count(assignment.snapshot) {
+    some(found) = cores.compute(() => search.run_pass(assignment.snapshot, pass))
+      else return Outcome { estimate: best?.estimate, is_complete: false }
+    best = search.better(best, found)
+  }
+
+  Outcome { estimate: best?.estimate, is_complete: true }
+}
+
+// This is the only task that prints, so updates leave in the order that the catalog made them.
+fn print_updates(times: Table) {
+  while progressed.wait_for_item(() => Desk.take_updates()) is :ok(updates)
+      and not updates.is_empty() {
+    lines = updates.map(update => messages.format_update(times, update))
+    io.write_stdout(lines.join("")) catch cause { fail OutputLost { cause } }
+  }
+}
