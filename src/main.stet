@@ -21,6 +21,7 @@ data Tuning {
   searches: SearcherCount = 4,     // how many searches run at once
   chatter_limit: ReportLimit = 5,  // how many unexplained reports a station may send in the window
   chatter_window: Interval = 10s,  // the window for that limit
+  drag: Duration = 0s,             // slow each search by this much for every 256 locations
 }
 
 Command is cli.Cli
@@ -61,6 +62,7 @@ fn worker_options(take times: Table, tuning: Tuning) -> worker.Options {
       time_limit: tuning.deadline,
     },
     searcher_count: tuning.searches,
+    drag: tuning.drag,
   }
 }
 

@@ -6,8 +6,19 @@ import ./samples { row_table }
 
 const watch_row = "watch row.csv --min-stations 3 --tolerance 100ms"
 
+// The row with 1,000 more locations that no station can feel, so a search takes four passes. Only
+// the second has the middle.
+fn long_table() -> Text {
+  row_table + List.filled_by(1000, n => "\nfar{n},,,,,,").join("")
+}
+
 fn with_tool(scene: fn()) {
-  files = [("row.csv", row_table.bytes), ("bad.csv", "location,A,B\nx,1,soon\n".bytes)]
+  long = long_table()
+  files = [
+    ("row.csv", row_table.bytes),
+    ("long.csv", long.bytes),
+    ("bad.csv", "location,A,B\nx,1,soon\n".bytes),
+  ]
   scenarios.run(main, autostart: false, files: files, scene)
 }
 
@@ -58,6 +69,70 @@ test "searches that run at once keep overlapping quakes apart, in any order" wit
       simulate(only: [], () => run_command("{watch_row} --deadline 1h", input: reports(two_quakes)))
     expect result.exit_code == 0
     expect standing(result.stdout) == ["east 0.500 ABCDEF", "west 0.000 ABCDE"]
+  })
+}
+
+fn finish(process: HostProcess) -> Text {
+  process.close_input()
+  expect process.wait_for_exit(1m) == 0
+  process.stderr().lines().last() else panic("a run ends with its totals")
+}
+
+test "a newer report cancels a slow search, so the first estimate has that report too"
+    with scenarios {
+  with_tool(() => {
+    process = start_command("{watch_row} --drag 400ms --searches 1")
+    send(process, "A 0, B 2", 1s)
+    send(process, "C 4", 200ms)
+    send(process, "D 6", 300ms)
+    expect process.stdout() == ""
+
+    // It started again at once, and didn't first sit out its 400 ms.
+    _ = tasks.sleep(200ms)
+    expect process.stdout().lines().size == 1 and standing(process.stdout()) == ["west 0.000 ABCD"]
+    expect finish(process) == "searches: 1 outdated, 0 cut short, 0 skipped"
+  })
+}
+
+test "a search that runs out of time publishes its best so far, at its deadline" with scenarios {
+  with_tool(() => {
+    process = start_command("watch long.csv --min-stations 3 --tolerance 100ms --drag 400ms")
+    send(process, "C 0, B 2", 1s)
+    send(process, "A 4", 950ms)
+    expect process.stdout() == ""
+    _ = tasks.sleep(100ms)
+    expect standing(process.stdout()) == ["middle 0.000 ABC"]
+    expect finish(process) == "searches: 0 outdated, 1 cut short, 0 skipped"
+  })
+}
+
+test "searches that could never end still stop at their deadlines" with scenarios {
+  with_tool(() => {
+    process = start_command("{watch_row} --drag 1h --searches 2")
+    send(process, two_quakes, 0s)
+    process.close_input()
+    expect process.wait_for_exit(1100ms) == 0 and process.stdout() == ""
+  })
+}
+
+test "slow searches run side by side" with scenarios {
+  (searches, found) = each((1, 1), (2, 2))
+  with_tool(() => {
+    process = start_command("{watch_row} --drag 600ms --searches {searches}")
+    send(process, "A 0, B 2, D 100, E 102", 1s)
+    send(process, "C 4, F 104", 2s)
+    expect standing(process.stdout()).size == found
+  })
+}
+
+// The window is too short to catch this flood as chatter, so only the schedule holds it back.
+test "a flood from one station doesn't hold up a warning" with scenarios {
+  with_tool(() => {
+    process = start_command("{watch_row} --drag 300ms --searches 1 --chatter-window 1ms")
+    send(process, "A 0, B 2", 1s)
+    send(process, "C 4", 0s)
+    for n in 0..70 { send(process, "F 1.{n.zero_pad(2)}", 10ms) }
+    expect standing(process.stdout()) == ["west 0.000 ABC"]
   })
 }
 

@@ -15,7 +15,13 @@ import ./travel { Table }
 // The reader waits while this many updates are unprinted, so a stuck subscriber can't fill memory.
 const max_unprinted = 1000
 
-pub data Options { settings: Settings, searcher_count: Int }
+pub data Options {
+  settings: Settings,
+  searcher_count: Int,
+  // A pause before each pass of a search, to rehearse a slower machine.
+  drag: Duration,
+}
+
 pub data Summary { totals: Totals, bad_lines: Int }
 pub data OutputLost { cause: io.Error }
 
@@ -87,7 +93,7 @@ pub fn run(options: Options, take input: io.Reader) -> Summary {
       () => read_reports(times, edit reader),
       () => tasks.cancel_when(
         () => print_updates(times),
-        () => tasks.each_index(options.searcher_count, _ => keep_searching()),
+        () => tasks.each_index(options.searcher_count, _ => keep_searching(options.drag)),
       ),
     )
     Summary { totals: Desk.totals(), bad_lines }
@@ -124,9 +130,10 @@ fn read_reports(times: Table, edit input: io.Reader) -> Int {
   bad_lines
 }
 
-fn keep_searching() {
+fn keep_searching(drag: Duration) {
   while jobs_changed.wait_for_item(() => Desk.start_search()) is :ok(assignment) {
-    outcome = tasks.cancel_when(() => run_passes(assignment), () => wait_until_over(assignment))
+    outcome =
+      tasks.cancel_when(() => run_passes(assignment, drag), () => wait_until_over(assignment))
     Desk.finish_search(assignment, outcome)
   }
 }
@@ -140,9 +147,10 @@ fn wait_until_over(assignment: Assignment) {
 }
 
 // Searches on a helper thread. If it's canceled, it returns the best of the passes that had ended.
-fn run_passes(assignment: Assignment) -> Outcome {
+fn run_passes(assignment: Assignment, drag: Duration) -> Outcome {
   var best: search.Finding? = none
   for pass in 0..search.pass_count(assignment.snapshot) {
+    if drag > 0s { _ = tasks.sleep(drag) }  // If a cancel ends this, compute returns none.
     some(found) = cores.compute(() => search.run_pass(assignment.snapshot, pass))
       else return Outcome { estimate: best?.estimate, is_complete: false }
     best = search.better(best, found)
