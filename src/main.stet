@@ -1,4 +1,5 @@
 // tremor watch TABLE
+// tremor replay TABLE
 //
 // Groups stations' reports of shaking into earthquakes. README.md describes the formats.
 import cli
@@ -12,7 +13,8 @@ import ./worker
 
 // Groups stations' reports of shaking into earthquakes.
 type Command =
-  | watch(table: cli.File, Tuning)  // follow live reports on standard input
+  | watch(table: cli.File, Tuning)   // follow live reports on standard input
+  | replay(table: cli.File, Tuning)  // work through recorded reports on standard input
 
 data Tuning {
   min_stations: MinStations = 4,   // how many stations have to agree
@@ -40,7 +42,7 @@ fn load_table(file: cli.File) -> Table {
   }
 }
 
-fn worker_options(take times: Table, tuning: Tuning) -> worker.Options {
+fn worker_options(take times: Table, tuning: Tuning, pace: worker.Pace) -> worker.Options {
   if tuning.min_stations > times.stations.size {
     fail Failure {
       exit_code: 2,
@@ -49,6 +51,7 @@ fn worker_options(take times: Table, tuning: Tuning) -> worker.Options {
   }
 
   worker.Options {
+    pace,
     settings: Settings {
       criteria: Criteria {
         times: Frozen.of(times),
@@ -88,7 +91,8 @@ fn associate(options: worker.Options) -> u8 {
 
 fn run(command: Command) -> u8 {
   match command {
-    :watch(file, tuning) => associate(worker_options(load_table(file), tuning))
+    :watch(file, tuning) => associate(worker_options(load_table(file), tuning, :live))
+    :replay(file, tuning) => associate(worker_options(load_table(file), tuning, :recorded))
   }
 }
 

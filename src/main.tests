@@ -136,6 +136,18 @@ test "a flood from one station doesn't hold up a warning" with scenarios {
   })
 }
 
+test "a replay gives every report its own search, however slow they are" with scenarios {
+  with_tool(() => {
+    result = run_command(
+      "replay row.csv --min-stations 3 --tolerance 100ms --drag 900ms",
+      input: reports(two_quakes),
+    )
+    expect standing(result.stdout) == ["east 0.500 ABCDEF", "west 0.000 ABCDE"]
+    expect result.stdout.count(`"early"`) == 2 and result.stdout.count(`"revised"`) == 5
+    expect result.stderr.ends_with("searches: 0 outdated, 0 cut short, 0 skipped\n")
+  })
+}
+
 test "chatter is reported once, and the other stations are still heard" with scenarios {
   with_tool(() => {
     chatter = List.filled_by(200, n => "C 3.{n.zero_pad(3)}").join(",")

@@ -15,7 +15,12 @@ import ./travel { Table }
 // The reader waits while this many updates are unprinted, so a stuck subscriber can't fill memory.
 const max_unprinted = 1000
 
+// Live reports are taken as they come. A recording would come all at once and miss its deadlines,
+// so each of its reports waits until the searches before it have ended.
+pub type Pace = live | recorded
+
 pub data Options {
+  pace: Pace,
   settings: Settings,
   searcher_count: Int,
   // A pause before each pass of a search, to rehearse a slower machine.
@@ -80,7 +85,12 @@ fn Shared.take_updates(edit self) -> List<Update>? {
   updates
 }
 
-fn Shared.is_ready_for_report(self) -> Bool { @state.update_count() < max_unprinted }
+fn Shared.is_ready_for_report(self, pace: Pace) -> Bool {
+  match pace {
+    :live => @state.update_count() < max_unprinted
+    :recorded => @state.is_idle()
+  }
+}
 
 fn Shared.totals(self) -> Totals { @state.totals }
 
@@ -90,7 +100,7 @@ pub fn run(options: Options, take input: io.Reader) -> Summary {
   var reader = input
   with Desk = Shared { state: Associator.new(options.settings), started: Clock.monotonic() } {
     (bad_lines, _) = tasks.all(
-      () => read_reports(times, edit reader),
+      () => read_reports(times, options.pace, edit reader),
       () => tasks.cancel_when(
         () => print_updates(times),
         () => tasks.each_index(options.searcher_count, _ => keep_searching(options.drag)),
@@ -101,16 +111,14 @@ pub fn run(options: Options, take input: io.Reader) -> Summary {
 }
 
 // Returns how many lines weren't reports.
-fn read_reports(times: Table, edit input: io.Reader) -> Int {
+fn read_reports(times: Table, pace: Pace, edit input: io.Reader) -> Int {
   var line_number = 0, bad_lines = 0
   while input.read_line() is some(line) {
     line_number += 1
 
     // Even in a flood of input, the searchers and the printer get their turns.
-    if not (tasks.yield_now()
-        and progressed.wait_until(forever, () => Desk.is_ready_for_report())) {
-      break
-    }
+    if not tasks.yield_now() { break }
+    if not progressed.wait_until(forever, () => Desk.is_ready_for_report(pace)) { break }
 
     if line.trim().is_empty() { continue }
     report = messages.parse_report(times, line) catch e {
