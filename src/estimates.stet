@@ -30,7 +30,7 @@ pub spec fn are_disjoint(first: Estimate, second: Estimate) -> Bool {
 }
 
 // One station would agree with itself at every location.
-pub type MinStations = Size where it >= 2
+pub type MinStations = Int where it >= 2
 pub type Tolerance = Span where it >= 1
 
 pub data Criteria { times: Frozen<Table>, min_stations: MinStations, tolerance: Tolerance }

@@ -1,20 +1,26 @@
 // tremor watch TABLE
 // tremor replay TABLE
+// tremor swarm TABLE
 //
 // Groups stations' reports of shaking into earthquakes. README.md describes the formats.
 import cli
 import io
 import system
+import tasks
 import ./associator { Settings }
 import ./estimates { Criteria, MinStations }
+import ./messages
+import ./millis
 import ./stations { ChatterLimit, ReportLimit }
+import ./swarm
 import ./travel { Table }
 import ./worker
 
 // Groups stations' reports of shaking into earthquakes.
 type Command =
-  | watch(table: cli.File, Tuning)   // follow live reports on standard input
-  | replay(table: cli.File, Tuning)  // work through recorded reports on standard input
+  | watch(table: cli.File, Tuning)     // follow live reports on standard input
+  | replay(table: cli.File, Tuning)    // work through recorded reports on standard input
+  | swarm(table: cli.File, Rehearsal)  // print the reports of a made-up swarm of quakes
 
 data Tuning {
   min_stations: MinStations = 4,   // how many stations have to agree
@@ -26,10 +32,21 @@ data Tuning {
   drag: Duration = 0s,             // slow each search by this much for every 256 locations
 }
 
+data Rehearsal {
+  quakes: swarm.QuakeCount = 10,  // how many quakes
+  gap: Interval = 5s,             // the average time from one quake to the next
+  jitter: Jitter = 100ms,         // how far a report may be from the table's time
+  chatterers: Size = 1,           // how many stations chatter
+  seed: Int = 1,                  // the same seed gives the same swarm
+  live: Bool,                     // print each report when its time comes
+}
+
 Command is cli.Cli
 Tuning is cli.Cli
+Rehearsal is cli.Cli
 
 type Interval = Duration where 1ms <= it <= 24h
+type Jitter = Duration where 0s <= it <= 24h
 type SearcherCount = Int where 1 <= it <= 1024
 
 // Why the program stopped early.
@@ -42,14 +59,21 @@ fn load_table(file: cli.File) -> Table {
   }
 }
 
-fn worker_options(take times: Table, tuning: Tuning, pace: worker.Pace) -> worker.Options {
-  if tuning.min_stations > times.stations.size {
+fn output_lost(cause: io.Error) -> Failure {
+  Failure { exit_code: 3, message: "output was lost: {cause}" }
+}
+
+fn check_station_count(times: Table, option: Str, count: Int) {
+  if count > times.stations.size {
     fail Failure {
       exit_code: 2,
-      message: "--min-stations is {tuning.min_stations}, but the table has just {times.stations.size}",
+      message: "{option} is {count}, but the table has just {times.stations.size}",
     }
   }
+}
 
+fn worker_options(take times: Table, tuning: Tuning, pace: worker.Pace) -> worker.Options {
+  check_station_count(times, "--min-stations", tuning.min_stations)
   worker.Options {
     pace,
     settings: Settings {
@@ -73,10 +97,7 @@ fn associate(options: worker.Options) -> u8 {
   worker.Summary { totals, bad_lines } = worker.run(options, io.stdin()) catch e {
     match e {
       io.Error(cause) => fail Failure { exit_code: 2, message: "{cause}" }
-      worker.OutputLost(lost) => fail Failure {
-        exit_code: 3,
-        message: "output was lost: {lost.cause}",
-      }
+      worker.OutputLost(lost) => fail output_lost(lost.cause)
     }
   }
 
@@ -89,10 +110,42 @@ fn associate(options: worker.Options) -> u8 {
   if bad_lines > 0 { 1 } else { 0 }
 }
 
+// Prints the reports, and on standard error the truth that a rehearsal can be judged by.
+fn rehearse(times: Table, rehearsal: Rehearsal) -> u8 {
+  check_station_count(times, "--chatterers", rehearsal.chatterers)
+  var made = swarm.Swarm.new(times, swarm.Plan {
+    seed: rehearsal.seed,
+    quake_count: rehearsal.quakes,
+    mean_gap: rehearsal.gap.ms(),
+    jitter: rehearsal.jitter.ms(),
+    chatterer_count: rehearsal.chatterers,
+  })
+
+  for station in made.chatterers { Log.line("truth: {times.stations[station]} chatters") }
+  started = Clock.monotonic()
+  while made.next() is some(event) {
+    match event {
+      :quake(quake) => Log.line(
+        "truth: quake at {times.locations[quake.location]}, origin {millis.to_seconds(quake.origin)}"
+      )
+      :report(report) => {
+        if rehearsal.live {
+          _ = tasks.sleep(started + Duration.from_ms(report.time) - Clock.monotonic())
+        }
+
+        io.write_stdout(messages.format_report(times, report)) catch e { fail output_lost(e) }
+      }
+    }
+  }
+
+  0
+}
+
 fn run(command: Command) -> u8 {
   match command {
     :watch(file, tuning) => associate(worker_options(load_table(file), tuning, :live))
     :replay(file, tuning) => associate(worker_options(load_table(file), tuning, :recorded))
+    :swarm(file, rehearsal) => rehearse(load_table(file), rehearsal)
   }
 }
 

@@ -1,4 +1,5 @@
 // These tests run the real main on a simulated machine.
+import json
 import tasks
 import server/scenarios { CommandResult, HostProcess, run_command, start_command }
 import ./listener
@@ -173,6 +174,7 @@ test "a bad table or option stops the program with 2" with scenarios {
     ("watch none.csv", `"none.csv": no such file or folder`),
     ("watch bad.csv", "bad.csv: line 2: soon isn't a travel time from 0 to 86400 seconds"),
     ("watch row.csv --min-stations 7", "--min-stations is 7, but the table has just 6"),
+    ("swarm row.csv --chatterers 7", "--chatterers is 7, but the table has just 6"),
   )
   with_tool(() => {
     expect run_command(arguments) == CommandResult { exit_code: 2, stderr: "tremor: {message}\n" }
@@ -185,5 +187,16 @@ test "the worker stops with 3 when its subscriber goes away" with scenarios {
     process.close_output()
     send(process, "A 0, B 2, C 4", 0s)
     expect process.wait_for_exit(5s) == 3
+  })
+}
+
+test "a live swarm prints the same reports, each when its time comes" with scenarios {
+  with_tool(() => {
+    whole = run_command("swarm row.csv --quakes 3").stdout
+    process = start_command("swarm row.csv --quakes 3 --live")
+    _ = tasks.sleep(5s)
+    due = whole.lines().count(line => json.parse(line).at("time").float() < 5.0)
+    expect due > 0 and process.stdout().lines().size == due
+    expect process.wait_for_exit(10m) == 0 and process.stdout() == whole
   })
 }

@@ -30,6 +30,11 @@ pub fn parse_report(times: Table, line: [u8]) -> Report {
   Report { station, time }
 }
 
+pub fn format_report(times: Table, report: Report) -> Text {
+  line = ReportLine { station: times.stations[report.station], time: F64(report.time) / 1000.0 }
+  "{json.encode(line)}\n"
+}
+
 pub fn format_update(times: Table, update: Update) -> Text {
   var line = UpdateLine {
     quake: update.quake,

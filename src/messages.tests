@@ -12,6 +12,11 @@ test parsed {
   `{"station":"A","time":1000000000000.1}` => "the time is over 10^12 seconds from zero"
 }
 
+test "a report reads back to the millisecond" (time: millis.Time) {
+  report = Report { station: 3, time }
+  expect parse_report(row_criteria().times, format_report(row_criteria().times, report)) == report
+}
+
 test "a line that isn't a report is refused" {
   line =
     each("A 12", `{"station":"A"}`, `{"station":"A","time":"1"}`, `{"station":"A","time":1e999}`)
