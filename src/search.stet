@@ -1,6 +1,5 @@
 // Tests groups of reports against the table's locations. It only computes, so it can run on any
 // thread, and it only proposes, so a mistake here can't break the catalog's rules.
-import ./catalog { QuakeId }
 import ./estimates { Estimate }
 import ./snapshots { Clue, Snapshot }
 import ./travel { Location }
@@ -22,7 +21,11 @@ pub fn pass_count(snapshot: Snapshot) -> Int {
 pub fn run_pass(snapshot: Snapshot, pass: Int) -> Finding? {
   var best: Finding? = none, location = pass
   while location < snapshot.criteria.times.locations.size {
-    best = better(best, search_location(snapshot, location))
+    clues = clues_at(snapshot, location)
+    if snapshot.gain_limit(clues) > (best?.gain else 0) {
+      best = better(best, search_location(snapshot, location, clues))
+    }
+
     location += pass_count(snapshot)
   }
 
@@ -34,46 +37,45 @@ pub fn better(take first: Finding?, take second: Finding?) -> Finding? {
   if (second?.gain else 0) > (first?.gain else 0) { second } else { first }
 }
 
-fn search_location(snapshot: Snapshot, location: Location) -> Finding? {
-  candidates = try find_candidates(snapshot, location)
+// Returns the seed, and the other stations' reports that could agree with it at this location.
+fn clues_at(snapshot: Snapshot, location: Location) -> List<Clue> {
+  times = snapshot.criteria.times
+  seed = snapshot.seed
+  seed_origin = seed.time - (times.travel_time(location, seed.station) else return [])
+
+  var clues = List<Clue>()
+  for station, own in snapshot.clues {
+    expected = seed_origin + (times.travel_time(location, station) else continue)
+    slack = if station == seed.station { 0 } else { 2 * snapshot.criteria.tolerance }
+    for clue in own[own.partition_point(each => each.report.time < expected - slack)..] {
+      if clue.report.time > expected + slack { break }
+      clues.push(clue)
+    }
+  }
+
+  clues
+}
+
+fn search_location(snapshot: Snapshot, location: Location, clues: [Clue]) -> Finding? {
+  var candidates = clues.map(clue => {
+    travel_time = snapshot.criteria.times.travel_time(location, clue.report.station)
+      else panic("a location's clues are in its range")
+    Candidate { clue, origin: clue.report.time - travel_time }
+  })
+
+  candidates.sort_by(candidate => candidate.origin)
 
   // The largest group may cost other quakes more than it gains. So there are three kinds of try: a
   // new quake of loose reports, a quake that grows by loose reports, and a free choice of them all.
   var best = fit(snapshot, location, candidates.filter(each => each.clue.holder is none))
-  var counts = Map<QuakeId, Int>()
-  for candidate in candidates {
-    if candidate.clue.holder is some(id) { counts.increment(id) }
-  }
-
-  for id, count in counts {
-    if not snapshot.is_majority(id, count) { continue }
-    own = candidates.filter(each => each.clue.holder is none or each.clue.holder == id)
+  held = snapshots.shares(clues)
+  for share in held {
+    if not snapshot.is_majority(share) { continue }
+    own = candidates.filter(each => each.clue.holder is none or each.clue.holder == share.quake)
     best = better(best, fit(snapshot, location, own))
   }
 
-  if counts.is_empty() { best } else { better(best, fit(snapshot, location, candidates)) }
-}
-
-// Returns the seed, and the other stations' reports that could agree with it at this location, in
-// order of their origins. Returns none if they're too few.
-fn find_candidates(snapshot: Snapshot, location: Location) -> List<Candidate>? {
-  criteria = snapshot.criteria
-  seed = snapshot.seed
-  seed_origin = seed.time - try criteria.times.travel_time(location, seed.station)
-
-  var candidates = List<Candidate>()
-  for clue in snapshot.clues {
-    report = clue.report
-    origin = report.time - (criteria.times.travel_time(location, report.station) else continue)
-    if (origin - seed_origin).abs() > 2 * criteria.tolerance { continue }
-    if report.station != seed.station or report == seed {
-      candidates.push(Candidate { clue, origin })
-    }
-  }
-
-  if candidates.size < criteria.min_stations { return none }
-  candidates.sort_by(candidate => candidate.origin)
-  candidates
+  if held.is_empty() { best } else { better(best, fit(snapshot, location, candidates)) }
 }
 
 // Returns the estimate that the most stations agree with, if it's a gain.

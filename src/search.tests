@@ -72,14 +72,17 @@ fn model_has_quake(reports: [Report], seed: Report) -> Bool {
   false
 }
 
-test "a search explains a loose report just when enough stations agree with it" (
-  drawn: List<Drawn>,
-) {
-  loose = Set.of(drawn.map(each => Report {
+fn reports_of(drawn: [Drawn]) -> List<Report> {
+  Set.of(drawn.map(each => Report {
     station: each.station,
     time: 10_000 + model_times[each.place][each.station] + 50 * each.offset,
   })).keys()
+}
 
+test "a search explains a loose report just when enough stations agree with it" (
+  drawn: List<Drawn>,
+) {
+  loose = reports_of(drawn)
   for seed in loose {
     found = search_beside([], loose, seed)
     expect (found is not none) == model_has_quake(loose, seed)
@@ -87,5 +90,29 @@ test "a search explains a loose report just when enough stations agree with it" 
       expect row_criteria().accepts(estimate) and estimate.has(seed)
       expect estimate.reports().all(report => loose.has(report))
     }
+  }
+}
+
+test "passing over hopeless locations loses nothing" (drawn: List<Drawn>) {
+  var known = Catalog.new(row_criteria())
+  reports = reports_of(drawn)
+  for at, seed in reports {
+    loose = reports[..at + 1].filter(
+      report => not known.quakes.any((_, quake) => quake.estimate.has(report))
+    )
+    snapshot = Snapshot.new(known, loose, seed, 0)
+    var best: Finding? = none
+    for location in 0..3 {
+      clues = clues_at(snapshot, location)
+      found = search_location(snapshot, location, clues)
+      expect found.map(finding => finding.gain <= snapshot.gain_limit(clues)) != false
+      best = better(best, found)
+    }
+
+    expect run_pass(snapshot, 0) == best
+    finding = best else continue
+    appraisal = snapshot.appraise(finding.estimate) else panic("its reports are in the snapshot")
+    expect appraisal.gain == finding.gain
+    _ = known.adopt(finding.estimate, 0, appraisal.revises)
   }
 }

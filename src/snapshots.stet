@@ -19,7 +19,8 @@ pub data Snapshot {
   seed: Report,
   // The reports that are close enough in time to share a quake with the seed. That includes the
   // seed, unless it has become late.
-  clues: List<Clue>,
+  // They're listed by station, in order of time.
+  clues: List<List<Clue>>,
   holders: Map<QuakeId, Holder>,
 }
 
@@ -59,18 +60,27 @@ pub fn Snapshot.new(known: Catalog, loose: [Report], seed: Report, evidence: Evi
     }
   }
 
-  clues.retain(clue => not known.is_late(clue.report.time))
-  Snapshot { criteria, evidence, seed, clues, holders }
+  var by_station = List.filled(criteria.times.stations.size, List<Clue>())
+  for clue in clues {
+    if not known.is_late(clue.report.time) { by_station[clue.report.station].push(clue) }
+  }
+
+  for edit own in by_station { own.sort_by(clue => clue.report.time) }
+  Snapshot { criteria, evidence, seed, clues: by_station, holders }
+}
+
+fn Snapshot.find_clue(self, report: Report) -> Clue? {
+  @clues[report.station].first_where(clue => clue.report == report)
 }
 
 pub fn Snapshot.is_worth_searching(self) -> Bool {
-  @clues.any(clue => clue.report == @seed)
-    and Set.of(@clues.map(clue => clue.report.station)).size >= @criteria.min_stations
+  @find_clue(@seed) is not none
+    and @clues.count(own => not own.is_empty()) >= @criteria.min_stations
 }
 
 // Returns none if one of the estimate's reports is no longer to be had.
 pub fn Snapshot.appraise(self, estimate: Estimate) -> Appraisal? {
-  group = @clues.filter(clue => estimate.has(clue.report))
+  group = estimate.reports().filter_map(report => @find_clue(report))
   if group.size != estimate.onsets.size { return none }
   @appraise_group(group, score(@criteria, estimate))
 }
@@ -78,28 +88,54 @@ pub fn Snapshot.appraise(self, estimate: Estimate) -> Appraisal? {
 // The group revises the quake that it takes the most reports from, if that's over half of them. The
 // older quake wins a tie, so that the answer doesn't depend on the group's order.
 pub fn Snapshot.appraise_group(self, group: [Clue], group_score: Int) -> Appraisal {
-  var taken = Map<QuakeId, Holder>()
-  for clue in group {
-    id = clue.holder else continue
-    edit share = taken.get_or_insert(id, Holder { report_count: 0, score: 0 })
-    share.report_count += 1
-    share.score += clue.worth
-  }
+  taken = shares(group)
+  revises = taken
+    .filter(share => @is_majority(share))
+    .min_by(share => (-share.report_count, share.quake))?.quake
 
-  revises = taken.keys()
-    .filter(id => @is_majority(id, taken[id].report_count))
-    .min_by(id => (-taken[id].report_count, id))
+  loss = taken.sum(share => {
+    if share.quake == revises or @leaves_too_few(share) {
+      @holders[share.quake].score
+    } else {
+      share.worth
+    }
+  })
 
-  var gain = group_score
-  for id, share in taken {
-    holder = @holders[id]
-    survives = id != revises and holder.report_count - share.report_count >= @criteria.min_stations
-    gain -= if survives { share.score } else { holder.score }
-  }
-
-  Appraisal { gain, revises }
+  Appraisal { gain: group_score - loss, revises }
 }
 
-pub fn Snapshot.is_majority(self, id: QuakeId, report_count: Int) -> Bool {
-  2 * report_count > @holders[id].report_count
+// Returns a gain that no group of these clues can beat. It supposes that they all fit perfectly.
+pub fn Snapshot.gain_limit(self, clues: [Clue]) -> Int {
+  least_loss = shares(clues).sum(share => {
+    may_end = @is_majority(share) or @leaves_too_few(share)
+    if may_end { min(share.worth, @holders[share.quake].score) } else { share.worth }
+  })
+
+  clues.size * worth(@criteria, 0) - quake_cost(@criteria) - least_loss
+}
+
+// What some clues make up of one quake.
+pub data Share { quake: QuakeId, report_count: Size, worth: Int }
+
+pub fn shares(clues: [Clue]) -> List<Share> {
+  var found = List<Share>()
+  for clue in clues {
+    quake = clue.holder else continue
+    if edit found.first_where(share => share.quake == quake) is some(share) {
+      share.report_count += 1
+      share.worth += clue.worth
+    } else {
+      found.push(Share { quake, report_count: 1, worth: clue.worth })
+    }
+  }
+
+  found
+}
+
+pub fn Snapshot.is_majority(self, share: Share) -> Bool {
+  2 * share.report_count > @holders[share.quake].report_count
+}
+
+fn Snapshot.leaves_too_few(self, share: Share) -> Bool {
+  @holders[share.quake].report_count - share.report_count < @criteria.min_stations
 }

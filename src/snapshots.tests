@@ -39,5 +39,5 @@ test "a snapshot has just the reports that could share a quake with its seed" {
   _ = known.adopt(exact(west, 0, [0, 1, 2]), 0, none)
   seed = Report { station: 5, time: 12_200 }
   loose = [seed, Report { station: 4, time: 22_400 }, Report { station: 3, time: 22_401 }]
-  expect Snapshot.new(known, loose, seed, 0).clues.map(clue => clue.report.station) == [5, 4, 1, 2]
+  expect Snapshot.new(known, loose, seed, 0).clues.map(own => own.size) == [0, 1, 1, 0, 1, 1]
 }
