@@ -58,7 +58,8 @@ pub fn Associator.hear(edit self, report: Report, now: Duration) -> Verdict {
     return :repeated
   }
 
-  if @senders.hear(report) is some(chatter) {
+  unsearched = @searches.jobs.count(job => job.seed.station == report.station)
+  if @senders.hear(report, unsearched) is some(chatter) {
     @totals.chatter += 1
     _ = @drop_needless_jobs(report)
     @strike_chatter(report.station, chatter, now)

@@ -82,8 +82,8 @@ test "reports that are sent twice don't make a second quake" {
 test "a chattering station doesn't count toward a quake" {
   var associator = on_the_row()
   chatter = List.filled_by(100, n => Report { station: 2, time: 100 * n })
-  expect chatter[..5].map(report => associator.hear(report, 0s))
-    == [:accepted, :accepted, :accepted, :began_chatter, :more_chatter]
+  associator.play(chatter[..3])
+  expect chatter[3..5].map(report => associator.hear(report, 0s)) == [:began_chatter, :more_chatter]
   expect associator.is_idle()
 
   associator.play(chatter[5..] + exact(west, 0, [0, 1, 3, 4]).reports())
@@ -91,6 +91,25 @@ test "a chattering station doesn't count toward a quake" {
 }
 
 fn from_c(times: [Time]) -> List<Report> { times.map(time => Report { station: 2, time }) }
+
+test "a backlog of real reports isn't taken for chatter" {
+  var associator = on_the_row()
+  for n in 0..8 {
+    for report in exact(west, 700 * n, [0, 1, 2]).reports() {
+      expect associator.hear(report, 0s) == :accepted
+    }
+  }
+
+  while associator.start_search(0s) is some(assignment) { associator.complete(assignment) }
+  expect associator.known.quakes.size == 8
+}
+
+test "a flood is chatter at four times the limit, even before it has been searched" {
+  var associator = on_the_row()
+  flood = from_c(List.filled_by(13, n => Time(n)))
+  expect flood.map(report => associator.hear(report, 0s)).find(:began_chatter) == 12
+  expect associator.is_idle()
+}
 
 test "a report that turns out to be chatter is struck, which revises or withdraws its quake" {
   (others, expected) = if each(true, false) {

@@ -9,6 +9,10 @@ import ./millis { Span, Time }
 // whose clock was wrong could then make everyone's reports expire.
 pub const max_remembered = 100
 
+// Reports that are still waiting for a search may yet be explained, as when a link comes back up
+// and delivers a backlog. So some of them are excused, up to this many times the limit.
+const excused_per_limit = 3
+
 pub type ReportLimit = Int where 1 <= it <= max_remembered
 pub data ChatterLimit { max_reports: ReportLimit, window: Span }
 
@@ -27,13 +31,14 @@ pub fn Stations.new(count: Size, limit: ChatterLimit) -> Stations {
 }
 
 // Keeps a new report, and returns none if it's loose. If it's one too many, then it and the
-// station's other reports from around that time are ignored.
-pub fn Stations.hear(edit self, report: Report) -> Chatter? {
+// station's other reports from around that time are ignored. `unsearched` is how many of the
+// station's reports are waiting for a search.
+pub fn Stations.hear(edit self, report: Report, unsearched: Size = 0) -> Chatter? {
   // Whether a station is heard depends on its own reports alone.
   claim (result is none)
     == old (@entries[report.station].count(
       entry => (entry.time - report.time).abs() < @limit.window
-    ) < @limit.max_reports)
+    ) < @limit.max_reports + min(unsearched, 3 * @limit.max_reports))
   claim if result is none { @is_loose(report) }
 
   // Rule 5: nothing that it sends touches another station's reports.
@@ -42,9 +47,10 @@ pub fn Stations.hear(edit self, report: Report) -> Chatter? {
   }
 
   window = @limit.window
+  allowed = @limit.max_reports + min(unsearched, excused_per_limit * @limit.max_reports)
   edit own = @entries[report.station]
   var chatter: Chatter? = none
-  if own.count(entry => is_near(entry, report, window)) >= @limit.max_reports {
+  if own.count(entry => is_near(entry, report, window)) >= allowed {
     chatter = ignore_near(edit own, report, window)
   }
 
