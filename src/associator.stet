@@ -48,7 +48,7 @@ pub fn Associator.new(settings: Settings) -> Associator {
 
 pub fn Associator.hear(edit self, report: Report, now: Duration) -> Verdict {
   @evidence += 1
-  if @known.is_late(report.time) {
+  if @known.is_late(report) {
     @totals.late += 1
     return :late
   }

@@ -1,6 +1,6 @@
 // The quakes that have been announced. Every update comes from here, so this is where rules 1 to 4
 // of NOTES.md are kept, whatever the searches propose and in whatever order they end.
-import ./estimates { Criteria, Estimate, are_disjoint, is_agreed }
+import ./estimates { Criteria, Estimate, Report, are_disjoint, is_agreed }
 import ./millis { Time }
 import ./travel { Station }
 
@@ -25,8 +25,9 @@ pub type Catalog {
   // The quakes that may still change. Those that have been settled are forgotten.
   pub readonly quakes: Map<QuakeId, Quake> = Map(),
   pub readonly last_id: QuakeId = 0,
-  // The time of the last report that supports a settled quake.
-  settled_through: Time? = none,
+  // The time of each station's last report that supports a settled quake. It's kept by station, so
+  // that stations with wrong clocks can only make their own reports late.
+  settled_through: Map<Station, Time> = Map(),
   // Every update that has been returned, in order.
   history: ProofOnly<List<Update>> = proof_only([]),
 }
@@ -86,8 +87,8 @@ spec fn have_no_common_report(first: Update, second: Update) -> Bool {
   if first.estimate is some(a) and second.estimate is some(b) { are_disjoint(a, b) } else { true }
 }
 
-spec fn is_settled(estimate: Estimate, through: Time?) -> Bool {
-  every _, time in estimate.onsets { through is some(last) and time <= last }
+spec fn is_settled(estimate: Estimate, through: Map<Station, Time>) -> Bool {
+  every station, time in estimate.onsets { through.get(station) is some(last) and time <= last }
 }
 
 spec fn may_follow(earlier: Update, later: Update) -> Bool {
@@ -141,10 +142,12 @@ pub fn Catalog.adopt(
 }
 
 // A report this old can't be used, since it might support a quake that has been forgotten.
-pub fn Catalog.is_late(self, time: Time) -> Bool { @settled_through is some(last) and time <= last }
+pub fn Catalog.is_late(self, report: Report) -> Bool {
+  @settled_through.get(report.station) is some(last) and report.time <= last
+}
 
 fn Catalog.has_late(self, estimate: Estimate) -> Bool {
-  estimate.onsets.any((_, time) => @is_late(time))
+  estimate.onsets.any((station, time) => @is_late(Report { station, time }))
 }
 
 // Returns whether adopting an estimate would change a quake that is based on newer evidence.
@@ -175,25 +178,27 @@ pub fn Catalog.strike(edit self, id: QuakeId, station: Station, evidence: Eviden
   @shrink(id, remainder, evidence)
 }
 
-// Forgets old quakes, which stand as they were last published. They go in order of their reports'
-// times, so that a quake which wrong clocks put far in the future doesn't make honest reports late.
+// Forgets old quakes, which stand as they were last published. The earliest goes first, so that
+// stations whose clocks once put a quake far in the future are still heard when they're put right.
 pub fn Catalog.settle_old_quakes(edit self) {
   claim identical(@history, old @history)
 
-  while @quakes.keys().min_by(id => last_onset(@quakes[id].estimate)) is some(id) {
+  while @quakes.keys().min_by(id => @quakes[id].estimate.origin) is some(id) {
     invariant identical(@history, old @history)
 
     if @last_id - id < open_for { return }
-    last = last_onset(@quakes[id].estimate)
-    @settled_through = max(last, @settled_through else last)
+    advance(edit @settled_through, @quakes[id].estimate)
     @quakes.swap_remove(id)
   }
 }
 
-fn last_onset(estimate: Estimate) -> Time {
-  claim every _, time in estimate.onsets { time <= result }
+fn advance(edit through: Map<Station, Time>, settled: Estimate) {
+  claim is_settled(settled, through)
+  claim every station, before in old through { through.get(station) is some(now) and now >= before }
 
-  estimate.onsets.values().max() else panic("a quake has reports")
+  for station, time in settled.onsets {
+    through[station] = max(time, through.get(station) else time)
+  }
 }
 
 // Leaves a quake with just some of its reports, or withdraws it if they're too few.
@@ -224,7 +229,7 @@ fn Catalog.revise(edit self, id: QuakeId, estimate: Estimate, evidence: Evidence
   proved require is_agreed(@criteria, estimate)
   proved require @quakes.get(id) is some(quake) and quake.evidence <= evidence
   proved require every station, time in estimate.onsets {
-    not @is_late(time) or @quakes[id].estimate.onsets.get(station) == time
+    not @is_late(Report { station, time }) or @quakes[id].estimate.onsets.get(station) == time
   }
 
   proved require every other_id, other in @quakes {

@@ -1,4 +1,4 @@
-import ./samples { exact, middle, row_criteria, west }
+import ./samples { east, exact, middle, row_criteria, west }
 
 // Returns a catalog with one quake, at A, B, C and D, based on four reports.
 fn with_one_quake() -> Catalog {
@@ -63,11 +63,12 @@ fn Catalog.announce_many(edit self, count: Int, first_origin: Time) {
 test "a quake is settled after 100 more, and its reports can't be used again" {
   var catalog = with_one_quake()
   catalog.announce_many(99, 60_000)
-  expect catalog.quakes.has(1) and not catalog.is_late(0)
+  expect catalog.quakes.has(1) and not catalog.is_late(Report { station: 0, time: 0 })
 
   catalog.announce_many(1, 30_000)
   expect not catalog.quakes.has(1) and catalog.quakes.size == 100
-  expect catalog.is_late(6000) and not catalog.is_late(6001)
+  expect catalog.is_late(Report { station: 3, time: 6000 })
+  expect not catalog.is_late(Report { station: 3, time: 6001 })
   expect catalog.adopt(exact(middle, 4000, [3, 4, 5]), 9, none) fails :too_late
 }
 
@@ -75,5 +76,12 @@ test "a quake far in the future doesn't make later reports late" {
   var catalog = Catalog.new(row_criteria())
   catalog.announce_many(1, 999_000_000_000_000)
   catalog.announce_many(150, 0)
-  expect catalog.quakes.size == 101 and not catalog.is_late(150 * 60_000)
+  expect catalog.quakes.size == 101
+    and not catalog.is_late(Report { station: 0, time: 150 * 60_000 })
+}
+
+test "stations that keep agreeing on wrong times don't make other stations late" {
+  var catalog = Catalog.new(row_criteria())
+  catalog.announce_many(150, 999_000_000_000_000)
+  expect catalog.adopt(exact(east, 0, [3, 4, 5]), 9, none) succeeds
 }

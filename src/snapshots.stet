@@ -62,7 +62,7 @@ pub fn Snapshot.new(known: Catalog, loose: [Report], seed: Report, evidence: Evi
 
   var by_station = List.filled(criteria.times.stations.size, List<Clue>())
   for clue in clues {
-    if not known.is_late(clue.report.time) { by_station[clue.report.station].push(clue) }
+    if not known.is_late(clue.report) { by_station[clue.report.station].push(clue) }
   }
 
   for edit own in by_station { own.sort_by(clue => clue.report.time) }
