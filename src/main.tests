@@ -200,3 +200,21 @@ test "a live swarm prints the same reports, each when its time comes" with scena
     expect process.wait_for_exit(10m) == 0 and process.stdout() == whole
   })
 }
+
+const valley: [u8] = embed "../examples/valley.csv"
+
+test "a rehearsal ends with every real quake located, and no other" with scenarios {
+  set_time_limit(120s)
+  command = each("replay", "watch")
+  scenarios.run(main, autostart: false, files: [("valley.csv", valley)], () => {
+    made = run_command("swarm valley.csv --quakes 8 --gap 3s --chatterers 2")
+    truth =
+      made.stderr.lines().filter_map(line => line.strip_prefix("truth: quake at ")?.cut(',').0)
+    result = run_command("{command} valley.csv --tolerance 200ms --deadline 1h", input: made.stdout)
+
+    found = listener.check_output(valley.utf8_lossy(), 4, 0.2, result.stdout)
+    expect truth.size == 8
+      and found.sorted_by(quake => quake.origin).map(quake => quake.location).join(" ")
+        == truth.join(" ")
+  })
+}

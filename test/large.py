@@ -1,0 +1,74 @@
+#!/usr/bin/env python3
+"""Runs the built program on a long swarm, and on a table too large to search in time."""
+import json
+import math
+import os
+import random
+import re
+import subprocess
+
+PROGRAM = os.environ["PROGRAM"]
+
+
+def write_table(path, station_count, side):
+    """Writes a table for a square grid of locations, 8 km below a 100 km square of stations."""
+    rng = random.Random(1)
+    stations = [(rng.uniform(0, 100), rng.uniform(0, 100), 0) for _ in range(station_count)]
+    with open(path, "w") as file:
+        print("location", *(f"S{n}" for n in range(station_count)), sep=",", file=file)
+        for n in range(side * side):
+            place = (n // side * 100 / side, n % side * 100 / side, 8)
+            seconds = (f"{math.dist(place, station) / 6:.3f}" for station in stations)
+            print(f"L{n}", *seconds, sep=",", file=file)
+
+
+def run(command, input=None):
+    arguments = [PROGRAM, *command.split()]
+    return subprocess.run(arguments, input=input, capture_output=True, text=True, check=True, timeout=240)
+
+
+def standing_quakes(output, min_stations):
+    """Checks the rules after every update, and returns the quakes that stand at the end."""
+    latest, supported = {}, set()
+    for line in output.splitlines():
+        update = json.loads(line)
+        before = latest.get(update["quake"], {"update": 0, "evidence": 0, "reports": {}})
+        assert "reports" in before, f"follows a withdrawal: {line}"
+        assert update["update"] > before["update"], f"its number didn't rise: {line}"
+        assert update["evidence"] >= before["evidence"], f"its evidence is older: {line}"
+        supported -= set(before["reports"].items())
+        if update["status"] != "withdrawn":
+            reports = set(update["reports"].items())
+            assert len(reports) >= min_stations, f"too few stations: {line}"
+            assert not reports & supported, f"a report supports two quakes: {line}"
+            supported |= reports
+        latest[update["quake"]] = update
+    return [update for update in latest.values() if update["status"] != "withdrawn"]
+
+
+def long_swarm():
+    write_table("small.csv", station_count=16, side=8)
+    made = run("swarm small.csv --quakes 2000 --chatterers 2")
+    truth = re.findall(r"quake at (\w+), origin ([\d.]+)", made.stderr)
+    output = run("replay small.csv --min-stations 5 --tolerance 200ms --deadline 1m", made.stdout).stdout
+    quakes = standing_quakes(output, 5)
+    located = sum(
+        any(quake["location"] == location and abs(quake["origin"] - float(origin)) < 0.2 for quake in quakes)
+        for location, origin in truth
+    )
+    print(f"located {located} of {len(truth)} quakes, and {len(quakes)} stand")
+    assert len(truth) == 2000 and located >= 1980 and len(quakes) <= 2020
+
+
+def overload():
+    # Searching for every report would take many minutes, so this only ends if deadlines are kept.
+    write_table("large.csv", station_count=200, side=200)
+    made = run("swarm large.csv --quakes 50")
+    result = run("watch large.csv --min-stations 12 --tolerance 200ms", made.stdout)
+    print(result.stderr, end="")
+    standing_quakes(result.stdout, 12)
+    assert re.search(r"[1-9]\d* skipped", result.stderr)
+
+
+long_swarm()
+overload()
