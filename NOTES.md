@@ -17,3 +17,28 @@ SPEC.md is a brief, so these were decided here. The owner may want them otherwis
 4. A slow search never overwrites an estimate that is based on newer evidence.
 5. A chattering station can't crowd out the rest: nobody else loses a report because of it.
 6. Every search ends by its deadline, and a stream of new reports can't keep canceling it.
+
+## Other rules
+- Times are rounded to the millisecond. A report's is within 10^12 s of zero, and a travel time is
+  at most a day.
+- The same station and time sent twice is one report. Blank lines and unknown fields are skipped.
+- An estimate is adopted only if all the quakes together then explain the reports better. It may
+  take reports from other quakes, which are first revised, or withdrawn if too few are left.
+- An estimate that takes over half of a quake's reports is that quake's revision, even if it moves
+  it. A withdrawn quake's id is never used again.
+- A report that a quake lets go gets a new search, with a new deadline.
+- A newer report cancels a search only if the two could share a quake, only once, and only in the
+  first half of the search's time. The search then starts again with the same deadline.
+- A search whose result has been overtaken tries again, if its deadline allows.
+- Waiting searches go in this order: stations with the fewest searches, then restarts, then the
+  newest. A report whose search was skipped still counts in other searches.
+- Chatter is judged by the reports' own times, and ignored reports count toward it. Reports that are
+  still waiting for a search are excused, up to three times the limit, so a backlog isn't chatter.
+- When a station chatters, its reports from during the chatter are struck from their quakes, which
+  may withdraw one. Those from before the chatter began stay.
+- Only a station's latest 100 unexplained reports are remembered.
+- The earliest quake is settled once 100 more have been announced after it. It then stands as last
+  published, and its stations' reports up to those times are refused as late.
+- Reading pauses while 1,000 updates are waiting for a slow subscriber.
+- At the end of the input, the searches that are left run to their ends. A signal stops the worker
+  at once, and nothing is kept from one run to the next.
