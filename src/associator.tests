@@ -206,6 +206,7 @@ test "the rules hold in whatever order reports come and searches end" (seed: u32
   var rng = random.new(seed), associator = on_the_row(), now = 0s
   var coming = tangle(edit rng).reversed(), running = List<Assignment>()
   sent = Set.of(coming)
+  input = coming.reversed().map(report => messages.format_report(row_criteria().times, report))
   while not coming.is_empty() or not associator.searches.jobs.is_empty() {
     now += 1ms * rng.below(100)
     match rng.below(3) {
@@ -229,6 +230,6 @@ test "the rules hold in whatever order reports come and searches end" (seed: u32
 
   output =
     associator.take_updates().map(update => messages.format_update(row_criteria().times, update))
-  standing = listener.check_output(row_table, 3, 0.1, output.join(""))
+  standing = listener.check_output(row_table, 3, 0.1, input.join(""), output.join(""))
   expect standing.size == associator.known.quakes.size
 }

@@ -1,5 +1,5 @@
-// Reads the worker's output as a subscriber would, and checks rules 1 to 4 after every line. It's
-// written from SPEC.md, and uses none of the program's code.
+// Reads the worker's output beside the input that it was given, and checks rules 1 to 4 after every
+// line. It's written from SPEC.md and README.md, and uses none of the program's code.
 import json { Json }
 
 pub type Seconds = Decimal(3)
@@ -14,14 +14,18 @@ pub data Heard is Json {
   reports: Map<Text, Seconds> = Map(),
 }
 
+data Sent is Json { station: Text, time: Seconds }
+
 // Returns the last update of each quake that stands at the end.
 pub fn check_output(
   table_csv: Str,
   min_stations: Int,
   tolerance: Seconds,
+  input: Str,
   output: Str,
 ) -> List<Heard> {
   travel_times = read_table(table_csv)
+  sent = read_input(table_csv, input)
   var latest = Map<Int, Heard>(), supported = Map<(Text, Seconds), Int>()
   for line in output.lines() {
     heard = json.decode<Heard>(line)
@@ -34,7 +38,9 @@ pub fn check_output(
     }
 
     expect heard.status == "withdrawn" or heard.reports.size >= min_stations
+    expect 1 <= heard.evidence <= sent.size
     for station, time in heard.reports {
+      expect sent[..heard.evidence].has(Sent { station, time })
       expect (time - heard.origin - travel_times[(heard.location, station)]).abs() <= tolerance
       expect not supported.has((station, time))
       supported[(station, time)] = heard.quake
@@ -44,6 +50,14 @@ pub fn check_output(
   }
 
   latest.values().filter(heard => heard.status != "withdrawn")
+}
+
+// Returns the reports in the order that they were sent. A line that isn't one is no evidence.
+fn read_input(table_csv: Str, input: Str) -> List<Sent> {
+  stations = table_csv.lines()[0].split(',').list()
+  input.lines()
+    .filter_map(line => json.try_decode<Sent>(line))
+    .filter(sent => stations[1..].has(sent.station))
 }
 
 fn read_table(table_csv: Str) -> Map<(Text, Text), Seconds> {

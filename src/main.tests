@@ -34,8 +34,8 @@ fn reports(outline: Str) -> Text {
 }
 
 // Returns each quake that stands at the end, having checked the rules at every line.
-fn standing(output: Str) -> List<Text> {
-  listener.check_output(row_table, 3, 0.1, output)
+fn standing(sent: Str, output: Str) -> List<Text> {
+  listener.check_output(row_table, 3, 0.1, reports(sent), output)
     .map(quake => "{quake.location} {quake.origin} {quake.reports.keys().sorted().join("")}")
     .sorted()
 }
@@ -56,7 +56,8 @@ test "updates are printed while the input is still open" with scenarios {
     expect process.stdout().lines() == [early]
 
     send(process, "D 16", 2s)
-    expect process.stdout().lines().size == 2 and standing(process.stdout()) == ["west 10.000 ABCD"]
+    expect process.stdout().lines().size == 2
+    expect standing("A 10, B 12, C 14.05, D 16", process.stdout()) == ["west 10.000 ABCD"]
     process.close_input()
     expect process.wait_for_exit(1s) == 0
   })
@@ -69,7 +70,7 @@ test "searches that run at once keep overlapping quakes apart, in any order" wit
     result =
       simulate(only: [], () => run_command("{watch_row} --deadline 1h", input: reports(two_quakes)))
     expect result.exit_code == 0
-    expect standing(result.stdout) == ["east 0.500 ABCDEF", "west 0.000 ABCDE"]
+    expect standing(two_quakes, result.stdout) == ["east 0.500 ABCDEF", "west 0.000 ABCDE"]
   })
 }
 
@@ -90,8 +91,27 @@ test "a newer report cancels a slow search, so the first estimate has that repor
 
     // It started again at once, and didn't first sit out its 400 ms.
     _ = tasks.sleep(200ms)
-    expect process.stdout().lines().size == 1 and standing(process.stdout()) == ["west 0.000 ABCD"]
+    expect process.stdout().lines().size == 1
+    expect standing("A 0, B 2, C 4, D 6", process.stdout()) == ["west 0.000 ABCD"]
     expect finish(process) == "searches: 1 outdated, 0 cut short, 0 skipped"
+  })
+}
+
+fn evidence_counts(output: Str) -> List<Int> {
+  output.lines().map(line => json.decode<listener.Heard>(line).evidence)
+}
+
+test "evidence counts the reports that were read before a search began, and none after"
+    with scenarios {
+  with_tool(() => {
+    process = start_command("{watch_row} --drag 800ms")
+
+    // The repeat is a report, and the line from an unknown station isn't.
+    send(process, "A 0, A 0, Z 1, B 2", 1s)
+    send(process, "C 4", 600ms)
+    send(process, "F 500, D 6", 2s)
+    expect evidence_counts(process.stdout()) == [4, 6]
+    expect standing("A 0, A 0, Z 1, B 2, C 4, F 500, D 6", process.stdout()) == ["west 0.000 ABCD"]
   })
 }
 
@@ -102,7 +122,7 @@ test "a search that runs out of time publishes its best so far, at its deadline"
     send(process, "A 4", 950ms)
     expect process.stdout() == ""
     _ = tasks.sleep(100ms)
-    expect standing(process.stdout()) == ["middle 0.000 ABC"]
+    expect standing("C 0, B 2, A 4", process.stdout()) == ["middle 0.000 ABC"]
     expect finish(process) == "searches: 0 outdated, 1 cut short, 0 skipped"
   })
 }
@@ -122,7 +142,7 @@ test "slow searches run side by side" with scenarios {
     process = start_command("{watch_row} --drag 600ms --searches {searches}")
     send(process, "A 0, B 2, D 100, E 102", 1s)
     send(process, "C 4, F 104", 2s)
-    expect standing(process.stdout()).size == found
+    expect standing("A 0, B 2, D 100, E 102, C 4, F 104", process.stdout()).size == found
   })
 }
 
@@ -132,8 +152,9 @@ test "a flood from one station doesn't hold up a warning" with scenarios {
     process = start_command("{watch_row} --drag 300ms --searches 1 --chatter-window 1ms")
     send(process, "A 0, B 2", 1s)
     send(process, "C 4", 0s)
-    for n in 0..70 { send(process, "F 1.{n.zero_pad(2)}", 10ms) }
-    expect standing(process.stdout()) == ["west 0.000 ABC"]
+    flood = List.filled_by(70, n => "F 1.{n.zero_pad(2)}")
+    for report in flood { send(process, report, 10ms) }
+    expect standing("A 0, B 2, C 4, {flood.join(",")}", process.stdout()) == ["west 0.000 ABC"]
   })
 }
 
@@ -143,7 +164,7 @@ test "a replay gives every report its own search, however slow they are" with sc
       "replay row.csv --min-stations 3 --tolerance 100ms --drag 900ms",
       input: reports(two_quakes),
     )
-    expect standing(result.stdout) == ["east 0.500 ABCDEF", "west 0.000 ABCDE"]
+    expect standing(two_quakes, result.stdout) == ["east 0.500 ABCDEF", "west 0.000 ABCDE"]
     expect result.stdout.count(`"early"`) == 2 and result.stdout.count(`"revised"`) == 5
     expect result.stderr.ends_with("searches: 0 outdated, 0 cut short, 0 skipped\n")
   })
@@ -152,8 +173,9 @@ test "a replay gives every report its own search, however slow they are" with sc
 test "chatter is reported once, and the other stations are still heard" with scenarios {
   with_tool(() => {
     chatter = List.filled_by(200, n => "C 3.{n.zero_pad(3)}").join(",")
-    result = run_command(watch_row, input: reports("A 0, {chatter}, B 2, D 6"))
-    expect standing(result.stdout) == ["west 0.000 ABD"]
+    sent = "A 0, {chatter}, B 2, D 6"
+    result = run_command(watch_row, input: reports(sent))
+    expect standing(sent, result.stdout) == ["west 0.000 ABD"]
     expect result.stderr.lines()[..2] == [
       "tremor: line 7: ignoring C while it chatters",
       "reports: 8 accepted, 195 chatter, 0 repeated, 0 late, 0 bad",
@@ -164,7 +186,8 @@ test "chatter is reported once, and the other stations are still heard" with sce
 test "a bad line is reported and skipped, and the exit code is 1" with scenarios {
   with_tool(() => {
     result = run_command(watch_row, input: reports("A 0, Z 1") + "\n" + reports("B 2, C 4"))
-    expect result.exit_code == 1 and standing(result.stdout) == ["west 0.000 ABC"]
+    expect result.exit_code == 1
+      and standing("A 0, Z 1, B 2, C 4", result.stdout) == ["west 0.000 ABC"]
     expect result.stderr.starts_with("tremor: line 2: station \"Z\" isn't in the table\n")
   })
 }
@@ -212,7 +235,7 @@ test "a rehearsal ends with every real quake located, and no other" with scenari
       made.stderr.lines().filter_map(line => line.strip_prefix("truth: quake at ")?.cut(',').0)
     result = run_command("{command} valley.csv --tolerance 200ms --deadline 1h", input: made.stdout)
 
-    found = listener.check_output(valley.utf8_lossy(), 4, 0.2, result.stdout)
+    found = listener.check_output(valley.utf8_lossy(), 4, 0.2, made.stdout, result.stdout)
     expect truth.size == 8
       and found.sorted_by(quake => quake.origin).map(quake => quake.location).join(" ")
         == truth.join(" ")

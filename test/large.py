@@ -27,8 +27,20 @@ def run(command, input=None):
     return subprocess.run(arguments, input=input, capture_output=True, text=True, check=True, timeout=240)
 
 
-def standing_quakes(output, min_stations):
+def millis(seconds):
+    return round(float(seconds) * 1000)
+
+
+def standing_quakes(table, sent, output, min_stations, tolerance):
     """Checks the rules after every update, and returns the quakes that stand at the end."""
+    with open(table) as file:
+        columns = next(file).strip().split(",")
+        rows = {row.partition(",")[0]: row for row in file}
+    reports_sent = [json.loads(line) for line in sent.splitlines()]
+    first_read = {}
+    for count, report in enumerate(reports_sent, 1):
+        first_read.setdefault((report["station"], report["time"]), count)
+
     latest, supported = {}, set()
     for line in output.splitlines():
         update = json.loads(line)
@@ -36,11 +48,17 @@ def standing_quakes(output, min_stations):
         assert "reports" in before, f"follows a withdrawal: {line}"
         assert update["update"] > before["update"], f"its number didn't rise: {line}"
         assert update["evidence"] >= before["evidence"], f"its evidence is older: {line}"
+        assert update["evidence"] <= len(reports_sent), f"more evidence than was sent: {line}"
         supported -= set(before["reports"].items())
         if update["status"] != "withdrawn":
             reports = set(update["reports"].items())
             assert len(reports) >= min_stations, f"too few stations: {line}"
             assert not reports & supported, f"a report supports two quakes: {line}"
+            travel_times = dict(zip(columns, rows[update["location"]].split(",")))
+            for station, time in reports:
+                assert first_read.get((station, time), math.inf) <= update["evidence"], f"not yet read: {line}"
+                residual = millis(time) - millis(update["origin"]) - millis(travel_times[station])
+                assert abs(residual) <= millis(tolerance), f"{station} doesn't agree: {line}"
             supported |= reports
         latest[update["quake"]] = update
     return [update for update in latest.values() if update["status"] != "withdrawn"]
@@ -51,7 +69,7 @@ def long_swarm():
     made = run("swarm small.csv --quakes 2000 --chatterers 2")
     truth = re.findall(r"quake at (\w+), origin ([\d.]+)", made.stderr)
     output = run("replay small.csv --min-stations 5 --tolerance 200ms --deadline 1m", made.stdout).stdout
-    quakes = standing_quakes(output, 5)
+    quakes = standing_quakes("small.csv", made.stdout, output, 5, 0.2)
     located = sum(
         any(quake["location"] == location and abs(quake["origin"] - float(origin)) < 0.2 for quake in quakes)
         for location, origin in truth
@@ -66,7 +84,7 @@ def overload():
     made = run("swarm large.csv --quakes 50")
     result = run("watch large.csv --min-stations 12 --tolerance 200ms", made.stdout)
     print(result.stderr, end="")
-    standing_quakes(result.stdout, 12)
+    standing_quakes("large.csv", made.stdout, result.stdout, 12, 0.2)
     assert re.search(r"[1-9]\d* skipped", result.stderr)
 
 
