@@ -17,6 +17,7 @@ SPEC.md is a brief, so these were decided here. The owner may want them otherwis
 4. A slow search never overwrites an estimate that is based on newer evidence.
 5. A chattering station can't crowd out the rest: nobody else loses a report because of it.
 6. Every search ends by its deadline, and a stream of new reports can't keep canceling it.
+7. At most 200 quakes are open to revision, in whatever order the reports come.
 
 ## Other rules
 - Times are rounded to the millisecond. A report's is within 10^12 s of zero, and a travel time is
@@ -39,6 +40,9 @@ SPEC.md is a brief, so these were decided here. The owner may want them otherwis
 - Only a station's latest 100 unexplained reports are remembered.
 - The earliest quake is settled once 100 more have been announced after it. It then stands as last
   published, and its stations' reports up to those times are refused as late.
+- If over 200 quakes are still open, as when the newest come first, the first to be announced is
+  settled. Its reports are then late, and earlier ones aren't. A station remembers 16 stretches of
+  late times, and beyond that the two nearest are joined, which makes the times between them late.
 - Reading pauses while 1,000 updates are waiting for a slow subscriber.
 - At the end of the input, the searches that are left run to their ends. A signal stops the worker
   at once, and nothing is kept from one run to the next.

@@ -1,11 +1,15 @@
 // The quakes that have been announced. Every update comes from here, so this is where rules 1 to 4
 // of NOTES.md are kept, whatever the searches propose and in whatever order they end.
 import ./estimates { Criteria, Estimate, Report, are_disjoint, is_agreed }
-import ./millis { Time }
+import ./millis
+import ./settled { Settled, Stretch }
 import ./travel { Station }
 
 // A quake stays open to revision at least until this many more have been announced.
 pub const open_for = 100
+
+// No more than this many stay open, in whatever order their times come.
+pub const max_open = 200
 
 pub type QuakeId = Int
 
@@ -25,9 +29,8 @@ pub type Catalog {
   // The quakes that may still change. Those that have been settled are forgotten.
   pub readonly quakes: Map<QuakeId, Quake> = Map(),
   pub readonly last_id: QuakeId = 0,
-  // The time of each station's last report that supports a settled quake. It's kept by station, so
-  // that stations with wrong clocks can only make their own reports late.
-  settled_through: Map<Station, Time> = Map(),
+  // It covers every report that supports a settled quake.
+  late: Settled = Settled.new(),
   // Every update that has been returned, in order.
   history: ProofOnly<List<Update>> = proof_only([]),
 }
@@ -72,7 +75,7 @@ pub type Catalog {
     if is_latest(@history, i) and @history[i].estimate is some(estimate) {
       match @quakes.get(@history[i].quake) {
         some(quake) => identical(quake.estimate, estimate)
-        none => is_settled(estimate, @settled_through)
+        none => is_settled(estimate, @late)
           and every _, quake in @quakes { are_disjoint(estimate, quake.estimate) }
       }
     }
@@ -87,8 +90,8 @@ spec fn have_no_common_report(first: Update, second: Update) -> Bool {
   if first.estimate is some(a) and second.estimate is some(b) { are_disjoint(a, b) } else { true }
 }
 
-spec fn is_settled(estimate: Estimate, through: Map<Station, Time>) -> Bool {
-  every station, time in estimate.onsets { through.get(station) is some(last) and time <= last }
+spec fn is_settled(estimate: Estimate, late: Settled) -> Bool {
+  every station, time in estimate.onsets { late.covers(Report { station, time }) }
 }
 
 spec fn may_follow(earlier: Update, later: Update) -> Bool {
@@ -141,10 +144,8 @@ pub fn Catalog.adopt(
   updates
 }
 
-// A report this old can't be used, since it might support a quake that has been forgotten.
-pub fn Catalog.is_late(self, report: Report) -> Bool {
-  @settled_through.get(report.station) is some(last) and report.time <= last
-}
+// A late report can't be used, since it might support a quake that has been forgotten.
+pub fn Catalog.is_late(self, report: Report) -> Bool { @late.covers(report) }
 
 fn Catalog.has_late(self, estimate: Estimate) -> Bool {
   estimate.onsets.any((station, time) => @is_late(Report { station, time }))
@@ -178,27 +179,41 @@ pub fn Catalog.strike(edit self, id: QuakeId, station: Station, evidence: Eviden
   @shrink(id, remainder, evidence)
 }
 
-// Forgets old quakes, which stand as they were last published. The earliest goes first, so that
-// stations whose clocks once put a quake far in the future are still heard when they're put right.
+// Forgets old quakes, which stand as they were last published.
 pub fn Catalog.settle_old_quakes(edit self) {
   claim identical(@history, old @history)
+  claim @quakes.size <= max_open
 
+  // The earliest goes first, so that stations whose clocks once put a quake far in the future are
+  // still heard when they're put right.
   while @quakes.keys().min_by(id => @quakes[id].estimate.origin) is some(id) {
     invariant identical(@history, old @history)
 
-    if @last_id - id < open_for { return }
-    advance(edit @settled_through, @quakes[id].estimate)
-    @quakes.swap_remove(id)
+    if @last_id - id < open_for { break }
+    @settle(id, closes_past: true)
+  }
+
+  // If the earliest is always a new one, as when time runs backward, then the others pile up behind
+  // it. Reports from before those are still coming, so they mustn't become late.
+  while @quakes.size > max_open {
+    invariant identical(@history, old @history)
+
+    @settle(@quakes.keys().min() else panic("some are open"), closes_past: false)
   }
 }
 
-fn advance(edit through: Map<Station, Time>, settled: Estimate) {
-  claim is_settled(settled, through)
-  claim every station, before in old through { through.get(station) is some(now) and now >= before }
+// Makes a quake's reports late, and with `closes_past` its stations' earlier ones too.
+fn Catalog.settle(edit self, id: QuakeId, closes_past: Bool) {
+  proved require @quakes.has(id)
 
-  for station, time in settled.onsets {
-    through[station] = max(time, through.get(station) else time)
+  for station, time in @quakes[id].estimate.onsets {
+    @late.add(station, Stretch {
+      from: if closes_past { -millis.max_time } else { time },
+      to: time,
+    })
   }
+
+  @quakes.swap_remove(id)
 }
 
 // Leaves a quake with just some of its reports, or withdraws it if they're too few.

@@ -1,3 +1,4 @@
+import ./millis { Time }
 import ./samples { east, exact, middle, row_criteria, west }
 
 // Returns a catalog with one quake, at A, B, C and D, based on four reports.
@@ -84,4 +85,29 @@ test "stations that keep agreeing on wrong times don't make other stations late"
   var catalog = Catalog.new(row_criteria())
   catalog.announce_many(150, 999_000_000_000_000)
   expect catalog.adopt(exact(east, 0, [3, 4, 5]), 9, none) succeeds
+}
+
+test "open quakes stay few when the newest come first, and the earlier ones are still heard" {
+  var catalog = Catalog.new(row_criteria())
+  for n in reverse 0..500 {
+    catalog.announce_many(1, 60_000 * n)
+    expect catalog.quakes.size == min(500 - n, 200)
+  }
+
+  expect catalog.quakes.keys().min() == 301
+  for n in 200..500 {
+    expect catalog.adopt(exact(west, 60_000 * n, [0, 1, 2]), 9, none) fails :too_late
+  }
+}
+
+test "open quakes stay few while some stations' clocks are far ahead of the others'" {
+  var catalog = Catalog.new(row_criteria())
+  for n in 0..500 {
+    _ = catalog.adopt(exact(east, 60_000 * n, [3, 4, 5]), 9, none)
+    catalog.announce_many(1, 999_000_000_000_000 + 60_000 * n)
+    expect catalog.quakes.size <= 200
+  }
+
+  // They're heard again once their clocks are put right.
+  expect catalog.adopt(exact(west, 60_000 * 500, [0, 1, 2]), 9, none) succeeds
 }

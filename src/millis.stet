@@ -2,7 +2,7 @@
 // so that a report at the very edge of the tolerance is judged exactly.
 
 // About 30,000 years either side of zero. A float still tells milliseconds apart that far out.
-const max_time = 1_000_000_000_000_000
+pub const max_time = 1_000_000_000_000_000
 pub const max_span = 24 * 60 * 60 * 1000
 
 // A moment on the stations' common clock, whose zero may be anywhere.

@@ -5,6 +5,7 @@ import math
 import os
 import random
 import re
+import resource
 import subprocess
 
 PROGRAM = os.environ["PROGRAM"]
@@ -64,18 +65,30 @@ def standing_quakes(table, sent, output, min_stations, tolerance):
     return [update for update in latest.values() if update["status"] != "withdrawn"]
 
 
-def long_swarm():
-    write_table("small.csv", station_count=16, side=8)
-    made = run("swarm small.csv --quakes 2000 --chatterers 2")
-    truth = re.findall(r"quake at (\w+), origin ([\d.]+)", made.stderr)
-    output = run("replay small.csv --min-stations 5 --tolerance 200ms --deadline 1m", made.stdout).stdout
-    quakes = standing_quakes("small.csv", made.stdout, output, 5, 0.2)
+def replay(sent, truth):
+    """Checks that a recording's quakes are located, and returns the processor time that it took."""
+    before = resource.getrusage(resource.RUSAGE_CHILDREN).ru_utime
+    output = run("replay small.csv --min-stations 5 --tolerance 200ms --deadline 1m", sent).stdout
+    spent = resource.getrusage(resource.RUSAGE_CHILDREN).ru_utime - before
+    quakes = standing_quakes("small.csv", sent, output, 5, 0.2)
     located = sum(
         any(quake["location"] == location and abs(quake["origin"] - float(origin)) < 0.2 for quake in quakes)
         for location, origin in truth
     )
-    print(f"located {located} of {len(truth)} quakes, and {len(quakes)} stand")
+    print(f"located {located} of {len(truth)} quakes in {spent:.1f} s, and {len(quakes)} stand")
     assert len(truth) == 2000 and located >= 1980 and len(quakes) <= 2020
+    return spent
+
+
+def long_swarm():
+    write_table("small.csv", station_count=16, side=8)
+    made = run("swarm small.csv --quakes 2000 --chatterers 2")
+    truth = re.findall(r"quake at (\w+), origin ([\d.]+)", made.stderr)
+    in_order = replay(made.stdout, truth)
+
+    # Quakes that were never settled would make every report slower than the last.
+    newest_first = replay("".join(reversed(made.stdout.splitlines(keepends=True))), truth)
+    assert newest_first < 2.5 * in_order
 
 
 def overload():

@@ -1,0 +1,46 @@
+// The times at which each station's reports are late, because they might support a quake that has
+// been settled and forgotten. They're kept by station, so that stations with wrong clocks can only
+// make their own reports late.
+import ./estimates { Report }
+import ./millis { Time }
+import ./travel { Station }
+
+// Beyond this many, a station's two nearest stretches are joined. The widest gaps last, such as the
+// one between the present and where a wrong clock once put a quake.
+const max_stretches = 16
+
+// Both of its ends are included.
+pub data Stretch { from: Time, to: Time }
+
+// Each station's stretches are in order of their starts.
+pub type Settled { stretches: Map<Station, List<Stretch>> = Map() }
+  claim every _, own in @stretches { own.size <= max_stretches }
+
+pub fn Settled.new() -> Settled { Settled {} }
+
+pub fn Settled.covers(self, report: Report) -> Bool {
+  @stretches.get(report.station) is some(own) and is_within(own, report.time)
+}
+
+fn is_within(stretches: [Stretch], time: Time) -> Bool {
+  stretches.any(stretch => stretch.from <= time <= stretch.to)
+}
+
+pub fn Settled.add(edit self, station: Station, added: Stretch) {
+  edit own = @stretches.get_or_insert(station, [])
+  own.retain(stretch => stretch.from < added.from or stretch.to > added.to)
+  own.insert(own.count(stretch => stretch.from < added.from), added)
+  if own.size > max_stretches { join_nearest(edit own) }
+}
+
+fn join_nearest(edit stretches: List<Stretch>) {
+  require stretches.size >= 2
+
+  gaps = List.filled_by(stretches.size - 1, at => stretches[at + 1].from - stretches[at].to)
+  at = gaps.find_min_by(gap => gap) else panic("two stretches have a gap")
+  next = stretches.remove(at + 1)
+  stretches[at] = Stretch {
+    from: min(stretches[at].from, next.from),
+    to: max(stretches[at].to, next.to),
+  }
+}
