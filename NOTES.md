@@ -38,8 +38,9 @@ SPEC.md is a brief, so these were decided here. The owner may want them otherwis
 - When a station chatters, its reports from during the chatter are struck from their quakes, which
   may withdraw one. Those from before the chatter began stay.
 - Only a station's latest 100 unexplained reports are remembered.
-- The earliest quake is settled once 100 more have been announced after it. It then stands as last
-  published, and its stations' reports up to those times are refused as late.
+- The earliest quake is settled once 100 that were announced after it are open, so withdrawn ones
+  don't count. It then stands as last published, and its stations' reports up to those times are
+  refused as late.
 - If over 200 quakes are still open, as when the newest come first, the first to be announced is
   settled. Its reports are then late, and earlier ones aren't. A station remembers 16 stretches of
   late times, and beyond that the two nearest are joined, which makes the times between them late.

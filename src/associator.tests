@@ -183,6 +183,30 @@ test "a settled quake isn't announced again when its reports are sent again" {
   expect associator.outline() == [] and associator.totals.late == 3
 }
 
+// Has C send just enough around this time to be taken for chatter.
+fn Associator.chatter_at(edit self, time: Time) {
+  @play(from_c([time - 1000, time, time + 500, time + 1000, time + 1500]))
+}
+
+test "quakes that chatter announces and withdraws don't settle a real one" {
+  var associator = on_the_row()
+  real = exact(east, 100_000, [0, 1, 3, 4, 5])
+  waiting = exact(west, 0, [0, 1, 3])
+  associator.play(waiting.reports()[..2] + real.reports()[..4])
+  for n in 0..120 {
+    strays = exact(west, 1_000_000 + 60_000 * n, [0, 1]).reports()
+    associator.play(strays)
+    associator.chatter_at(strays[0].time + 4000)
+
+    // A and B would otherwise run out of room for their reports that are waiting.
+    for stray in strays { associator.senders.remove(stray) }
+  }
+
+  expect associator.outline().count(line => line.ends_with("withdrawn")) == 120
+  associator.play(waiting.reports()[2..] + real.reports()[4..])
+  expect associator.outline() == ["122.1 west ABD", "1.3 east ABDEF"]
+}
+
 // Returns the reports of quakes that overlap a great deal, with some noise, roughly in order.
 fn tangle(edit rng: random.Rng) -> List<Report> {
   var reports = List<Report>()

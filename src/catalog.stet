@@ -5,7 +5,8 @@ import ./millis
 import ./settled { Settled, Stretch }
 import ./travel { Station }
 
-// A quake stays open to revision at least until this many more have been announced.
+// A quake stays open to revision at least until this many newer ones stand. Those that have been
+// withdrawn don't count, or a station could have real quakes settled by chattering now and then.
 pub const open_for = 100
 
 // No more than this many stay open, in whatever order their times come.
@@ -189,7 +190,7 @@ pub fn Catalog.settle_old_quakes(edit self) {
   while @quakes.keys().min_by(id => @quakes[id].estimate.origin) is some(id) {
     invariant identical(@history, old @history)
 
-    if @last_id - id < open_for { break }
+    if @quakes.count((other, _) => other > id) < open_for { break }
     @settle(id, closes_past: true)
   }
 
