@@ -37,7 +37,8 @@ SPEC.md is a brief, so these were decided here. The owner may want them otherwis
   still waiting for a search are excused, up to three times the limit, so a backlog isn't chatter.
 - When a station chatters, its reports from during the chatter are struck from their quakes, which
   may withdraw one. Those from before the chatter began stay.
-- Only a station's latest 100 unexplained reports are remembered.
+- Once a station has 100 unexplained reports, each new one that it sends replaces its oldest. One
+  that a quake lets go replaces none, and counts as the newest.
 - The earliest quake is settled once 100 that were announced after it are open, so withdrawn ones
   don't count. It then stands as last published, and its stations' reports up to those times are
   refused as late.

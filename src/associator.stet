@@ -68,7 +68,10 @@ pub fn Associator.hear(edit self, report: Report, now: Duration) -> Verdict {
 
   @totals.accepted += 1
   @totals.outdated += @searches.cancel_outdated(@known.criteria, report, now)
-  @add_job(report, now)
+  @searches.add(report, now)
+
+  // The station may have had to forget a report to make room for this one.
+  @totals.skipped += @drop_needless_jobs(report)
   :accepted
 }
 
@@ -85,13 +88,6 @@ fn Associator.strike_chatter(edit self, station: Station, chatter: Chatter, now:
     update = @known.strike(id, station, @evidence)
     @publish([update], others, now)
   }
-}
-
-fn Associator.add_job(edit self, seed: Report, now: Duration) {
-  @searches.add(seed, now)
-
-  // The station may have had to forget a report to make room for this one.
-  @totals.skipped += @drop_needless_jobs(seed)
 }
 
 // Drops the jobs of this report's station whose seeds are no longer loose, and returns how many.
@@ -170,7 +166,7 @@ fn Associator.publish(edit self, updates: [Update], at_stake: [Report], now: Dur
   for report in at_stake {
     if updates.any(update => update.estimate is some(kept) and kept.has(report)) { continue }
     @senders.put_back(report)
-    @add_job(report, now)
+    @searches.add(report, now)
   }
 }
 

@@ -207,6 +207,32 @@ test "quakes that chatter announces and withdraws don't settle a real one" {
   expect associator.outline() == ["122.1 west ABD", "1.3 east ABDEF"]
 }
 
+// Returns reports from long ago that agree with nothing, as many as a station remembers.
+fn strays_of(station: Station) -> List<Report> {
+  List.filled_by(100, n => Report { station, time: -60_000 * (1000 - 6 * n - station) })
+}
+
+test "striking chatter costs other stations nothing, even if their memories are full" {
+  var associator = on_the_row()
+
+  // C's chatter makes as many quakes as can be open, each with one report from A and one from B.
+  var misled = List<Report>()
+  for n in reverse 0..200 {
+    reports = exact(west, 20 * n, [0, 1, 2])
+    _ = associator.known.adopt(reports, 0, none)
+    misled.extend(reports.reports()[..2])
+  }
+
+  associator.play(strays_of(0) + strays_of(1))
+  for report in from_c([3000] + List.filled_by(12, n => Time(9000 + n))) {
+    _ = associator.hear(report, 0s)
+  }
+
+  expect associator.known.quakes.is_empty()
+  expect Set.of(associator.senders.loose_reports()) == Set.of(misled + strays_of(0) + strays_of(1))
+  expect Set.of(associator.searches.jobs.map(job => job.seed)) == Set.of(misled)
+}
+
 // Returns the reports of quakes that overlap a great deal, with some noise, roughly in order.
 fn tangle(edit rng: random.Rng) -> List<Report> {
   var reports = List<Report>()
@@ -220,40 +246,72 @@ fn tangle(edit rng: random.Rng) -> List<Report> {
     reports.push(Report { station: rng.below(6), time: 2000 * rng.below(20) })
   }
 
+  // A burst of chatter, some of which fits those quakes.
+  chatterer = rng.below(6)
+  start = 2000 * rng.below(15)
+  for n in 0..rng.below(16) {
+    reports.push(Report { station: chatterer, time: start + 500 * n })
+  }
+
   reports
     .map(report => (report.time + rng.below(3000), report))
     .sorted_by(pair => pair.0)
     .map(pair => pair.1)
 }
 
-test "the rules hold in whatever order reports come and searches end" (seed: u32) {
+// Returns the reports that are loose or support a quake, having checked that none is in two places
+// and that only loose ones are waiting for a search.
+fn Associator.checked_reports(self) -> Set<Report> {
+  loose = @senders.loose_reports()
+  held = @known.quakes.values().flat_map(quake => quake.estimate.reports())
+  kept = Set.of(loose + held)
+  expect kept.size == loose.size + held.size
+  expect @searches.jobs.all(job => loose.has(job.seed))
+  kept
+}
+
+// Hears a report, and brings up to date the set of those that the associator has to keep. Only a
+// station's own report can take one out of it.
+fn Associator.hear_owing(edit self, report: Report, now: Duration, edit owed: Set<Report>) {
+  verdict = @hear(report, now)
+  if verdict is :accepted { expect owed.add(report) }
+
+  // It may push out its station's oldest, and chatter takes along those within the window.
+  var lost = owed.difference(@checked_reports()).keys()
+  expect lost.all(each => each.station == report.station)
+  for each in lost { owed.swap_remove(each) }
+  if verdict is :began_chatter | :more_chatter {
+    lost.retain(each => (each.time - report.time).abs() >= 10_000)
+  }
+
+  expect lost.size <= 1 and lost.all(each => strays_of(report.station).has(each))
+}
+
+test "the rules hold in whatever order reports come and searches end" (seed: u32, is_full: Bool) {
   var rng = random.new(seed), associator = on_the_row(), now = 0s
-  var coming = tangle(edit rng).reversed(), running = List<Assignment>()
-  sent = Set.of(coming)
-  input = coming.reversed().map(report => messages.format_report(row_criteria().times, report))
+
+  // After a long run, stations remember as many reports as they can.
+  strays = if is_full { [0, 2, 4].flat_map(station => strays_of(Station(station))) } else { [] }
+  associator.play(strays)
+
+  var coming = tangle(edit rng).reversed(), running = List<Assignment>(), owed = Set.of(strays)
+  sent = strays + coming.reversed()
   while not coming.is_empty() or not associator.searches.jobs.is_empty() {
     now += 1ms * rng.below(100)
     match rng.below(3) {
-      0 => if coming.pop() is some(report) { _ = associator.hear(report, now) }
+      0 => if coming.pop() is some(report) { associator.hear_owing(report, now, edit owed) }
       1 => if associator.start_search(now) is some(assignment) { running.push(assignment) }
       else => if not running.is_empty() {
         associator.complete(running.remove(rng.below(running.size)), now)
       }
     }
 
-    // Each report is in one place at most, and only loose ones are waiting for a search.
-    loose = associator.senders.loose_reports()
-    held = associator.known.quakes.values().flat_map(quake => quake.estimate.reports())
-    expect Set.of(loose + held).size == loose.size + held.size
-      and sent.has_all(Set.of(loose + held))
-    expect associator.searches.jobs.all(job => loose.has(job.seed))
-    if coming.is_empty() and associator.totals.chatter == 0 {
-      expect loose.size + held.size == sent.size
-    }
+    expect associator.checked_reports() == owed
   }
 
-  output =
-    associator.take_updates().map(update => messages.format_update(row_criteria().times, update))
+  times = row_criteria().times
+  input = sent.map(report => messages.format_report(times, report))
+  output = associator.take_updates().map(update => messages.format_update(times, update))
   standing = listener.check_output(row_table, 3, 0.1, input.join(""), output.join(""))
   expect standing.size == associator.known.quakes.size
 }

@@ -2,12 +2,17 @@
 //
 // Only those unexplained reports count toward the limit, since in a swarm an honest station reports
 // often too. Ignored ones count as well, so a station stays ignored for as long as it chatters.
+import ./catalog { max_open }
 import ./estimates { Report }
 import ./millis { Span, Time }
 
-// A station's older unexplained reports are forgotten. There's no expiry by time, since a station
-// whose clock was wrong could then make everyone's reports expire.
+// Once a station has this many unexplained reports, each new one replaces its oldest. There's no
+// expiry by time, since a station whose clock was wrong could then make everyone's reports expire.
 pub const max_remembered = 100
+
+// A report that a quake lets go replaces none, since another station's chatter may be the cause. So
+// there's also room for one from each open quake.
+const capacity = max_remembered + max_open
 
 // Reports that are still waiting for a search may yet be explained, as when a link comes back up
 // and delivers a backlog. So some of them are excused, up to this many times the limit.
@@ -21,7 +26,7 @@ data Entry { time: Time, is_loose: Bool }
 
 // `entries` has a list for each station, in the order that they came.
 pub type Stations { limit: ChatterLimit, entries: List<List<Entry>> }
-  claim every own in @entries { own.size <= max_remembered }
+  claim every own in @entries { own.size <= capacity }
 
 // The times that a station's chatter covers, and whether it has only now been noticed.
 pub data Chatter { from: Time, to: Time, is_new: Bool }
@@ -40,6 +45,7 @@ pub fn Stations.hear(edit self, report: Report, unsearched: Size = 0) -> Chatter
       entry => (entry.time - report.time).abs() < @limit.window
     ) < @limit.max_reports + min(unsearched, 3 * @limit.max_reports))
   claim if result is none { @is_loose(report) }
+  claim @entries[report.station].size <= max(max_remembered, old @entries[report.station].size)
 
   // Rule 5: nothing that it sends touches another station's reports.
   claim every station in 0..@entries.size {
@@ -54,7 +60,7 @@ pub fn Stations.hear(edit self, report: Report, unsearched: Size = 0) -> Chatter
     chatter = ignore_near(edit own, report, window)
   }
 
-  if own.size == max_remembered { own.remove(0) }
+  if own.size >= max_remembered { own.remove(0) }
   own.push(Entry { time: report.time, is_loose: chatter is none })
   chatter
 }
@@ -83,9 +89,9 @@ pub fn Stations.remove(edit self, report: Report) {
 
 // Takes back a report that a quake has let go.
 pub fn Stations.put_back(edit self, report: Report) {
-  edit own = @entries[report.station]
-  if own.size == max_remembered { own.remove(0) }
-  own.push(Entry { time: report.time, is_loose: true })
+  require @entries[report.station].size < capacity
+
+  @entries[report.station].push(Entry { time: report.time, is_loose: true })
 }
 
 pub fn Stations.remembers(self, report: Report) -> Bool {

@@ -54,3 +54,13 @@ test "only a station's latest reports are remembered" {
   times = List.filled_by(150, n => Time(60_000 * n))
   expect loose_after(times) == times[50..]
 }
+
+test "a report that's put back pushes out none, and a new one pushes out just one" {
+  var stations = two_stations()
+  times = List.filled_by(103, n => Time(60_000 * n))
+  for time in times[..100] { _ = stations.hear(at(time)) }
+  for time in times[100..102] { stations.put_back(at(time)) }
+  expect stations.loose_reports().map(report => report.time) == times[..102]
+  _ = stations.hear(at(times[102]))
+  expect stations.loose_reports().map(report => report.time) == times[1..]
+}
