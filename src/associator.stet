@@ -95,16 +95,13 @@ fn Associator.drop_needless_jobs(edit self, report: Report) -> Int {
   @searches.drop_where(seed => seed.station == report.station and not @senders.is_loose(seed))
 }
 
+// Starts one job, even if it isn't worth searching. Passing over those here could take seconds when
+// there's a backlog, and no running search could be stopped meanwhile.
 pub fn Associator.start_search(edit self, now: Duration) -> Assignment? {
   @totals.skipped += @searches.drop_overdue(now)
-  while @searches.start_next() is some(job) {
-    id = job.search else panic("a job that has started has a search")
-    snapshot = @snapshot(job.seed)
-    if snapshot.is_worth_searching() { return Assignment { id, deadline: job.deadline, snapshot } }
-    _ = @searches.finish(id)
-  }
-
-  none
+  job = try @searches.start_next()
+  id = job.search else panic("a job that has started has a search")
+  Assignment { id, deadline: job.deadline, snapshot: @snapshot(job.seed) }
 }
 
 fn Associator.snapshot(self, seed: Report) -> Snapshot {

@@ -15,8 +15,10 @@ fn on_the_row() -> Associator {
 
 fn Associator.complete(edit self, assignment: Assignment, now: Duration = 0s) {
   var best: search.Finding? = none
-  for pass in 0..search.pass_count(assignment.snapshot) {
-    best = search.better(best, search.run_pass(assignment.snapshot, pass))
+  if assignment.snapshot.is_worth_searching() {
+    for pass in 0..search.pass_count(assignment.snapshot) {
+      best = search.better(best, search.run_pass(assignment.snapshot, pass))
+    }
   }
 
   @finish_search(assignment, Outcome { estimate: best?.estimate, is_complete: true }, now)

@@ -140,9 +140,16 @@ fn read_reports(times: Table, pace: Pace, edit input: io.Reader) -> Int {
 
 fn keep_searching(drag: Duration) {
   while jobs_changed.wait_for_item(() => Desk.start_search()) is :ok(assignment) {
-    outcome =
+    outcome = if assignment.snapshot.is_worth_searching() {
       tasks.cancel_when(() => run_passes(assignment, drag), () => wait_until_over(assignment))
+    } else {
+      Outcome { estimate: none, is_complete: true }
+    }
+
     Desk.finish_search(assignment, outcome)
+
+    // Even with a backlog, the other searchers get the turns that they need to stop on time.
+    if not tasks.yield_now() { return }
   }
 }
 
