@@ -164,6 +164,35 @@ test "a slow search doesn't overwrite a newer estimate, and tries again instead"
   expect associator.start(700ms).snapshot.evidence == 5
 }
 
+// Returns an associator with a slow search, due at 1 s, whose result has been overtaken.
+fn with_overtaken_search() -> (Associator, Assignment) {
+  var associator = on_the_row()
+  associator.play(exact(middle, 4000, [2, 3, 4]).reports())
+  _ = associator.hear(Report { station: 0, time: 0 }, 0s)
+  slow = associator.start(0s)
+  associator.play([Report { station: 5, time: 10_090 }], 600ms)
+  _ = associator.outline()
+  (associator, slow)
+}
+
+test "a retry keeps its deadline, and publishes with the newer evidence" {
+  (start, slow) = with_overtaken_search()
+  var associator = start
+  associator.complete(slow, 700ms)
+  retry = associator.start(999ms)
+  expect retry.deadline == 1s
+  associator.complete(retry, 1s)
+  expect associator.outbox.map(update => update.evidence) == [5]
+  expect associator.outline() == ["1.3 west ACDE"]
+}
+
+test "a search that's overtaken at its deadline isn't tried again" {
+  (start, slow) = with_overtaken_search()
+  var associator = start
+  associator.complete(slow, 1s)
+  expect associator.start_search(1s) is none and associator.is_idle()
+}
+
 test "a search that doesn't start by its deadline is skipped, but its report still counts" {
   var associator = on_the_row()
   reports = exact(west, 0, [0, 1, 2, 3]).reports()
@@ -272,48 +301,97 @@ fn Associator.checked_reports(self) -> Set<Report> {
   kept
 }
 
-// Hears a report, and brings up to date the set of those that the associator has to keep. Only a
-// station's own report can take one out of it.
-fn Associator.hear_owing(edit self, report: Report, now: Duration, edit owed: Set<Report>) {
-  verdict = @hear(report, now)
-  if verdict is :accepted { expect owed.add(report) }
+// What a search for a loose report is due, going by when the report became loose.
+data Due { deadline: Duration, was_canceled: Bool = false }
 
-  // It may push out its station's oldest, and chatter takes along those within the window.
-  var lost = owed.difference(@checked_reports()).keys()
+// Drives an associator, and keeps its own account of what rules 4 to 6 allow.
+type Audit {
+  associator: Associator,
+  now: Duration = 0s,
+  sent: List<Report>,
+  // The reports that the associator has to keep.
+  owed: Set<Report>,
+  due: Map<Report, Due> = Map(),
+  running: List<Assignment> = [],
+}
+
+fn Audit.hear(edit self, report: Report) {
+  wanted = @running.filter(each => @associator.is_wanted(each.id))
+  published = @associator.outbox.size
+  verdict = @associator.hear(report, @now)
+  @sent.push(report)
+  if verdict is :accepted { expect @owed.add(report) }
+  expect @associator.outbox[published..].all(update => update.evidence == @sent.size)
+
+  // It may push out its own station's oldest, and chatter takes along those within the window.
+  var lost = @owed.difference(@associator.checked_reports()).keys()
   expect lost.all(each => each.station == report.station)
-  for each in lost { owed.swap_remove(each) }
+  for each in lost { @owed.swap_remove(each) }
   if verdict is :began_chatter | :more_chatter {
     lost.retain(each => (each.time - report.time).abs() >= 10_000)
   }
 
   expect lost.size <= 1 and lost.all(each => strays_of(report.station).has(each))
+
+  for assignment in wanted {
+    seed = assignment.snapshot.seed
+    if @associator.is_wanted(assignment.id) or not @owed.has(seed) { continue }
+    expect verdict is :accepted and not @due[seed].was_canceled
+    expect @associator.searches.jobs.any(job => job.seed == seed)
+    @due[seed].was_canceled = true
+  }
+}
+
+fn Audit.start(edit self) {
+  assignment = @associator.start_search(@now) else return
+  expect assignment.snapshot.evidence == @sent.size
+  expect assignment.deadline > @now
+  expect assignment.deadline == @due[assignment.snapshot.seed].deadline
+  @running.push(assignment)
+}
+
+fn Audit.finish(edit self, at: Int) {
+  assignment = @running.remove(at)
+  published = @associator.outbox.size
+  @associator.complete(assignment, @now)
+  expect @associator.outbox[published..].all(
+    update => update.evidence == assignment.snapshot.evidence
+  )
+}
+
+// Checks that no report has been lost, and that each one that has just become loose gets a search.
+fn Audit.end_step(edit self, loose_before: Set<Report>) {
+  expect @associator.checked_reports() == @owed
+  for report in Set.of(@associator.senders.loose_reports()).difference(loose_before) {
+    expect @associator.searches.jobs.count(job => job.seed == report) == 1
+    @due[report] = Due { deadline: @now + 1s }
+  }
 }
 
 test "the rules hold in whatever order reports come and searches end" (seed: u32, is_full: Bool) {
-  var rng = random.new(seed), associator = on_the_row(), now = 0s
+  var rng = random.new(seed), associator = on_the_row()
 
   // After a long run, stations remember as many reports as they can.
   strays = if is_full { [0, 2, 4].flat_map(station => strays_of(Station(station))) } else { [] }
   associator.play(strays)
 
-  var coming = tangle(edit rng).reversed(), running = List<Assignment>(), owed = Set.of(strays)
-  sent = strays + coming.reversed()
-  while not coming.is_empty() or not associator.searches.jobs.is_empty() {
-    now += 1ms * rng.below(100)
+  var audit = Audit { associator, sent: strays, owed: Set.of(strays) }
+  var coming = tangle(edit rng).reversed()
+  while not coming.is_empty() or not audit.associator.searches.jobs.is_empty() {
+    audit.now += 1ms * rng.below(100)
+    loose = Set.of(audit.associator.senders.loose_reports())
     match rng.below(3) {
-      0 => if coming.pop() is some(report) { associator.hear_owing(report, now, edit owed) }
-      1 => if associator.start_search(now) is some(assignment) { running.push(assignment) }
-      else => if not running.is_empty() {
-        associator.complete(running.remove(rng.below(running.size)), now)
-      }
+      0 => if coming.pop() is some(report) { audit.hear(report) }
+      1 => audit.start()
+      else => if not audit.running.is_empty() { audit.finish(rng.below(audit.running.size)) }
     }
 
-    expect associator.checked_reports() == owed
+    audit.end_step(loose)
   }
 
   times = row_criteria().times
-  input = sent.map(report => messages.format_report(times, report))
-  output = associator.take_updates().map(update => messages.format_update(times, update))
+  input = audit.sent.map(report => messages.format_report(times, report))
+  output = audit.associator.take_updates().map(update => messages.format_update(times, update))
   standing = listener.check_output(row_table, 3, 0.1, input.join(""), output.join(""))
-  expect standing.size == associator.known.quakes.size
+  expect standing.size == audit.associator.known.quakes.size
 }

@@ -97,6 +97,20 @@ test "a newer report cancels a slow search, so the first estimate has that repor
   })
 }
 
+// The window is too short to catch the stream as chatter, and each of its reports is near enough to
+// cancel the search.
+test "a stream of new reports cancels a search just once" with scenarios {
+  with_tool(() => {
+    process = start_command("{watch_row} --drag 400ms --searches 1 --chatter-window 1ms")
+    send(process, "A 0, B 2", 1s)
+    send(process, "C 4", 100ms)
+    stream = List.filled_by(5, n => "C 5.{n}")
+    for report in stream { send(process, report, 90ms) }
+    expect standing("A 0, B 2, C 4, {stream.join(",")}", process.stdout()) == ["west 0.000 ABC"]
+    expect evidence_counts(process.stdout()) == [4]
+  })
+}
+
 fn evidence_counts(output: Str) -> List<Int> {
   output.lines().map(line => json.decode<listener.Heard>(line).evidence)
 }

@@ -56,6 +56,14 @@ test "dropping a job cancels its search" {
   expect not schedule.is_running(search) and schedule.start_all() == [0]
 }
 
+test "a retry isn't canceled, however much time it has left" {
+  var schedule = with_jobs([0])
+  first = schedule.start()
+  schedule.retry(schedule.finish(first) else panic("it was running"))
+  second = schedule.start()
+  expect schedule.cancel_outdated(row_criteria(), from(1), 0s) == 0 and schedule.is_running(second)
+}
+
 test "a retry gets no more time" {
   var schedule = with_jobs([0])
   search = schedule.start()
