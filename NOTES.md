@@ -30,7 +30,8 @@ SPEC.md is a brief, so these were decided here. The owner may want them otherwis
 - A report that a quake lets go gets a new search, with a new deadline.
 - A newer report cancels a search only if the two could share a quake, only once, and only in the
   first half of the search's time. The search then starts again with the same deadline.
-- A search whose result has been overtaken tries again, if its deadline allows.
+- A search whose result has been overtaken tries again, if its deadline allows. That includes one
+  that uses a report which a newer update has let go.
 - Waiting searches go in this order: stations with the fewest searches, then restarts, then the
   newest. A report whose search was skipped still counts in other searches.
 - Chatter is judged by the reports' own times, and ignored reports count toward it. Reports that are

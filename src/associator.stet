@@ -12,7 +12,12 @@ pub data Settings { criteria: Criteria, chatter_limit: ChatterLimit, time_limit:
 // What became of a report.
 pub type Verdict = accepted | late | repeated | began_chatter | more_chatter
 
-pub data Assignment { id: SearchId, deadline: Duration, snapshot: Snapshot }
+// Only this module can make or change one, so its snapshot's evidence can be trusted.
+pub type Assignment {
+  pub readonly id: SearchId,
+  pub readonly deadline: Duration,
+  pub readonly snapshot: Snapshot,
+}
 
 // The best that a search found, and whether it had tried every location.
 pub data Outcome { estimate: Estimate?, is_complete: Bool }
@@ -53,13 +58,13 @@ pub fn Associator.hear(edit self, report: Report, now: Duration) -> Verdict {
     return :late
   }
 
-  if @senders.remembers(report) or @known.quakes.any((_, quake) => quake.estimate.has(report)) {
+  if @senders.remembers(report) or @known.holds(report) {
     @totals.repeated += 1
     return :repeated
   }
 
   unsearched = @searches.jobs.count(job => job.seed.station == report.station)
-  if @senders.hear(report, unsearched) is some(chatter) {
+  if @senders.hear(report, @evidence, unsearched) is some(chatter) {
     @totals.chatter += 1
     _ = @drop_needless_jobs(report)
     @strike_chatter(report.station, chatter, now)
@@ -86,7 +91,7 @@ fn Associator.strike_chatter(edit self, station: Station, chatter: Chatter, now:
   for id in misled {
     others = @known.quakes[id].estimate.reports().filter(report => report.station != station)
     update = @known.strike(id, station, @evidence)
-    @publish([update], others, now)
+    @publish([update], if update.estimate is none { others } else { [] }, @evidence, now)
   }
 }
 
@@ -137,9 +142,12 @@ fn Associator.adopt(
   appraisal = @snapshot(seed).appraise(estimate) else return false
   if appraisal.gain <= 0 { return false }
 
-  var at_stake = List<Report>()
-  for _, quake in @known.quakes {
-    if quake.estimate.shares_report(estimate) { at_stake.append(quake.estimate.reports()) }
+  // The catalog keeps a search from the reports that newer quakes hold, and this keeps it from the
+  // loose ones that have been read or let go since it began.
+  at_stake = @known.reports_at_stake(estimate, appraisal.revises)
+  reports = estimate.reports()
+  if not reports.all(report => at_stake.has(report) or @senders.had_by(report, evidence)) {
+    return false
   }
 
   updates = @known.adopt(estimate, evidence, appraisal.revises) catch refusal {
@@ -150,19 +158,25 @@ fn Associator.adopt(
     }
   }
 
-  for report in estimate.reports() { @senders.remove(report) }
+  for report in reports { @senders.remove(report) }
   _ = @searches.drop_where(report => estimate.has(report))
-  @publish(updates, at_stake, now)
+  let_go = at_stake.filter(report => not estimate.has(report) and not @known.holds(report))
   @known.settle_old_quakes()
+  @publish(updates, let_go, evidence, now)
   true
 }
 
 // Queues updates for output, and looks for a new home for each report that they've let go.
-fn Associator.publish(edit self, updates: [Update], at_stake: [Report], now: Duration) {
+fn Associator.publish(
+  edit self,
+  updates: [Update],
+  let_go: [Report],
+  evidence: Evidence,
+  now: Duration,
+) {
   @outbox.extend(updates)
-  for report in at_stake {
-    if updates.any(update => update.estimate is some(kept) and kept.has(report)) { continue }
-    @senders.put_back(report)
+  for report in let_go {
+    @senders.put_back(report, evidence)
     @searches.add(report, now)
   }
 }

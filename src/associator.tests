@@ -193,6 +193,38 @@ test "a search that's overtaken at its deadline isn't tried again" {
   expect associator.start_search(1s) is none and associator.is_idle()
 }
 
+fn found(estimate: Estimate) -> Outcome { Outcome { estimate, is_complete: true } }
+
+test "an estimate is refused if it has a report that came after its search began" {
+  var associator = on_the_row()
+  estimate = exact(west, 0, [0, 1, 2, 3])
+  associator.play(estimate.reports()[..2])
+  _ = associator.hear(estimate.reports()[2], 0s)
+  slow = associator.start(0s)
+  _ = associator.hear(estimate.reports()[3], 600ms)
+  associator.finish_search(slow, found(estimate), 700ms)
+  expect associator.outline() == [] and associator.totals.outdated == 1
+}
+
+test "a slow search doesn't bring back a quake that newer evidence has withdrawn" {
+  var associator = on_the_row()
+  associator.play(exact(west, 0, [0, 1]).reports() + from_c([3000, 4000]))
+  _ = associator.hear(Report { station: 3, time: 6000 }, 0s)
+  slow = associator.start(0s)
+  for report in from_c(List.filled_by(12, n => Time(5000 + n))) {
+    _ = associator.hear(report, 600ms)
+  }
+
+  expect associator.outline() == ["1.1 west ABC", "1.2 withdrawn"]
+
+  // It takes a search that knows of the withdrawal.
+  associator.finish_search(slow, found(exact(west, 0, [0, 1, 3])), 700ms)
+  expect associator.outline() == []
+  associator.complete(associator.start(700ms), 700ms)
+  expect associator.outbox.map(update => update.evidence) == [17]
+  expect associator.outline() == ["2.1 west ABD"]
+}
+
 test "a search that doesn't start by its deadline is skipped, but its report still counts" {
   var associator = on_the_row()
   reports = exact(west, 0, [0, 1, 2, 3]).reports()

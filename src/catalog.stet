@@ -148,6 +148,23 @@ pub fn Catalog.adopt(
 // A late report can't be used, since it might support a quake that has been forgotten.
 pub fn Catalog.is_late(self, report: Report) -> Bool { @late.covers(report) }
 
+// Returns whether a report supports a quake that's open.
+pub fn Catalog.holds(self, report: Report) -> Bool {
+  @quakes.any((_, quake) => quake.estimate.has(report))
+}
+
+// Returns all the reports of the quakes that adopting an estimate would change.
+pub fn Catalog.reports_at_stake(self, estimate: Estimate, revises: QuakeId?) -> List<Report> {
+  var reports = List<Report>()
+  for id, quake in @quakes {
+    if id == revises or quake.estimate.shares_report(estimate) {
+      reports.append(quake.estimate.reports())
+    }
+  }
+
+  reports
+}
+
 fn Catalog.has_late(self, estimate: Estimate) -> Bool {
   estimate.onsets.any((station, time) => @is_late(Report { station, time }))
 }

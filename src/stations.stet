@@ -2,7 +2,7 @@
 //
 // Only those unexplained reports count toward the limit, since in a swarm an honest station reports
 // often too. Ignored ones count as well, so a station stays ignored for as long as it chatters.
-import ./catalog { max_open }
+import ./catalog { Evidence, max_open }
 import ./estimates { Report }
 import ./millis { Span, Time }
 
@@ -21,8 +21,9 @@ const excused_per_limit = 3
 pub type ReportLimit = Int where 1 <= it <= max_remembered
 pub data ChatterLimit { max_reports: ReportLimit, window: Span }
 
-// A report is loose if searches may use it, and otherwise it was part of some chatter.
-data Entry { time: Time, is_loose: Bool }
+// A report is loose if searches may use it, and otherwise it was part of some chatter. `since` is
+// the evidence when it was read, or else that of the update that let it go.
+data Entry { time: Time, is_loose: Bool, since: Evidence }
 
 // `entries` has a list for each station, in the order that they came.
 pub type Stations { limit: ChatterLimit, entries: List<List<Entry>> }
@@ -38,7 +39,12 @@ pub fn Stations.new(count: Size, limit: ChatterLimit) -> Stations {
 // Keeps a new report, and returns none if it's loose. If it's one too many, then it and the
 // station's other reports from around that time are ignored. `unsearched` is how many of the
 // station's reports are waiting for a search.
-pub fn Stations.hear(edit self, report: Report, unsearched: Size = 0) -> Chatter? {
+pub fn Stations.hear(
+  edit self,
+  report: Report,
+  evidence: Evidence,
+  unsearched: Size = 0,
+) -> Chatter? {
   // Whether a station is heard depends on its own reports alone.
   claim (result is none)
     == old (@entries[report.station].count(
@@ -61,7 +67,7 @@ pub fn Stations.hear(edit self, report: Report, unsearched: Size = 0) -> Chatter
   }
 
   if own.size >= max_remembered { own.remove(0) }
-  own.push(Entry { time: report.time, is_loose: chatter is none })
+  own.push(Entry { time: report.time, is_loose: chatter is none, since: evidence })
   chatter
 }
 
@@ -88,10 +94,10 @@ pub fn Stations.remove(edit self, report: Report) {
 }
 
 // Takes back a report that a quake has let go.
-pub fn Stations.put_back(edit self, report: Report) {
+pub fn Stations.put_back(edit self, report: Report, evidence: Evidence) {
   require @entries[report.station].size < capacity
 
-  @entries[report.station].push(Entry { time: report.time, is_loose: true })
+  @entries[report.station].push(Entry { time: report.time, is_loose: true, since: evidence })
 }
 
 pub fn Stations.remembers(self, report: Report) -> Bool {
@@ -99,7 +105,12 @@ pub fn Stations.remembers(self, report: Report) -> Bool {
 }
 
 pub fn Stations.is_loose(self, report: Report) -> Bool {
-  @entries[report.station].has(Entry { time: report.time, is_loose: true })
+  @entries[report.station].any(entry => entry.time == report.time and entry.is_loose)
+}
+
+// Returns whether a search with this evidence could have seen the report here.
+pub fn Stations.had_by(self, report: Report, evidence: Evidence) -> Bool {
+  @entries[report.station].any(entry => entry.time == report.time and entry.since <= evidence)
 }
 
 pub fn Stations.loose_reports(self) -> List<Report> {

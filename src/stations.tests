@@ -8,7 +8,7 @@ fn at(time: Time) -> Report { Report { station: 0, time } }
 // Returns the times that are loose after the first station has sent these.
 fn loose_after(times: [Time]) -> List<Time> {
   var stations = two_stations()
-  for time in times { _ = stations.hear(at(time)) }
+  for time in times { _ = stations.hear(at(time), 0) }
   stations.loose_reports().map(report => report.time)
 }
 
@@ -27,20 +27,20 @@ test "a station is ignored for as long as it chatters, and no longer" {
 test "chatter is new once, and doesn't silence another station" {
   var stations = two_stations()
   other = Report { station: 1, time: 1 }
-  for report in [at(0), other, at(2)] { expect stations.hear(report) is none }
-  expect stations.hear(at(1)) == Chatter { from: 0, to: 2, is_new: true }
-  expect stations.hear(at(3)) == Chatter { from: 0, to: 3, is_new: false }
+  for report in [at(0), other, at(2)] { expect stations.hear(report, 0) is none }
+  expect stations.hear(at(1), 0) == Chatter { from: 0, to: 2, is_new: true }
+  expect stations.hear(at(3), 0) == Chatter { from: 0, to: 3, is_new: false }
   expect stations.loose_reports() == [other]
 }
 
 test "reports that quakes take don't count" {
   var stations = two_stations()
   for time in 0..50 {
-    expect stations.hear(at(time)) is none
+    expect stations.hear(at(time), 0) is none
     stations.remove(at(time))
   }
 
-  stations.put_back(at(7))
+  stations.put_back(at(7), 0)
   expect stations.loose_reports() == [at(7)]
 }
 
@@ -58,9 +58,9 @@ test "only a station's latest reports are remembered" {
 test "a report that's put back pushes out none, and a new one pushes out just one" {
   var stations = two_stations()
   times = List.filled_by(103, n => Time(60_000 * n))
-  for time in times[..100] { _ = stations.hear(at(time)) }
-  for time in times[100..102] { stations.put_back(at(time)) }
+  for time in times[..100] { _ = stations.hear(at(time), 0) }
+  for time in times[100..102] { stations.put_back(at(time), 0) }
   expect stations.loose_reports().map(report => report.time) == times[..102]
-  _ = stations.hear(at(times[102]))
+  _ = stations.hear(at(times[102]), 0)
   expect stations.loose_reports().map(report => report.time) == times[1..]
 }
