@@ -200,12 +200,14 @@ pub fn Catalog.strike(edit self, id: QuakeId, station: Station, evidence: Eviden
 // Forgets old quakes, which stand as they were last published.
 pub fn Catalog.settle_old_quakes(edit self) {
   claim identical(@history, old @history)
-  claim @quakes.size <= max_open
+  claim @quakes.size <= 200  // Rule 7
+  claim is_settling(old self, self)
 
   // The earliest goes first, so that stations whose clocks once put a quake far in the future are
   // still heard when they're put right.
   while @quakes.keys().min_by(id => @quakes[id].estimate.origin) is some(id) {
-    invariant identical(@history, old @history)
+    invariant identical(@history, old @history) and is_settling(old self, self)
+    invariant @quakes.size <= (old @quakes).size
 
     if @quakes.count((other, _) => other > id) < open_for { break }
     @settle(id, closes_past: true)
@@ -214,15 +216,44 @@ pub fn Catalog.settle_old_quakes(edit self) {
   // If the earliest is always a new one, as when time runs backward, then the others pile up behind
   // it. Reports from before those are still coming, so they mustn't become late.
   while @quakes.size > max_open {
-    invariant identical(@history, old @history)
+    invariant identical(@history, old @history) and is_settling(old self, self)
+    invariant @quakes.size <= (old @quakes).size
 
     @settle(@quakes.keys().min() else panic("some are open"), closes_past: false)
   }
 }
 
+// Rule 5: settling changes no quake, and only forgets one once 100 others are left open. Its
+// reports are then late, and nothing new is late at any station that it doesn't have.
+pub spec fn is_settling(before: Catalog, after: Catalog) -> Bool {
+  every id, quake in after.quakes { identical(before.quakes.get(id), quake) }
+    and every id, quake in before.quakes {
+      after.quakes.has(id) or (after.quakes.size >= 100 and is_settled(quake.estimate, after.late))
+    }
+    and every report: Report {
+      after.is_late(report) == before.is_late(report) or any id, quake in before.quakes {
+        not after.quakes.has(id) and quake.estimate.onsets.has(report.station)
+      }
+    }
+}
+
 // Makes a quake's reports late, and with `closes_past` its stations' earlier ones too.
 fn Catalog.settle(edit self, id: QuakeId, closes_past: Bool) {
   proved require @quakes.has(id)
+  claim identical(@history, old @history) and @quakes.size == (old @quakes).size - 1
+  claim not @quakes.has(id) and is_settled((old @quakes)[id].estimate, @late)
+  claim every other: QuakeId {
+    other == id or identical(@quakes.get(other), (old @quakes).get(other))
+  }
+
+  claim every report: Report {
+    if (old self).is_late(report) { @is_late(report) }
+  }
+
+  claim every report: Report {
+    @is_late(report) == (old self).is_late(report)
+      or (old @quakes)[id].estimate.onsets.has(report.station)
+  }
 
   for station, time in @quakes[id].estimate.onsets {
     @late.add(station, Stretch {

@@ -27,6 +27,19 @@ fn is_within(stretches: [Stretch], time: Time) -> Bool {
 }
 
 pub fn Settled.add(edit self, station: Station, added: Stretch) {
+  // The stretch is late, what was late stays so, and no other station is touched.
+  claim every time: Time {
+    if added.from <= time <= added.to { @covers(Report { station, time }) }
+  }
+
+  claim every report: Report {
+    if (old self).covers(report) { @covers(report) }
+  }
+
+  claim every report: Report {
+    report.station == station or @covers(report) == (old self).covers(report)
+  }
+
   edit own = @stretches.get_or_insert(station, [])
   own.retain(stretch => stretch.from < added.from or stretch.to > added.to)
   own.insert(own.count(stretch => stretch.from < added.from), added)
@@ -35,6 +48,10 @@ pub fn Settled.add(edit self, station: Station, added: Stretch) {
 
 fn join_nearest(edit stretches: List<Stretch>) {
   require stretches.size >= 2
+  claim stretches.size == (old stretches).size - 1
+  claim every time: Time {
+    if is_within(old stretches, time) { is_within(stretches, time) }
+  }
 
   gaps = List.filled_by(stretches.size - 1, at => stretches[at + 1].from - stretches[at].to)
   at = gaps.find_min_by(gap => gap) else panic("two stretches have a gap")
