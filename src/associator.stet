@@ -2,7 +2,8 @@
 // waits and reads no clock, so a test can try searches that end in any order.
 import ./catalog { Catalog, Evidence, Update }
 import ./estimates { Criteria, Estimate, Report }
-import ./schedule { Schedule, SearchId }
+import ./millis { Time }
+import ./schedule { Job, Schedule, SearchId, carries_on, survives }
 import ./snapshots { Snapshot }
 import ./stations { Chatter, ChatterLimit, Stations }
 import ./travel { Station }
@@ -43,6 +44,17 @@ pub type Associator {
   pub readonly totals: Totals = Totals {},
 }
 
+spec fn Associator.is_new_job(self, job: Job, now: Duration) -> Bool {
+  job.deadline == now + @searches.time_limit
+}
+
+// Each job is as it was, or else is a new one for a report that a quake has let go.
+spec fn adds_jobs_for_let_go(before: Associator, after: Associator, now: Duration) -> Bool {
+  after.searches.time_limit == before.searches.time_limit and every job in after.searches.jobs {
+    before.searches.jobs.has(job) or (after.is_new_job(job, now) and before.known.holds(job.seed))
+  }
+}
+
 pub fn Associator.new(settings: Settings) -> Associator {
   Associator {
     known: Catalog.new(settings.criteria),
@@ -52,6 +64,18 @@ pub fn Associator.new(settings: Settings) -> Associator {
 }
 
 pub fn Associator.hear(edit self, report: Report, now: Duration) -> Verdict {
+  // Rules 5 and 6: a report cancels a search at most once, and only ends one if it has made its own
+  // station give up that search's seed.
+  claim every job in old @searches.jobs {
+    survives(job, @searches.jobs)
+      or (job.seed.station == report.station and not @senders.is_loose(job.seed))
+  }
+
+  claim every job in @searches.jobs {
+    carries_on(job, old @searches.jobs)
+      or (@is_new_job(job, now) and (job.seed == report or (old @known).holds(job.seed)))
+  }
+
   @evidence += 1
   if @known.is_late(report) {
     @totals.late += 1
@@ -83,12 +107,29 @@ pub fn Associator.hear(edit self, report: Report, now: Duration) -> Verdict {
 // Some of a station's chatter may have fitted quakes by chance before it was noticed. A report from
 // before the chatter began stays, since it may be the real shaking that set the station off.
 fn Associator.strike_chatter(edit self, station: Station, chatter: Chatter, now: Duration) {
+  claim adds_jobs_for_let_go(old self, self, now)
+  claim every job in old @searches.jobs { @searches.jobs.has(job) }
+  claim every time: Time {
+    @senders.is_loose(Report { station, time }) == (old @senders).is_loose(Report { station, time })
+  }
+
   misled = @known.quakes.filter_map((id, quake) => {
     time = try quake.estimate.onsets.get(station)
     if chatter.from <= time <= chatter.to { id } else { none }
   })
 
   for id in misled {
+    invariant adds_jobs_for_let_go(old self, self, now)
+    invariant every job in old @searches.jobs { @searches.jobs.has(job) }
+    invariant every time: Time {
+      @senders.is_loose(Report { station, time })
+        == (old @senders).is_loose(Report { station, time })
+    }
+
+    invariant every report: Report {
+      if @known.holds(report) { (old @known).holds(report) }
+    }
+
     others = @known.quakes[id].estimate.reports().filter(report => report.station != station)
     update = @known.strike(id, station, @evidence)
     @publish([update], if update.estimate is none { others } else { [] }, @evidence, now)
@@ -103,6 +144,18 @@ fn Associator.drop_needless_jobs(edit self, report: Report) -> Int {
 // Starts one job, even if it isn't worth searching. Passing over those here could take seconds when
 // there's a backlog, and no running search could be stopped meanwhile.
 pub fn Associator.start_search(edit self, now: Duration) -> Assignment? {
+  // Rule 6: a search starts before its job's deadline, and is given that deadline.
+  claim if result is some(assignment) {
+    assignment.deadline > now and any job in old @searches.jobs {
+      job.seed == assignment.snapshot.seed and job.deadline == assignment.deadline
+    }
+  }
+
+  claim (result is none)
+    == every job in old @searches.jobs { job.search is not none or job.deadline <= now }
+  claim every job in @searches.jobs { carries_on(job, old @searches.jobs) }
+  claim every job in old @searches.jobs { job.search is none or @searches.jobs.has(job) }
+
   @totals.skipped += @searches.drop_overdue(now)
   job = try @searches.start_next()
   id = job.search else panic("a job that has started has a search")
@@ -122,6 +175,18 @@ pub fn Associator.finish_search(
   outcome: Outcome,
   now: Duration,
 ) {
+  // Rule 6: a retry gets no more time. Only a report that a quake has let go gets a new deadline.
+  claim every job in @searches.jobs {
+    carries_on(job, old @searches.jobs) or (@is_new_job(job, now) and (old @known).holds(job.seed))
+  }
+
+  // Another search only ends if this one has explained its seed.
+  claim every job in old @searches.jobs {
+    @searches.jobs.has(job)
+      or job.search == assignment.id
+      or (outcome.estimate is some(estimate) and estimate.has(job.seed))
+  }
+
   job = @searches.finish(assignment.id) else return
   if not outcome.is_complete { @totals.cut_short += 1 }
   estimate = outcome.estimate else return
@@ -139,6 +204,9 @@ fn Associator.adopt(
   evidence: Evidence,
   now: Duration,
 ) -> Bool {
+  claim adds_jobs_for_let_go(old self, self, now)
+  claim every job in old @searches.jobs { @searches.jobs.has(job) or estimate.has(job.seed) }
+
   appraisal = @snapshot(seed).appraise(estimate) else return false
   if appraisal.gain <= 0 { return false }
 
@@ -174,8 +242,23 @@ fn Associator.publish(
   evidence: Evidence,
   now: Duration,
 ) {
+  claim identical(@known, old @known) and @searches.time_limit == old @searches.time_limit
+  claim @searches.jobs
+    == old @searches.jobs + let_go.map(seed => Job { seed, deadline: now + @searches.time_limit })
+  claim every report: Report {
+    @senders.is_loose(report) == ((old @senders).is_loose(report) or let_go.has(report))
+  }
+
   @outbox.extend(updates)
-  for report in let_go {
+  for at, report in let_go {
+    invariant @searches.time_limit == old @searches.time_limit
+    invariant @searches.jobs
+      == old @searches.jobs
+        + let_go[..at].map(seed => Job { seed, deadline: now + @searches.time_limit })
+    invariant every each: Report {
+      @senders.is_loose(each) == ((old @senders).is_loose(each) or let_go[..at].has(each))
+    }
+
     @senders.put_back(report, evidence)
     @searches.add(report, now)
   }

@@ -1,7 +1,6 @@
 import random
 import ./listener
 import ./messages
-import ./millis { Time }
 import ./samples { east, exact, middle, row_criteria, row_table, west }
 import ./search
 

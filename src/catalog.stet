@@ -155,6 +155,8 @@ pub fn Catalog.holds(self, report: Report) -> Bool {
 
 // Returns all the reports of the quakes that adopting an estimate would change.
 pub fn Catalog.reports_at_stake(self, estimate: Estimate, revises: QuakeId?) -> List<Report> {
+  claim every report in result { @holds(report) }
+
   var reports = List<Report>()
   for id, quake in @quakes {
     if id == revises or quake.estimate.shares_report(estimate) {
@@ -191,6 +193,9 @@ pub fn Catalog.strike(edit self, id: QuakeId, station: Station, evidence: Eviden
   claim identical(@history, old @history + [result])
   claim result.quake == id
   claim if result.estimate is some(estimate) { not estimate.onsets.has(station) }
+  claim every report: Report {
+    if @holds(report) { (old self).holds(report) }
+  }
 
   var remainder = copy @quakes[id].estimate
   remainder.onsets.retain((other, _) => other != station)

@@ -14,7 +14,27 @@ pub data Job {
 }
 
 // The jobs are in the order that they were added.
-pub type Schedule { time_limit: Duration, pub readonly jobs: List<Job> = [], last_id: SearchId = 0 }
+pub type Schedule {
+  pub readonly time_limit: Duration,
+  pub readonly jobs: List<Job> = [],
+  last_id: SearchId = 0,
+}
+
+// Rule 6: a job carries on from one of these. It has no more time, and a restart is still a
+// restart.
+pub spec fn carries_on(job: Job, before: [Job]) -> Bool {
+  any earlier in before {
+    job.seed == earlier.seed
+      and job.deadline == earlier.deadline
+      and (job.is_restart or not earlier.is_restart)
+  }
+}
+
+// Rule 6: a job is still among these, either untouched or canceled for the first time.
+pub spec fn survives(job: Job, after: [Job]) -> Bool {
+  after.has(job)
+    or (not job.is_restart and after.has(Job { ..job, search: none, is_restart: true }))
+}
 
 pub fn Schedule.new(time_limit: Duration) -> Schedule { Schedule { time_limit } }
 

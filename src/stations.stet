@@ -105,7 +105,8 @@ pub fn Stations.remembers(self, report: Report) -> Bool {
 }
 
 pub fn Stations.is_loose(self, report: Report) -> Bool {
-  @entries[report.station].any(entry => entry.time == report.time and entry.is_loose)
+  @entries.get(report.station) is some(own)
+    and own.any(entry => entry.time == report.time and entry.is_loose)
 }
 
 // Returns whether a search with this evidence could have seen the report here.
