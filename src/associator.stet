@@ -44,6 +44,29 @@ pub type Associator {
   pub readonly totals: Totals = Totals {},
 }
 
+// Rule 5: a report isn't lost while it's loose or supports a quake.
+spec fn Associator.keeps(self, report: Report) -> Bool {
+  @senders.is_loose(report) or @known.holds(report)
+}
+
+// No other station has lost a report, or had one made late.
+spec fn spares_others(before: Associator, after: Associator, station: Station) -> Bool {
+  every report: Report {
+    after.known.is_late(report) == before.known.is_late(report)
+      and if report.station != station and before.keeps(report) { after.keeps(report) }
+  }
+}
+
+// No report is lost or made late, except by settling a quake with 100 others left open.
+spec fn loses_none(before: Associator, after: Associator) -> Bool {
+  every report: Report {
+    may_be_settled = after.known.quakes.size >= 100 and after.known.is_late(report)
+    may_be_settled
+      or (after.known.is_late(report) == before.known.is_late(report)
+        and if before.keeps(report) { after.keeps(report) })
+  }
+}
+
 spec fn Associator.is_new_job(self, job: Job, now: Duration) -> Bool {
   job.deadline == now + @searches.time_limit
 }
@@ -64,6 +87,9 @@ pub fn Associator.new(settings: Settings) -> Associator {
 }
 
 pub fn Associator.hear(edit self, report: Report, now: Duration) -> Verdict {
+  claim spares_others(old self, self, report.station)
+  claim if result is :accepted { @senders.is_loose(report) }
+
   // Rules 5 and 6: a report cancels a search at most once, and only ends one if it has made its own
   // station give up that search's seed.
   claim every job in old @searches.jobs {
@@ -107,6 +133,7 @@ pub fn Associator.hear(edit self, report: Report, now: Duration) -> Verdict {
 // Some of a station's chatter may have fitted quakes by chance before it was noticed. A report from
 // before the chatter began stays, since it may be the real shaking that set the station off.
 fn Associator.strike_chatter(edit self, station: Station, chatter: Chatter, now: Duration) {
+  claim spares_others(old self, self, station)
   claim adds_jobs_for_let_go(old self, self, now)
   claim every job in old @searches.jobs { @searches.jobs.has(job) }
   claim every time: Time {
@@ -119,6 +146,7 @@ fn Associator.strike_chatter(edit self, station: Station, chatter: Chatter, now:
   })
 
   for id in misled {
+    invariant spares_others(old self, self, station)
     invariant adds_jobs_for_let_go(old self, self, now)
     invariant every job in old @searches.jobs { @searches.jobs.has(job) }
     invariant every time: Time {
@@ -144,6 +172,8 @@ fn Associator.drop_needless_jobs(edit self, report: Report) -> Int {
 // Starts one job, even if it isn't worth searching. Passing over those here could take seconds when
 // there's a backlog, and no running search could be stopped meanwhile.
 pub fn Associator.start_search(edit self, now: Duration) -> Assignment? {
+  claim identical(@known, old @known) and identical(@senders, old @senders)
+
   // Rule 6: a search starts before its job's deadline, and is given that deadline.
   claim if result is some(assignment) {
     assignment.deadline > now and any job in old @searches.jobs {
@@ -175,6 +205,8 @@ pub fn Associator.finish_search(
   outcome: Outcome,
   now: Duration,
 ) {
+  claim loses_none(old self, self)
+
   // Rule 6: a retry gets no more time. Only a report that a quake has let go gets a new deadline.
   claim every job in @searches.jobs {
     carries_on(job, old @searches.jobs) or (@is_new_job(job, now) and (old @known).holds(job.seed))
@@ -204,6 +236,7 @@ fn Associator.adopt(
   evidence: Evidence,
   now: Duration,
 ) -> Bool {
+  claim loses_none(old self, self)
   claim adds_jobs_for_let_go(old self, self, now)
   claim every job in old @searches.jobs { @searches.jobs.has(job) or estimate.has(job.seed) }
 
@@ -226,9 +259,29 @@ fn Associator.adopt(
     }
   }
 
-  for report in reports { @senders.remove(report) }
+  prove every report: Report {
+    if (old @known).holds(report) { @known.holds(report) or at_stake.has(report) }
+  }
+
+  prove every report: Report {
+    if estimate.has(report) { @known.holds(report) }
+  }
+
+  for report in reports {
+    invariant every each: Report {
+      if (old @senders).is_loose(each) { @senders.is_loose(each) or estimate.has(each) }
+    }
+
+    @senders.remove(report)
+  }
+
   _ = @searches.drop_where(report => estimate.has(report))
+  prove every job in old @searches.jobs { @searches.jobs.has(job) or estimate.has(job.seed) }
   let_go = at_stake.filter(report => not estimate.has(report) and not @known.holds(report))
+  prove every report: Report {
+    if (old self).keeps(report) { @keeps(report) or let_go.has(report) }
+  }
+
   @known.settle_old_quakes()
   @publish(updates, let_go, evidence, now)
   true
@@ -243,6 +296,7 @@ fn Associator.publish(
   now: Duration,
 ) {
   claim identical(@known, old @known) and @searches.time_limit == old @searches.time_limit
+  claim every job in old @searches.jobs { @searches.jobs.has(job) }
   claim @searches.jobs
     == old @searches.jobs + let_go.map(seed => Job { seed, deadline: now + @searches.time_limit })
   claim every report: Report {

@@ -122,6 +122,13 @@ pub fn Catalog.adopt(
     result.last() is some(update) and identical(update.estimate, estimate)
   }
 
+  claim identical(@late, old @late)
+  claim if succeeds {
+    @quakes.any((_, quake) => identical(quake.estimate, estimate))
+  }
+
+  claim @leaves_bystanders(old self, estimate, revises)
+
   if not @criteria.accepts(estimate) { fail Refusal.not_agreed }
   if @has_late(estimate) { fail Refusal.too_late }
   if @has_newer(estimate, evidence, revises) { fail Refusal.outdated }
@@ -131,6 +138,7 @@ pub fn Catalog.adopt(
     invariant identical(@history, old @history + updates) and identical(@criteria, old @criteria)
     invariant not @has_late(estimate) and not @has_newer(estimate, evidence, revises)
     invariant if revises is some(revised) { @quakes.has(revised) }
+    invariant identical(@late, old @late) and @leaves_bystanders(old self, estimate, revises)
 
     var remainder = copy @quakes[id].estimate
     remainder.onsets.retain((station, time) => estimate.onsets.get(station) != time)
@@ -145,6 +153,20 @@ pub fn Catalog.adopt(
   updates
 }
 
+// The quakes that an estimate neither revises nor takes from are as they were.
+pub spec fn Catalog.leaves_bystanders(
+  self,
+  before: Catalog,
+  estimate: Estimate,
+  revises: QuakeId?,
+) -> Bool {
+  every id, quake in before.quakes {
+    if id != revises and are_disjoint(quake.estimate, estimate) {
+      identical(@quakes.get(id), quake)
+    }
+  }
+}
+
 // A late report can't be used, since it might support a quake that has been forgotten.
 pub fn Catalog.is_late(self, report: Report) -> Bool { @late.covers(report) }
 
@@ -153,9 +175,22 @@ pub fn Catalog.holds(self, report: Report) -> Bool {
   @quakes.any((_, quake) => quake.estimate.has(report))
 }
 
-// Returns all the reports of the quakes that adopting an estimate would change.
+// A report supports one of the quakes that adopting an estimate would change.
+pub spec fn Catalog.is_at_stake(
+  self,
+  report: Report,
+  estimate: Estimate,
+  revises: QuakeId?,
+) -> Bool {
+  any id, quake in @quakes {
+    quake.estimate.has(report) and (id == revises or not are_disjoint(quake.estimate, estimate))
+  }
+}
+
 pub fn Catalog.reports_at_stake(self, estimate: Estimate, revises: QuakeId?) -> List<Report> {
-  claim every report in result { @holds(report) }
+  claim every report: Report {
+    result.has(report) == @is_at_stake(report, estimate, revises)
+  }
 
   var reports = List<Report>()
   for id, quake in @quakes {
@@ -193,6 +228,13 @@ pub fn Catalog.strike(edit self, id: QuakeId, station: Station, evidence: Eviden
   claim identical(@history, old @history + [result])
   claim result.quake == id
   claim if result.estimate is some(estimate) { not estimate.onsets.has(station) }
+  claim identical(@late, old @late)
+  claim every report: Report {
+    if report.station != station and (old self).holds(report) {
+      @holds(report) or (result.estimate is none and (old @quakes)[id].estimate.has(report))
+    }
+  }
+
   claim every report: Report {
     if @holds(report) { (old self).holds(report) }
   }
@@ -207,6 +249,11 @@ pub fn Catalog.settle_old_quakes(edit self) {
   claim identical(@history, old @history)
   claim @quakes.size <= 200  // Rule 7
   claim is_settling(old self, self)
+  claim every report: Report {
+    (@quakes.size >= 100 and @is_late(report))
+      or (@is_late(report) == (old self).is_late(report)
+        and @holds(report) == (old self).holds(report))
+  }
 
   // The earliest goes first, so that stations whose clocks once put a quake far in the future are
   // still heard when they're put right.
@@ -231,9 +278,13 @@ pub fn Catalog.settle_old_quakes(edit self) {
 // Rule 5: settling changes no quake, and only forgets one once 100 others are left open. Its
 // reports are then late, and nothing new is late at any station that it doesn't have.
 pub spec fn is_settling(before: Catalog, after: Catalog) -> Bool {
+  opaque
   every id, quake in after.quakes { identical(before.quakes.get(id), quake) }
     and every id, quake in before.quakes {
       after.quakes.has(id) or (after.quakes.size >= 100 and is_settled(quake.estimate, after.late))
+    }
+    and every report: Report {
+      if before.is_late(report) { after.is_late(report) }
     }
     and every report: Report {
       after.is_late(report) == before.is_late(report) or any id, quake in before.quakes {

@@ -16,6 +16,8 @@ pub data Estimate {
 pub fn Estimate.has(self, report: Report) -> Bool { @onsets.get(report.station) == report.time }
 
 pub fn Estimate.reports(self) -> List<Report> {
+  claim every report: Report { result.has(report) == @has(report) }
+
   @onsets.map((station, time) => Report { station, time })
 }
 

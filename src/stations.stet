@@ -90,6 +90,10 @@ fn ignore_near(edit own: [Entry], report: Report, window: Span) -> Chatter {
 
 // Forgets a report, because a quake has taken it.
 pub fn Stations.remove(edit self, report: Report) {
+  claim every other: Report {
+    @is_loose(other) == (other != report and (old self).is_loose(other))
+  }
+
   @entries[report.station].retain(entry => entry.time != report.time)
 }
 
