@@ -1,6 +1,6 @@
 // All of the worker's state, and how it changes when a report comes or a search ends. It never
 // waits and reads no clock, so a test can try searches that end in any order.
-import ./catalog { Catalog, Evidence, Update }
+import ./catalog { Catalog, Evidence, Update, was_read }
 import ./estimates { Criteria, Estimate, Report }
 import ./millis { Time }
 import ./schedule { Job, Schedule, SearchId, carries_on, survives }
@@ -43,6 +43,9 @@ pub type Associator {
   outbox: List<Update> = [],
   pub readonly totals: Totals = Totals {},
 }
+  // Rule 4: the evidence is the number of reports that have been read.
+  claim @evidence == @known.input.size
+  claim @senders.were_read(@known.input)
 
 // Rule 5: a report isn't lost while it's loose or supports a quake.
 spec fn Associator.keeps(self, report: Report) -> Bool {
@@ -87,6 +90,7 @@ pub fn Associator.new(settings: Settings) -> Associator {
 }
 
 pub fn Associator.hear(edit self, report: Report, now: Duration) -> Verdict {
+  claim @known.input == old @known.input + [report]
   claim spares_others(old self, self, report.station)
   claim if result is :accepted { @senders.is_loose(report) }
 
@@ -103,6 +107,7 @@ pub fn Associator.hear(edit self, report: Report, now: Duration) -> Verdict {
   }
 
   @evidence += 1
+  @known.note_input(report)
   if @known.is_late(report) {
     @totals.late += 1
     return :late
@@ -174,6 +179,9 @@ fn Associator.drop_needless_jobs(edit self, report: Report) -> Int {
 pub fn Associator.start_search(edit self, now: Duration) -> Assignment? {
   claim identical(@known, old @known) and identical(@senders, old @senders)
 
+  // Rule 4: a search is given the number of reports that have been read as it begins.
+  claim if result is some(assignment) { assignment.snapshot.evidence == @known.input.size }
+
   // Rule 6: a search starts before its job's deadline, and is given that deadline.
   claim if result is some(assignment) {
     assignment.deadline > now and any job in old @searches.jobs {
@@ -205,6 +213,7 @@ pub fn Associator.finish_search(
   outcome: Outcome,
   now: Duration,
 ) {
+  require assignment.snapshot.evidence <= @evidence
   claim loses_none(old self, self)
 
   // Rule 6: a retry gets no more time. Only a report that a quake has let go gets a new deadline.
@@ -236,6 +245,7 @@ fn Associator.adopt(
   evidence: Evidence,
   now: Duration,
 ) -> Bool {
+  proved require evidence <= @evidence
   claim loses_none(old self, self)
   claim adds_jobs_for_let_go(old self, self, now)
   claim every job in old @searches.jobs { @searches.jobs.has(job) or estimate.has(job.seed) }
@@ -295,6 +305,7 @@ fn Associator.publish(
   evidence: Evidence,
   now: Duration,
 ) {
+  proved require every report in let_go { was_read(report, evidence, @known.input) }
   claim identical(@known, old @known) and @searches.time_limit == old @searches.time_limit
   claim every job in old @searches.jobs { @searches.jobs.has(job) }
   claim @searches.jobs

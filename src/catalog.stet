@@ -33,7 +33,9 @@ pub type Catalog {
   // It covers every report that supports a settled quake.
   late: Settled = Settled.new(),
   // Every update that has been returned, in order.
-  history: ProofOnly<List<Update>> = proof_only([]),
+  pub readonly history: ProofOnly<List<Update>> = proof_only([]),
+  // Every report that has been read, in order, whether or not it was accepted.
+  pub readonly input: ProofOnly<List<Report>> = proof_only([]),
 }
   // Rule 1: no update has an estimate that too few stations agree with.
   claim every update in @history {
@@ -57,7 +59,13 @@ pub type Catalog {
     }
   }
 
+  // Rule 4: an update's reports were all among the first `evidence` that were read.
+  claim every update in @history {
+    if update.estimate is some(estimate) { rests_on(estimate, update.evidence, @input) }
+  }
+
   // The rest say how the state stands for that history.
+  claim every _, quake in @quakes { rests_on(quake.estimate, quake.evidence, @input) }
   claim every id, quake in @quakes { id <= @last_id and is_agreed(@criteria, quake.estimate) }
   claim every id, quake in @quakes {
     every other_id, other in @quakes {
@@ -82,6 +90,14 @@ pub type Catalog {
     }
   }
 
+pub spec fn was_read(report: Report, evidence: Evidence, input: [Report]) -> Bool {
+  evidence <= input.size and any at in 0..evidence { input[at] == report }
+}
+
+pub spec fn rests_on(estimate: Estimate, evidence: Evidence, input: [Report]) -> Bool {
+  every station, time in estimate.onsets { was_read(Report { station, time }, evidence, input) }
+}
+
 spec fn is_latest(history: [Update], at: Int) -> Bool {
   0 <= at < history.size
     and every later in at + 1..history.size { history[later].quake != history[at].quake }
@@ -103,6 +119,9 @@ spec fn may_follow(earlier: Update, later: Update) -> Bool {
 
 pub fn Catalog.new(criteria: Criteria) -> Catalog { Catalog { criteria } }
 
+// This only tells the proofs what has been read, and does nothing when it runs.
+pub fn Catalog.note_input(edit self, report: Report) { @input = proof_only(@input + [report]) }
+
 // Publishes what a search found, as a revision of the quake `revises` or else as a new quake. Other
 // quakes give up its reports first, so that none is ever in two.
 pub fn Catalog.adopt(
@@ -112,6 +131,12 @@ pub fn Catalog.adopt(
   revises: QuakeId?,
 ) -> List<Update> {
   require if revises is some(id) { @quakes.has(id) }
+  proved require evidence <= @input.size
+  proved require @has_newer(estimate, evidence, revises) or rests_on(estimate, evidence, @input)
+  claim if succeeds {
+    every update in result { update.evidence == evidence }
+  }
+
   claim if succeeds { identical(@history, old @history + result) }
   claim if fails { identical(self, old self) }
   claim fails
@@ -138,6 +163,7 @@ pub fn Catalog.adopt(
     invariant identical(@history, old @history + updates) and identical(@criteria, old @criteria)
     invariant not @has_late(estimate) and not @has_newer(estimate, evidence, revises)
     invariant if revises is some(revised) { @quakes.has(revised) }
+    invariant every update in updates { update.evidence == evidence }
     invariant identical(@late, old @late) and @leaves_bystanders(old self, estimate, revises)
 
     var remainder = copy @quakes[id].estimate
@@ -225,8 +251,9 @@ fn Catalog.find_rival(self, estimate: Estimate, except: QuakeId?) -> QuakeId? {
 // Takes a station's report away from a quake.
 pub fn Catalog.strike(edit self, id: QuakeId, station: Station, evidence: Evidence) -> Update {
   require @quakes.get(id) is some(quake) and quake.evidence <= evidence
+  proved require evidence <= @input.size
   claim identical(@history, old @history + [result])
-  claim result.quake == id
+  claim result.quake == id and result.evidence == evidence
   claim if result.estimate is some(estimate) { not estimate.onsets.has(station) }
   claim identical(@late, old @late)
   claim every report: Report {
@@ -324,7 +351,7 @@ fn Catalog.settle(edit self, id: QuakeId, closes_past: Bool) {
 // Leaves a quake with just some of its reports, or withdraws it if they're too few.
 fn Catalog.shrink(edit self, id: QuakeId, remainder: Estimate, evidence: Evidence) -> Update {
   proved require @quakes.get(id) is some(quake)
-    and quake.evidence <= evidence
+    and quake.evidence <= evidence <= @input.size
     and every station, time in remainder.onsets { quake.estimate.onsets.get(station) == time }
 
   if @criteria.accepts(remainder) {
@@ -337,6 +364,7 @@ fn Catalog.shrink(edit self, id: QuakeId, remainder: Estimate, evidence: Evidenc
 fn Catalog.announce(edit self, estimate: Estimate, evidence: Evidence) -> Update {
   proved require is_agreed(@criteria, estimate) and not @has_late(estimate)
   proved require every _, quake in @quakes { are_disjoint(quake.estimate, estimate) }
+  proved require rests_on(estimate, evidence, @input)
 
   @last_id += 1
   @quakes[@last_id] = Quake { number: 1, evidence, estimate }
@@ -346,7 +374,7 @@ fn Catalog.announce(edit self, estimate: Estimate, evidence: Evidence) -> Update
 }
 
 fn Catalog.revise(edit self, id: QuakeId, estimate: Estimate, evidence: Evidence) -> Update {
-  proved require is_agreed(@criteria, estimate)
+  proved require is_agreed(@criteria, estimate) and rests_on(estimate, evidence, @input)
   proved require @quakes.get(id) is some(quake) and quake.evidence <= evidence
   proved require every station, time in estimate.onsets {
     not @is_late(Report { station, time }) or @quakes[id].estimate.onsets.get(station) == time

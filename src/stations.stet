@@ -2,7 +2,7 @@
 //
 // Only those unexplained reports count toward the limit, since in a swarm an honest station reports
 // often too. Ignored ones count as well, so a station stays ignored for as long as it chatters.
-import ./catalog { Evidence, max_open }
+import ./catalog { Evidence, max_open, was_read }
 import ./estimates { Report }
 import ./millis { Span, Time }
 
@@ -28,6 +28,15 @@ data Entry { time: Time, is_loose: Bool, since: Evidence }
 // `entries` has a list for each station, in the order that they came.
 pub type Stations { limit: ChatterLimit, entries: List<List<Entry>> }
   claim every own in @entries { own.size <= capacity }
+
+// Each report that's remembered had been read by the evidence that's kept with it.
+pub spec fn Stations.were_read(self, input: [Report]) -> Bool {
+  every station, own in @entries {
+    every entry in own {
+      was_read(Report { station, time: entry.time }, entry.since, input)
+    }
+  }
+}
 
 // The times that a station's chatter covers, and whether it has only now been noticed.
 pub data Chatter { from: Time, to: Time, is_new: Bool }
