@@ -41,11 +41,23 @@ pub type Associator {
   searches: Schedule,
   evidence: Evidence = 0,
   outbox: List<Update> = [],
+  // Every update that has been taken for output, in order.
+  taken: ProofOnly<List<Update>> = proof_only([]),
   pub readonly totals: Totals = Totals {},
 }
+  // What's taken for output is the catalog's history, whole and in order, so it keeps rules 1 to 4.
+  claim identical(@known.history, @taken + @outbox)
+
   // Rule 4: the evidence is the number of reports that have been read.
   claim @evidence == @known.input.size
   claim @senders.were_read(@known.input)
+
+// Rule 4: updates have only been added, and they all have this evidence.
+spec fn adds_updates(before: [Update], after: [Update], evidence: Evidence) -> Bool {
+  before.size <= after.size and every at, update in after {
+    if at < before.size { identical(update, before[at]) } else { update.evidence == evidence }
+  }
+}
 
 // Rule 5: a report isn't lost while it's loose or supports a quake.
 spec fn Associator.keeps(self, report: Report) -> Bool {
@@ -91,6 +103,7 @@ pub fn Associator.new(settings: Settings) -> Associator {
 
 pub fn Associator.hear(edit self, report: Report, now: Duration) -> Verdict {
   claim @known.input == old @known.input + [report]
+  claim adds_updates(old @outbox, @outbox, @known.input.size)
   claim spares_others(old self, self, report.station)
   claim if result is :accepted { @senders.is_loose(report) }
 
@@ -138,6 +151,7 @@ pub fn Associator.hear(edit self, report: Report, now: Duration) -> Verdict {
 // Some of a station's chatter may have fitted quakes by chance before it was noticed. A report from
 // before the chatter began stays, since it may be the real shaking that set the station off.
 fn Associator.strike_chatter(edit self, station: Station, chatter: Chatter, now: Duration) {
+  claim adds_updates(old @outbox, @outbox, @evidence)
   claim spares_others(old self, self, station)
   claim adds_jobs_for_let_go(old self, self, now)
   claim every job in old @searches.jobs { @searches.jobs.has(job) }
@@ -151,6 +165,7 @@ fn Associator.strike_chatter(edit self, station: Station, chatter: Chatter, now:
   })
 
   for id in misled {
+    invariant adds_updates(old @outbox, @outbox, @evidence)
     invariant spares_others(old self, self, station)
     invariant adds_jobs_for_let_go(old self, self, now)
     invariant every job in old @searches.jobs { @searches.jobs.has(job) }
@@ -165,7 +180,8 @@ fn Associator.strike_chatter(edit self, station: Station, chatter: Chatter, now:
 
     others = @known.quakes[id].estimate.reports().filter(report => report.station != station)
     update = @known.strike(id, station, @evidence)
-    @publish([update], if update.estimate is none { others } else { [] }, @evidence, now)
+    @outbox.push(update)
+    if update.estimate is none { @put_back(others, @evidence, now) }
   }
 }
 
@@ -214,6 +230,7 @@ pub fn Associator.finish_search(
   now: Duration,
 ) {
   require assignment.snapshot.evidence <= @evidence
+  claim adds_updates(old @outbox, @outbox, assignment.snapshot.evidence)
   claim loses_none(old self, self)
 
   // Rule 6: a retry gets no more time. Only a report that a quake has let go gets a new deadline.
@@ -246,6 +263,7 @@ fn Associator.adopt(
   now: Duration,
 ) -> Bool {
   proved require evidence <= @evidence
+  claim adds_updates(old @outbox, @outbox, evidence)
   claim loses_none(old self, self)
   claim adds_jobs_for_let_go(old self, self, now)
   claim every job in old @searches.jobs { @searches.jobs.has(job) or estimate.has(job.seed) }
@@ -293,18 +311,13 @@ fn Associator.adopt(
   }
 
   @known.settle_old_quakes()
-  @publish(updates, let_go, evidence, now)
+  @outbox.extend(updates)
+  @put_back(let_go, evidence, now)
   true
 }
 
-// Queues updates for output, and looks for a new home for each report that they've let go.
-fn Associator.publish(
-  edit self,
-  updates: [Update],
-  let_go: [Report],
-  evidence: Evidence,
-  now: Duration,
-) {
+// Looks for a new home for each report that an update with this evidence has let go.
+fn Associator.put_back(edit self, let_go: [Report], evidence: Evidence, now: Duration) {
   proved require every report in let_go { was_read(report, evidence, @known.input) }
   claim identical(@known, old @known) and @searches.time_limit == old @searches.time_limit
   claim every job in old @searches.jobs { @searches.jobs.has(job) }
@@ -314,7 +327,6 @@ fn Associator.publish(
     @senders.is_loose(report) == ((old @senders).is_loose(report) or let_go.has(report))
   }
 
-  @outbox.extend(updates)
   for at, report in let_go {
     invariant @searches.time_limit == old @searches.time_limit
     invariant @searches.jobs
@@ -331,7 +343,12 @@ fn Associator.publish(
 
 pub fn Associator.update_count(self) -> Size { @outbox.size }
 
-pub fn Associator.take_updates(edit self) -> List<Update> { replace(edit @outbox, []) }
+pub fn Associator.take_updates(edit self) -> List<Update> {
+  claim identical(@taken, old @taken + result) and identical(@taken, @known.history)
+
+  @taken = proof_only(@taken + @outbox)
+  replace(edit @outbox, [])
+}
 
 // Returns whether every search has ended and every update has been taken.
 pub fn Associator.is_idle(self) -> Bool { @searches.jobs.is_empty() and @outbox.is_empty() }
