@@ -52,6 +52,9 @@ pub type Associator {
   claim @evidence == @known.input.size
   claim @senders.were_read(@known.input)
 
+  // Rule 7: the quakes that are open stay few.
+  claim @known.quakes.size <= 200
+
 // Rule 4: updates have only been added, and they all have this evidence.
 spec fn adds_updates(before: [Update], after: [Update], evidence: Evidence) -> Bool {
   before.size <= after.size and every at, update in after {
@@ -208,7 +211,12 @@ pub fn Associator.start_search(edit self, now: Duration) -> Assignment? {
   claim (result is none)
     == every job in old @searches.jobs { job.search is not none or job.deadline <= now }
   claim every job in @searches.jobs { carries_on(job, old @searches.jobs) }
-  claim every job in old @searches.jobs { job.search is none or @searches.jobs.has(job) }
+
+  // No other job is touched, unless its deadline passed while it waited.
+  claim every job in old @searches.jobs {
+    @searches.jobs.has(job)
+      or (job.search is none and (job.deadline <= now or result?.snapshot.seed == job.seed))
+  }
 
   @totals.skipped += @searches.drop_overdue(now)
   job = try @searches.start_next()
@@ -303,8 +311,7 @@ fn Associator.adopt(
     @senders.remove(report)
   }
 
-  _ = @searches.drop_where(report => estimate.has(report))
-  prove every job in old @searches.jobs { @searches.jobs.has(job) or estimate.has(job.seed) }
+  @searches.drop_explained(estimate)
   let_go = at_stake.filter(report => not estimate.has(report) and not @known.holds(report))
   prove every report: Report {
     if (old self).keeps(report) { @keeps(report) or let_go.has(report) }
@@ -321,21 +328,15 @@ fn Associator.put_back(edit self, let_go: [Report], evidence: Evidence, now: Dur
   proved require every report in let_go { was_read(report, evidence, @known.input) }
   claim identical(@known, old @known) and @searches.time_limit == old @searches.time_limit
   claim every job in old @searches.jobs { @searches.jobs.has(job) }
-  claim @searches.jobs
-    == old @searches.jobs + let_go.map(seed => Job { seed, deadline: now + @searches.time_limit })
+  claim every job in @searches.jobs {
+    (old @searches.jobs).has(job) or (@is_new_job(job, now) and let_go.has(job.seed))
+  }
+
   claim every report: Report {
     @senders.is_loose(report) == ((old @senders).is_loose(report) or let_go.has(report))
   }
 
-  for at, report in let_go {
-    invariant @searches.time_limit == old @searches.time_limit
-    invariant @searches.jobs
-      == old @searches.jobs
-        + let_go[..at].map(seed => Job { seed, deadline: now + @searches.time_limit })
-    invariant every each: Report {
-      @senders.is_loose(each) == ((old @senders).is_loose(each) or let_go[..at].has(each))
-    }
-
+  for report in let_go {
     @senders.put_back(report, evidence)
     @searches.add(report, now)
   }

@@ -255,7 +255,7 @@ pub fn Catalog.strike(edit self, id: QuakeId, station: Station, evidence: Eviden
   claim identical(@history, old @history + [result])
   claim result.quake == id and result.evidence == evidence
   claim if result.estimate is some(estimate) { not estimate.onsets.has(station) }
-  claim identical(@late, old @late)
+  claim identical(@late, old @late) and @quakes.size <= (old @quakes).size
   claim every report: Report {
     if report.station != station and (old self).holds(report) {
       @holds(report) or (result.estimate is none and (old @quakes)[id].estimate.has(report))

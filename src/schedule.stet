@@ -1,6 +1,6 @@
 // Which reports still need a search, which goes next, and which searches are outdated. Times here
 // are the worker's own, counted from its start, and have nothing to do with the stations' clocks.
-import ./estimates { Criteria, Report }
+import ./estimates { Criteria, Estimate, Report }
 import ./travel { Station }
 
 pub type SearchId = Int
@@ -77,6 +77,14 @@ pub fn Schedule.drop_where(edit self, is_unwanted: fn(Report) -> Bool) -> Int {
   before = @jobs.size
   @jobs.retain(job => not is_unwanted(job.seed))
   before - @jobs.size
+}
+
+// Removes the jobs whose seeds a quake has taken.
+pub fn Schedule.drop_explained(edit self, estimate: Estimate) {
+  claim every job in old @jobs { @jobs.has(job) or estimate.has(job.seed) }
+  claim every job in @jobs { (old @jobs).has(job) }
+
+  _ = @drop_where(seed => estimate.has(seed))
 }
 
 // Removes the jobs whose deadlines passed while they waited, and returns how many there were.
