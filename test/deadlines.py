@@ -82,6 +82,22 @@ def backlog_of_hopeless_reports():
     assert updates == []
 
 
+def warning_behind_a_backlog():
+    """The backlog's deadlines are later than the slow search's, whose best so far mustn't wait."""
+    worker = Worker(200, 300, 4, "--min-stations 200 --drag 3s --searches 1")
+    worker.send((station, 0) for station in range(200))
+    read = time.monotonic()
+    backlog = threading.Timer(2.5, worker.send, [((n % 200, 100 * n) for n in range(200, 20_000))])
+    backlog.start()
+    assert json.loads(worker.process.stdout.readline())["evidence"] == 200
+    waited = time.monotonic() - read
+    print(f"warned {waited:.2f} s after the reports, with a deadline of {worker.deadline} s")
+    assert waited <= worker.deadline + SLACK
+    backlog.join()
+    worker.finish([])
+
+
 many_short_passes()
 one_long_pass()
 backlog_of_hopeless_reports()
+warning_behind_a_backlog()
