@@ -9,6 +9,9 @@ SPEC.md is a brief, so these were decided here. The owner may want them otherwis
   overloaded worker skips searches and says so, since a late warning is of no use.
 - **What is chatter?** Too many reports that support no quake. In a swarm every honest station
   reports often, so a plain rate limit would silence the network when it's needed most.
+- **How far out of order may reports come?** At most 200 quakes are kept open, so that each report
+  stays cheap. The price is that a long recording that's been shuffled has many reports refused as
+  late. One that runs newest first doesn't.
 
 ## Rules that must always hold
 1. No quake is announced or revised unless enough distinct stations agree within the tolerance.

@@ -37,6 +37,9 @@ Or work through a recording at full speed:
 The defaults suit a dozen stations and a quake every five seconds or so. With more stations or more
 quakes, reports agree by chance more often, so raise `--min-stations` or narrow `--tolerance`.
 
+A long recording should be roughly in order of time, either forward or backward. If it's shuffled,
+many of its reports come after their neighbors' quakes have been settled, and are refused as late.
+
 Bad lines, chattering stations and the closing totals go to standard error. The exit code is 1 if a
 bad line was skipped, 2 for a bad table, option or input stream, and 3 if output was lost.
 
@@ -60,28 +63,55 @@ reports had been read when its search began.
 
 ## What's proved
 
-Every update comes from the catalog (src/catalog.stet). Whatever the searches propose, and in
-whatever order, these hold of all the updates that it has made:
+The proofs are about the associator (src/associator.stet), which holds all of the worker's state.
+They hold whatever the searches propose, and in whatever order they end. They begin once a line has
+been read as a report, and stop where updates are handed to the printer, which is given every one in
+order.
 
-- Each estimate has enough distinct stations, all within the tolerance. The catalog checks this of
-  every proposal. That the search only proposes such estimates is tested.
+**Updates**
+- Each estimate has enough distinct stations, all within the tolerance. Every proposal is checked
+  for this. That the search only proposes such estimates is tested.
 - No report supports two quakes, going by each quake's latest update.
 - A quake's update numbers only rise, and nothing follows its withdrawal.
-- A quake's `evidence` never goes down, so an older search can't overwrite a newer estimate. That
-  each search is given the right count is only tested.
+- A quake's `evidence` never goes down, so an older search can't overwrite a newer estimate.
+- A search's updates have the number of reports that had been read when it began. One that strikes
+  chatter has the number read so far.
+- An estimate's reports were all among the first `evidence` that were read. Every proposal is
+  checked for this too.
 
-Two smaller things are proved too. Whether a station counts as chattering depends on its own reports
-alone, and ignoring it leaves the other stations' unexplained reports as they were. And a new report
-never cancels a search that has already been restarted, or moves its deadline.
+**Other stations' reports**
+- Nothing that a station sends makes another station lose a report or a waiting search, even when
+  its chatter withdraws a quake. The report still supports a quake, or else searches can use it.
+- The end of a search loses no report either, except by settling a quake. Settling leaves at least
+  100 quakes open, and only makes reports late at the settled quake's own stations. Which quake is
+  settled, and which times become late, is only tested.
+- Whether a station counts as chattering depends on just its own unexplained reports, and on a count
+  of those that are waiting for a search. That the count is right is only tested.
+
+**Deadlines**
+- A search is only started before its deadline, and one is started if any is waiting in time.
+- Neither a cancel nor a retry moves a deadline. Only a new report, or one that supported a quake,
+  gets a new one.
+- New reports cancel a search at most once, unless its own station has had to give up its report, by
+  chattering or by sending 100 more. Stopping a search at its deadline is only tested.
+
+**Size**
+- At most 200 quakes are open to revision.
+- A station's own reports never take it past 100 that are remembered. With those that quakes let go,
+  it has at most 300, which is checked at run time.
 
 ## What's only tested
 
-- Reading the table and the reports, and printing the catalog's updates whole and in order. An
-  independent listener checks the four rules on the printed lines, with searches ending in random
-  orders.
+- Reading the table and the reports, and printing the updates. An independent listener checks the
+  printed lines against the input, with searches ending in random orders. That test also accounts
+  for every report, deadline and cancel after each step, with chatter and with full memories.
 - That real quakes are found and overlapping ones kept apart. The search is compared with a slow
   model, and whole rehearsals with their truth. Grouping is a heuristic, so an early estimate may be
   a coincidence, and now and then one is never withdrawn.
+- That a report which a quake lets go gets a new search, and that a search which has been overtaken
+  tries again.
 - That searches stop at their deadlines, that canceled ones stop at once, and that a flood from one
-  station doesn't hold up a warning.
-- Size: a swarm of 2,000 quakes, and overload on a table of 200 stations and 40,000 locations.
+  station doesn't hold up a warning. The built program is timed too, while it's really computing and
+  behind a backlog of 20,000 reports, and has to be within a second of the deadline.
+- Size: a swarm of 2,000 quakes, both in order and newest first, and overload on a table of 200
+  stations and 40,000 locations.
