@@ -80,11 +80,12 @@ order.
   checked for this too.
 
 **Other stations' reports**
-- Nothing that a station sends makes another station lose a report or a waiting search, even when
-  its chatter withdraws a quake. The report still supports a quake, or else searches can use it.
+- Reading one station's report never makes another station lose a report or a waiting search, even
+  when it's chatter that withdraws a quake. Each still supports a quake, or is kept as unexplained.
 - The end of a search loses no report either, except by settling a quake. Settling leaves at least
   100 quakes open, and only makes reports late at the settled quake's own stations. Which quake is
-  settled, and which times become late, is only tested.
+  settled, and which times become late, is only tested. A chance quake that's never withdrawn
+  counts toward the 100 like any other.
 - Whether a station counts as chattering depends on just its own unexplained reports, and on a count
   of those that are waiting for a search. That the count is right is only tested.
 
@@ -92,8 +93,9 @@ order.
 - A search is only started before its deadline, and one is started if any is waiting in time.
 - Neither a cancel nor a retry moves a deadline. Only a new report, or one that supported a quake,
   gets a new one.
-- New reports cancel a search at most once, unless its own station has had to give up its report, by
-  chattering or by sending 100 more. Stopping a search at its deadline is only tested.
+- New reports cancel a search at most once. They only end it for good if they're from its own
+  station, and have made that station give up the report that it's for.
+- Stopping a running search at its deadline is only tested.
 
 **Size**
 - At most 200 quakes are open to revision.
