@@ -197,6 +197,17 @@ test "chatter is reported once, and the other stations are still heard" with sce
   })
 }
 
+test "a flood is caught under a high chatter limit too" with scenarios {
+  with_tool(() => {
+    flood = List.filled_by(500, n => "C 3.{n.zero_pad(3)}").join(",")
+    result = run_command(
+      "{watch_row} --chatter-limit 30 --drag 100ms",
+      input: reports("A 0, B 1, {flood}"),
+    )
+    expect result.stderr.starts_with("tremor: line 103: ignoring C while it chatters\n")
+  })
+}
+
 test "a bad line is reported and skipped, and the exit code is 1" with scenarios {
   with_tool(() => {
     result = run_command(watch_row, input: reports("A 0, Z 1") + "\n" + reports("B 2, C 4"))
