@@ -112,6 +112,22 @@ test "a flood is chatter at four times the limit, even before it has been search
   expect associator.is_idle()
 }
 
+test "a flood is caught before it overruns its station's memory, whatever the limit" {
+  (limit, is_searched) = (each(1..=100), each(true, false))
+  var associator = Associator.new(Settings {
+    criteria: row_criteria(),
+    chatter_limit: ChatterLimit { max_reports: limit, window: 10_000 },
+    time_limit: 1s,
+  })
+
+  for report in from_c(List.filled_by(110, n => Time(n))) {
+    if is_searched { associator.play([report]) } else { _ = associator.hear(report, 0s) }
+  }
+
+  expect associator.totals.accepted == if is_searched { limit } else { min(4 * limit, 100) }
+  expect associator.senders.loose_reports() == [] and associator.is_idle()
+}
+
 test "a report that turns out to be chatter is struck, which revises or withdraws its quake" {
   (others, expected) = if each(true, false) {
     (exact(west, 0, [0, 1, 3]), "1.3 west ABD")
