@@ -39,6 +39,7 @@ SPEC.md is a brief, so these were decided here. The owner may want them otherwis
   newest. A report whose search was skipped still counts in other searches.
 - Chatter is judged by the reports' own times, and ignored reports count toward it. Reports that are
   still waiting for a search are excused, up to three times the limit, so a backlog isn't chatter.
+  Even with those, a station may have no more than 100 in a window.
 - When a station chatters, its reports from during the chatter are struck from their quakes, which
   may withdraw one. Those from before the chatter began stay.
 - Once a station has 100 unexplained reports, each new one that it sends replaces its oldest. One

@@ -58,7 +58,7 @@ pub fn Stations.hear(
   claim (result is none)
     == old (@entries[report.station].count(
       entry => (entry.time - report.time).abs() < @limit.window
-    ) < @limit.max_reports + min(unsearched, 3 * @limit.max_reports))
+    ) < min(@limit.max_reports + min(unsearched, 3 * @limit.max_reports), 100))
   claim if result is none { @is_loose(report) }
   claim @entries[report.station].size <= max(max_remembered, old @entries[report.station].size)
 
@@ -68,7 +68,10 @@ pub fn Stations.hear(
   }
 
   window = @limit.window
-  allowed = @limit.max_reports + min(unsearched, excused_per_limit * @limit.max_reports)
+  excused = min(unsearched, excused_per_limit * @limit.max_reports)
+
+  // A station's own reports never take it past what it remembers, so it couldn't exceed any more.
+  allowed = min(@limit.max_reports + excused, max_remembered)
   edit own = @entries[report.station]
   var chatter: Chatter? = none
   if own.count(entry => is_near(entry, report, window)) >= allowed {
