@@ -93,6 +93,14 @@ test "a chattering station doesn't count toward a quake" {
 
 fn from_c(times: [Time]) -> List<Report> { times.map(time => Report { station: 2, time }) }
 
+test "a report that comes out of order doesn't make chatter of those on either side of it" {
+  var associator = on_the_row()
+
+  // No 10 s have more than three of C's reports, which is its limit.
+  associator.play(from_c([-5500, -5000, 13_000]) + exact(west, 0, [0, 1, 2]).reports())
+  expect associator.outline() == ["1.1 west ABC"] and associator.totals.chatter == 0
+}
+
 test "a backlog of real reports isn't taken for chatter" {
   var associator = on_the_row()
   for n in 0..8 {
