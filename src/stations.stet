@@ -59,6 +59,14 @@ pub fn Stations.hear(
     == old (@entries[report.station].count(
       entry => (entry.time - report.time).abs() < @limit.window
     ) < min(@limit.max_reports + min(unsearched, 3 * @limit.max_reports), 100))
+
+  // A station that keeps within its limit in every window is never ignored.
+  claim result is none or any from: Int {
+    from <= report.time < from + @limit.window
+      and (old @entries)[report.station].count(entry => from <= entry.time < from + @limit.window)
+        >= @limit.max_reports
+  }
+
   claim if result is none { @is_loose(report) }
   claim @entries[report.station].size <= max(max_remembered, old @entries[report.station].size)
 

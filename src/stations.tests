@@ -18,6 +18,34 @@ test "a report that's one too many is ignored, along with those near it" {
   expect loose_after([-60_000, 0, 5000, 9999]) == [-60_000]
 }
 
+// They're coarse, so that reports are often exactly a window apart.
+type Tick = Int where 0 <= it <= 16
+
+// Returns the times that share any 10 s with the last of them and with two others.
+fn model_chatter(times: [Time]) -> Set<Time> {
+  var chatter = Set<Time>()
+  for from in -10_000..=40_000 by 500 {
+    inside = times.filter(time => from <= time < from + 10_000)
+    if inside.has(times[times.size - 1]) and inside.size > 2 { chatter.extend(inside) }
+  }
+
+  chatter
+}
+
+test "just the reports in an overfull window are chatter, in any order" (ticks: List<Tick>) {
+  times = Set.of(ticks.map(tick => Time(2500 * tick))).keys()
+  var stations = two_stations(), ignored = Set<Time>()
+  for count in 1..=times.size {
+    expected = model_chatter(times[..count])
+    chatter = stations.hear(at(times[count - 1]), 0)
+    expect chatter?.from == expected.keys().min() and chatter?.to == expected.keys().max()
+
+    ignored.add_all(expected)
+    expect stations.loose_reports().map(report => report.time)
+      == times[..count].filter(time => not ignored.has(time))
+  }
+}
+
 test "a station is ignored for as long as it chatters, and no longer" {
   chatter = List.filled_by(500, n => Time(1000 * n))
   expect loose_after(chatter) == []
