@@ -37,9 +37,10 @@ SPEC.md is a brief, so these were decided here. The owner may want them otherwis
   that uses a report which a newer update has let go.
 - Waiting searches go in this order: stations with the fewest searches, then restarts, then the
   newest. A report whose search was skipped still counts in other searches.
-- Chatter is judged by the reports' own times, and ignored reports count toward it. Reports that are
-  still waiting for a search are excused, up to three times the limit, so a backlog isn't chatter.
-  Even with those, a station may have no more than 100 in a window.
+- Chatter is judged by the reports' own times, in whatever order they come. A report that's one too
+  many for a window is ignored, with the others in that window, and ignored reports count too.
+- Reports that are still waiting for a search are excused, up to three times the limit, so a backlog
+  isn't chatter. Even with those, a station may have no more than 100 in a window.
 - When a station chatters, its reports from during the chatter are struck from their quakes, which
   may withdraw one. Those from before the chatter began stay.
 - Once a station has 100 unexplained reports, each new one that it sends replaces its oldest. One

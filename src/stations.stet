@@ -19,7 +19,8 @@ const capacity = max_remembered + max_open
 const excused_per_limit = 3
 
 pub type ReportLimit = Int where 1 <= it <= max_remembered
-pub data ChatterLimit { max_reports: ReportLimit, window: Span }
+pub type Window = Span where it >= 1
+pub data ChatterLimit { max_reports: ReportLimit, window: Window }
 
 // A report is loose if searches may use it, and otherwise it was part of some chatter. `since` is
 // the evidence when it was read, or else that of the update that let it go.
@@ -45,8 +46,8 @@ pub fn Stations.new(count: Size, limit: ChatterLimit) -> Stations {
   Stations { limit, entries: List.filled(count, []) }
 }
 
-// Keeps a new report, and returns none if it's loose. If it's one too many, then it and the
-// station's other reports from around that time are ignored. `unsearched` is how many of the
+// Keeps a new report, and returns none if it's loose. If it's one too many for a window, then it
+// and the station's other reports in that window are ignored. `unsearched` is how many of the
 // station's reports are waiting for a search.
 pub fn Stations.hear(
   edit self,
@@ -54,17 +55,12 @@ pub fn Stations.hear(
   evidence: Evidence,
   unsearched: Size = 0,
 ) -> Chatter? {
-  // Whether a station is heard depends on its own reports alone.
-  claim (result is none)
-    == old (@entries[report.station].count(
-      entry => (entry.time - report.time).abs() < @limit.window
-    ) < min(@limit.max_reports + min(unsearched, 3 * @limit.max_reports), 100))
-
-  // A station that keeps within its limit in every window is never ignored.
-  claim result is none or any from: Int {
-    from <= report.time < from + @limit.window
-      and (old @entries)[report.station].count(entry => from <= entry.time < from + @limit.window)
-        >= @limit.max_reports
+  // A station is heard just if every window has room, which depends on its own reports alone.
+  claim (result is none) == every from: Int {
+    if from <= report.time < from + @limit.window {
+      count_in((old @entries)[report.station], from, @limit.window)
+        < min(@limit.max_reports + min(unsearched, 3 * @limit.max_reports), 100)
+    }
   }
 
   claim if result is none { @is_loose(report) }
@@ -81,9 +77,12 @@ pub fn Stations.hear(
   // A station's own reports never take it past what it remembers, so it couldn't exceed any more.
   allowed = min(@limit.max_reports + excused, max_remembered)
   edit own = @entries[report.station]
+  starts = window_starts(own, report.time, window)
   var chatter: Chatter? = none
-  if own.count(entry => is_near(entry, report, window)) >= allowed {
-    chatter = ignore_near(edit own, report, window)
+  if starts.first_where(start => count_in(own, start, window) >= allowed) is some(first) {
+    last = starts.last_where(start => count_in(own, start, window) >= allowed)
+      else panic("the first is one")
+    chatter = ignore(edit own, report, first, last + window)
   }
 
   if own.size >= max_remembered { own.remove(0) }
@@ -91,15 +90,50 @@ pub fn Stations.hear(
   chatter
 }
 
-fn is_near(entry: Entry, report: Report, window: Span) -> Bool {
-  (entry.time - report.time).abs() < window
+fn count_in(own: [Entry], from: Int, window: Window) -> Size {
+  own.count(entry => from <= entry.time < from + window)
 }
 
-fn ignore_near(edit own: [Entry], report: Report, window: Span) -> Chatter {
-  var chatter = Chatter { from: report.time, to: report.time, is_new: true }
+// Returns the starts, in order, of the windows that begin at a report and include this time.
+fn window_starts(own: [Entry], time: Time, window: Window) -> List<Time> {
+  claim every start in result { start <= time < start + window }
+
+  // No other window that includes this time holds more than they do.
+  claim every from: Int {
+    if from <= time < from + window {
+      any start in result { count_in(own, from, window) <= count_in(own, start, window) }
+    }
+  }
+
+  starts =
+    (own.map(entry => entry.time) + [time]).filter(start => start <= time < start + window).sorted()
+  prove starts.has(time)
+  prove every entry in own {
+    if entry.time <= time < entry.time + window { starts.has(entry.time) }
+  }
+
+  prove every from: Int {
+    if from <= time < from + window {
+      any start in starts { count_in(own, from, window) <= count_in(own, start, window) }
+    }
+  } by {
+    if starts.first_where(start => start >= from) is some(next) {
+      prove every entry in own {
+        if from <= entry.time < from + window { next <= entry.time < next + window }
+      }
+
+      prove count_in(own, from, window) <= count_in(own, next, window)
+    }
+  }
+
+  starts
+}
+
+// Ignores a new report, and the others from `from` until just before `end`.
+fn ignore(edit own: [Entry], report: Report, from: Time, end: Int) -> Chatter {
+  var chatter = Chatter { from, to: report.time, is_new: true }
   for edit entry in own {
-    if not is_near(entry, report, window) { continue }
-    chatter.from = min(chatter.from, entry.time)
+    if not (from <= entry.time < end) { continue }
     chatter.to = max(chatter.to, entry.time)
     if not entry.is_loose { chatter.is_new = false }
     entry.is_loose = false
