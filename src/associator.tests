@@ -113,6 +113,14 @@ test "a backlog of real reports isn't taken for chatter" {
   expect associator.known.quakes.size == 8
 }
 
+test "a report that's waiting for a search doesn't excuse those that have had one" {
+  var associator = on_the_row()
+  associator.play(exact(west, 0, [0, 1]).reports() + from_c([2500, 3000, 3500]))
+  _ = associator.hear(Report { station: 2, time: 500_000 }, 0s)
+  associator.play(from_c([4000]))
+  expect associator.outline() == [] and associator.totals.chatter == 1
+}
+
 test "a flood is chatter at four times the limit, even before it has been searched" {
   var associator = on_the_row()
   flood = from_c(List.filled_by(13, n => Time(n)))
