@@ -110,6 +110,14 @@ pub fn Associator.hear(edit self, report: Report, now: Duration) -> Verdict {
   claim spares_others(old self, self, report.station)
   claim if result is :accepted { @senders.is_loose(report) }
 
+  // Rule 5: a report is accepted just if it's in time, it's new, and its station is within its
+  // limit.
+  claim (result is :accepted)
+    == old (not @known.is_late(report)
+      and not @senders.remembers(report)
+      and not @known.holds(report)
+      and @senders.has_room(report, @searches.unsearched(report.station)))
+
   // Rules 5 and 6: a report cancels a search at most once, and only ends one if it has made its own
   // station give up that search's seed.
   claim every job in old @searches.jobs {
@@ -134,7 +142,7 @@ pub fn Associator.hear(edit self, report: Report, now: Duration) -> Verdict {
     return :repeated
   }
 
-  unsearched = @searches.jobs.count(job => job.seed.station == report.station)
+  unsearched = @searches.unsearched(report.station).size
   if @senders.hear(report, @evidence, unsearched) is some(chatter) {
     @totals.chatter += 1
     _ = @drop_needless_jobs(report)

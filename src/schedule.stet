@@ -1,6 +1,7 @@
 // Which reports still need a search, which goes next, and which searches are outdated. Times here
 // are the worker's own, counted from its start, and have nothing to do with the stations' clocks.
 import ./estimates { Criteria, Estimate, Report }
+import ./millis { Time }
 import ./travel { Station }
 
 pub type SearchId = Int
@@ -40,6 +41,15 @@ pub fn Schedule.new(time_limit: Duration) -> Schedule { Schedule { time_limit } 
 
 pub fn Schedule.add(edit self, seed: Report, now: Duration) {
   @jobs.push(Job { seed, deadline: now + @time_limit })
+}
+
+// Returns the times of a station's reports whose searches haven't ended.
+pub fn Schedule.unsearched(self, station: Station) -> List<Time> {
+  claim every time: Time {
+    result.has(time) == any job in @jobs { job.seed == Report { station, time } }
+  }
+
+  @jobs.filter(job => job.seed.station == station).map(job => job.seed.time)
 }
 
 // Cancels the running searches that a new report bears on, so that they start again with it, and

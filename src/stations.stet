@@ -39,6 +39,19 @@ pub spec fn Stations.were_read(self, input: [Report]) -> Bool {
   }
 }
 
+// Every window that includes a new report has room for it, going by its own station's reports
+// alone. Those whose times are in `unsearched` are waiting for a search, and only they are excused.
+pub spec fn Stations.has_room(self, report: Report, unsearched: [Time]) -> Bool {
+  own = @entries[report.station]
+  searched = own.filter(entry => not unsearched.has(entry.time))
+  every from: Int {
+    if from <= report.time < from + @limit.window {
+      count_in(searched, from, @limit.window) < @limit.max_reports
+        and count_in(own, from, @limit.window) < min(4 * @limit.max_reports, 100)
+    }
+  }
+}
+
 // The times that a station's chatter covers, and whether it has only now been noticed.
 pub data Chatter { from: Time, to: Time, is_new: Bool }
 
