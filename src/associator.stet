@@ -142,7 +142,7 @@ pub fn Associator.hear(edit self, report: Report, now: Duration) -> Verdict {
     return :repeated
   }
 
-  unsearched = @searches.unsearched(report.station).size
+  unsearched = @searches.unsearched(report.station)
   if @senders.hear(report, @evidence, unsearched) is some(chatter) {
     @totals.chatter += 1
     _ = @drop_needless_jobs(report)

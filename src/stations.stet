@@ -60,22 +60,14 @@ pub fn Stations.new(count: Size, limit: ChatterLimit) -> Stations {
 }
 
 // Keeps a new report, and returns none if it's loose. If it's one too many for a window, then it
-// and the station's other reports in that window are ignored. `unsearched` is how many of the
-// station's reports are waiting for a search.
+// and the station's other reports in that window are ignored.
 pub fn Stations.hear(
   edit self,
   report: Report,
   evidence: Evidence,
-  unsearched: Size = 0,
+  unsearched: [Time] = [],
 ) -> Chatter? {
-  // A station is heard just if every window has room, which depends on its own reports alone.
-  claim (result is none) == every from: Int {
-    if from <= report.time < from + @limit.window {
-      count_in((old @entries)[report.station], from, @limit.window)
-        < min(@limit.max_reports + min(unsearched, 3 * @limit.max_reports), 100)
-    }
-  }
-
+  claim (result is none) == (old self).has_room(report, unsearched)
   claim if result is none { @is_loose(report) }
   claim @entries[report.station].size <= max(max_remembered, old @entries[report.station].size)
 
@@ -84,18 +76,27 @@ pub fn Stations.hear(
     station == report.station or @entries[station] == old @entries[station]
   }
 
-  window = @limit.window
-  excused = min(unsearched, excused_per_limit * @limit.max_reports)
-
-  // A station's own reports never take it past what it remembers, so it couldn't exceed any more.
-  allowed = min(@limit.max_reports + excused, max_remembered)
+  limit = @limit
   edit own = @entries[report.station]
-  starts = window_starts(own, report.time, window)
+  searched = own.filter(entry => not unsearched.has(entry.time))
+  starts = window_starts(own, report.time, limit.window)
+  prove every from: Int {
+    if from <= report.time < from + limit.window and limit.is_full(own, searched, from) {
+      any start in starts { limit.is_full(own, searched, start) }
+    }
+  } by {
+    if starts.first_where(start => has_all_of(own, start, from, limit.window)) is some(start) {
+      prove count_in(own, from, limit.window) <= count_in(own, start, limit.window)
+      prove has_all_of(searched, start, from, limit.window)
+      prove count_in(searched, from, limit.window) <= count_in(searched, start, limit.window)
+    }
+  }
+
   var chatter: Chatter? = none
-  if starts.first_where(start => count_in(own, start, window) >= allowed) is some(first) {
-    last = starts.last_where(start => count_in(own, start, window) >= allowed)
-      else panic("the first is one")
-    chatter = ignore(edit own, report, first, last + window)
+  if starts.first_where(start => limit.is_full(own, searched, start)) is some(first) {
+    last =
+      starts.last_where(start => limit.is_full(own, searched, start)) else panic("the first is one")
+    chatter = ignore(edit own, report, first, last + limit.window)
   }
 
   if own.size >= max_remembered { own.remove(0) }
@@ -103,18 +104,32 @@ pub fn Stations.hear(
   chatter
 }
 
+// Returns whether the window that starts at `from` has no room for another of a station's reports.
+fn ChatterLimit.is_full(self, own: [Entry], searched: [Entry], from: Int) -> Bool {
+  // A station's own reports never take it past what it remembers, so it couldn't exceed any more.
+  with_excused = min((1 + excused_per_limit) * @max_reports, max_remembered)
+  count_in(searched, from, @window) >= @max_reports or count_in(own, from, @window) >= with_excused
+}
+
 fn count_in(own: [Entry], from: Int, window: Window) -> Size {
   own.count(entry => from <= entry.time < from + window)
+}
+
+// The window at `start` has all of the reports that the one at `other` has.
+spec fn has_all_of(own: [Entry], start: Int, other: Int, window: Window) -> Bool {
+  every entry in own {
+    if other <= entry.time < other + window { start <= entry.time < start + window }
+  }
 }
 
 // Returns the starts, in order, of the windows that begin at a report and include this time.
 fn window_starts(own: [Entry], time: Time, window: Window) -> List<Time> {
   claim every start in result { start <= time < start + window }
 
-  // No other window that includes this time holds more than they do.
+  // They're the only ones worth trying, since any other can slide forward to one and lose nothing.
   claim every from: Int {
     if from <= time < from + window {
-      any start in result { count_in(own, from, window) <= count_in(own, start, window) }
+      any start in result { has_all_of(own, start, from, window) }
     }
   }
 
@@ -127,15 +142,11 @@ fn window_starts(own: [Entry], time: Time, window: Window) -> List<Time> {
 
   prove every from: Int {
     if from <= time < from + window {
-      any start in starts { count_in(own, from, window) <= count_in(own, start, window) }
+      any start in starts { has_all_of(own, start, from, window) }
     }
   } by {
     if starts.first_where(start => start >= from) is some(next) {
-      prove every entry in own {
-        if from <= entry.time < from + window { next <= entry.time < next + window }
-      }
-
-      prove count_in(own, from, window) <= count_in(own, next, window)
+      prove has_all_of(own, next, from, window)
     }
   }
 
