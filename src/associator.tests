@@ -158,6 +158,14 @@ test "a report that turns out to be chatter is struck, which revises or withdraw
   expect associator.outline() == [expected]
 }
 
+test "a quake that chatter has moved goes back, and regains the report that it gave up" {
+  var associator = on_the_row()
+  associator.play([Report { station: 0, time: 50 }] + exact(west, 0, [2, 3, 4]).reports())
+  associator.play(List.filled_by(5, n => Report { station: 5, time: 9500 + 500 * n }))
+  expect associator.outline()
+    == ["1.1 west ACD", "1.2 west ACDE", "1.3 middle CDEF", "1.4 middle CDE", "1.5 west ACDE"]
+}
+
 test "a report that came before its station began to chatter still counts" {
   var associator = on_the_row()
   associator.play(exact(west, 0, [0, 1, 2]).reports() + from_c([4500, 5000, 5500, 6000, 6500]))
