@@ -335,6 +335,36 @@ test "striking chatter costs other stations nothing, even if their memories are 
   expect Set.of(associator.searches.jobs.map(job => job.seed)) == Set.of(misled)
 }
 
+// Returns the reports of each quake that stands, and how well it explains them.
+fn Associator.standing(self) -> List<(Set<Report>, Int)> {
+  @known.quakes.map((_, quake) => {
+    (Set.of(quake.estimate.reports()), snapshots.score(@known.criteria, quake.estimate))
+  })
+}
+
+test "once chatter has been struck, a quake is as good as if there had been none" (seed: u32) {
+  var rng = random.new(seed), stations: List<Station> = [0, 1, 2, 3, 4, 5]
+  rng.shuffle(edit stations)
+  chatterer = stations[0]
+  place = rng.below(3)
+  honest = stations[1..rng.between(4, 6)].filter(station => place != west or station != 5)
+  real = exact(place, 0, honest)
+    .reports()
+    .map(report => Report { ..report, time: report.time + rng.between(-100, 100) })
+  var quiet = on_the_row()
+  quiet.play(real)
+
+  // The burst's second report may fit this quake or another. The others fit nothing.
+  lure = 2000 * rng.between(-2, 7) + rng.between(-100, 100)
+  burst =
+    [-1000, 0, 500, 1000, 1500].map(after => Report { station: chatterer, time: lure + after })
+  begins = rng.between(0, real.size)
+  ends = rng.between(begins, real.size)
+  var noisy = on_the_row()
+  noisy.play(real[..begins] + burst[..2] + real[begins..ends] + burst[2..] + real[ends..])
+  expect noisy.standing() == quiet.standing()
+}
+
 // Returns the reports of quakes that overlap a great deal, with some noise, roughly in order.
 fn tangle(edit rng: random.Rng) -> List<Report> {
   var reports = List<Report>()
