@@ -42,7 +42,8 @@ SPEC.md is a brief, so these were decided here. The owner may want them otherwis
 - Reports that are still waiting for a search are excused, up to three times the limit, so a backlog
   isn't chatter. Even with those, a station may have no more than 100 in a window.
 - When a station chatters, its reports from during the chatter are struck from their quakes, which
-  may withdraw one. Those from before the chatter began stay.
+  may withdraw one. Those from before the chatter began stay. A quake that still stands gets one
+  new search, with a new deadline, which may revise it again.
 - Once a station has 100 unexplained reports, each new one that it sends replaces its oldest. One
   that a quake lets go replaces none, and counts as the newest.
 - The earliest quake is settled once 100 that were announced after it are open, so withdrawn ones

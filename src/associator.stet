@@ -89,8 +89,8 @@ spec fn Associator.is_new_job(self, job: Job, now: Duration) -> Bool {
   job.deadline == now + @searches.time_limit
 }
 
-// Each job is as it was, or else is a new one for a report that a quake has let go.
-spec fn adds_jobs_for_let_go(before: Associator, after: Associator, now: Duration) -> Bool {
+// Each job is as it was, or else is a new one for a report that a quake held.
+spec fn adds_jobs_for_held(before: Associator, after: Associator, now: Duration) -> Bool {
   after.searches.time_limit == before.searches.time_limit and every job in after.searches.jobs {
     before.searches.jobs.has(job) or (after.is_new_job(job, now) and before.known.holds(job.seed))
   }
@@ -121,8 +121,7 @@ pub fn Associator.hear(edit self, report: Report, now: Duration) -> Verdict {
   // Rules 5 and 6: a report cancels a search at most once, and only ends one if it has made its own
   // station give up that search's seed.
   claim every job in old @searches.jobs {
-    survives(job, @searches.jobs)
-      or (job.seed.station == report.station and not @senders.is_loose(job.seed))
+    survives(job, @searches.jobs) or (job.seed.station == report.station and not @keeps(job.seed))
   }
 
   claim every job in @searches.jobs {
@@ -145,8 +144,8 @@ pub fn Associator.hear(edit self, report: Report, now: Duration) -> Verdict {
   unsearched = @searches.unsearched(report.station)
   if @senders.hear(report, @evidence, unsearched) is some(chatter) {
     @totals.chatter += 1
-    _ = @drop_needless_jobs(report)
     @strike_chatter(report.station, chatter, now)
+    _ = @drop_needless_jobs(report)
     return if chatter.is_new { :began_chatter } else { :more_chatter }
   }
 
@@ -161,14 +160,14 @@ pub fn Associator.hear(edit self, report: Report, now: Duration) -> Verdict {
 
 // Some of a station's chatter may have fitted quakes by chance before it was noticed. A report from
 // before the chatter began stays, since it may be the real shaking that set the station off.
+//
+// A quake that still stands may have been pulled out of place, so it gets a search. It gets just
+// one, since one for each of its reports would hold up the warnings of other quakes.
 fn Associator.strike_chatter(edit self, station: Station, chatter: Chatter, now: Duration) {
   claim adds_updates(old @outbox, @outbox, @evidence)
   claim spares_others(old self, self, station)
-  claim adds_jobs_for_let_go(old self, self, now)
+  claim adds_jobs_for_held(old self, self, now)
   claim every job in old @searches.jobs { @searches.jobs.has(job) }
-  claim every time: Time {
-    @senders.is_loose(Report { station, time }) == (old @senders).is_loose(Report { station, time })
-  }
 
   misled = @known.quakes.filter_map((id, quake) => {
     time = try quake.estimate.onsets.get(station)
@@ -178,13 +177,8 @@ fn Associator.strike_chatter(edit self, station: Station, chatter: Chatter, now:
   for id in misled {
     invariant adds_updates(old @outbox, @outbox, @evidence)
     invariant spares_others(old self, self, station)
-    invariant adds_jobs_for_let_go(old self, self, now)
+    invariant adds_jobs_for_held(old self, self, now)
     invariant every job in old @searches.jobs { @searches.jobs.has(job) }
-    invariant every time: Time {
-      @senders.is_loose(Report { station, time })
-        == (old @senders).is_loose(Report { station, time })
-    }
-
     invariant every report: Report {
       if @known.holds(report) { (old @known).holds(report) }
     }
@@ -192,13 +186,23 @@ fn Associator.strike_chatter(edit self, station: Station, chatter: Chatter, now:
     others = @known.quakes[id].estimate.reports().filter(report => report.station != station)
     update = @known.strike(id, station, @evidence)
     @outbox.push(update)
-    if update.estimate is none { @put_back(others, @evidence, now) }
+    match update.estimate {
+      some(remainder) => @searches.add(@known.criteria.best_fitting(remainder), now)
+      none => @put_back(others, @evidence, now)
+    }
   }
 }
 
-// Drops the jobs of this report's station whose seeds are no longer loose, and returns how many.
+// Drops the jobs of this report's station whose seeds it has given up, and returns how many.
 fn Associator.drop_needless_jobs(edit self, report: Report) -> Int {
-  @searches.drop_where(seed => seed.station == report.station and not @senders.is_loose(seed))
+  claim every job in @searches.jobs { (old @searches.jobs).has(job) }
+  claim every job in old @searches.jobs {
+    @searches.jobs.has(job) or (job.seed.station == report.station and not @keeps(job.seed))
+  }
+
+  @searches.drop_where(seed => {
+    seed.station == report.station and not @senders.is_loose(seed) and not @known.holds(seed)
+  })
 }
 
 // Starts one job, even if it isn't worth searching. Passing over those here could take seconds when
@@ -281,7 +285,7 @@ fn Associator.adopt(
   proved require evidence <= @evidence
   claim adds_updates(old @outbox, @outbox, evidence)
   claim loses_none(old self, self)
-  claim adds_jobs_for_let_go(old self, self, now)
+  claim adds_jobs_for_held(old self, self, now)
   claim every job in old @searches.jobs { @searches.jobs.has(job) or estimate.has(job.seed) }
 
   appraisal = @snapshot(seed).appraise(estimate) else return false

@@ -166,6 +166,16 @@ test "a quake that chatter has moved goes back, and regains the report that it g
     == ["1.1 west ACD", "1.2 west ACDE", "1.3 middle CDEF", "1.4 middle CDE", "1.5 west ACDE"]
 }
 
+test "a quake's search after a strike outlives its stations' next reports" {
+  var associator = on_the_row()
+  associator.play([Report { station: 0, time: 50 }] + exact(west, 0, [2, 3, 4]).reports())
+  associator.play(List.filled_by(4, n => Report { station: 5, time: 9500 + 500 * n }))
+  _ = associator.hear(Report { station: 5, time: 11_500 }, 0s)
+  for report in exact(east, 500_000, [2, 3, 4]).reports() { _ = associator.hear(report, 0s) }
+  while associator.start_search(0s) is some(assignment) { associator.complete(assignment) }
+  expect associator.outline().has("1.5 west ACDE")
+}
+
 test "a report that came before its station began to chatter still counts" {
   var associator = on_the_row()
   associator.play(exact(west, 0, [0, 1, 2]).reports() + from_c([4500, 5000, 5500, 6000, 6500]))
@@ -392,18 +402,22 @@ fn tangle(edit rng: random.Rng) -> List<Report> {
 }
 
 // Returns the reports that are loose or support a quake, having checked that none is in two places
-// and that only loose ones are waiting for a search.
+// and that no others are waiting for a search.
 fn Associator.checked_reports(self) -> Set<Report> {
   loose = @senders.loose_reports()
   held = @known.quakes.values().flat_map(quake => quake.estimate.reports())
   kept = Set.of(loose + held)
   expect kept.size == loose.size + held.size
-  expect @searches.jobs.all(job => loose.has(job.seed))
+  expect @searches.jobs.all(job => kept.has(job.seed))
   kept
 }
 
-// What a search for a loose report is due, going by when the report became loose.
-data Due { deadline: Duration, was_canceled: Bool = false }
+// A search that a report is due, going by when it became loose or its quake had chatter struck.
+data Due { seed: Report, deadline: Duration, is_for_strike: Bool, was_canceled: Bool = false }
+
+fn Due.is_for(self, seed: Report, deadline: Duration) -> Bool {
+  @seed == seed and @deadline == deadline
+}
 
 // Drives an associator, and keeps its own account of what rules 4 to 6 allow.
 type Audit {
@@ -412,17 +426,26 @@ type Audit {
   sent: List<Report>,
   // The reports that the associator has to keep.
   owed: Set<Report>,
-  due: Map<Report, Due> = Map(),
+  due: List<Due> = [],
   running: List<Assignment> = [],
 }
 
 fn Audit.hear(edit self, report: Report) {
   wanted = @running.filter(each => @associator.is_wanted(each.id))
   published = @associator.outbox.size
+  jobs_before = @associator.searches.jobs
   verdict = @associator.hear(report, @now)
   @sent.push(report)
   if verdict is :accepted { expect @owed.add(report) }
   expect @associator.outbox[published..].all(update => update.evidence == @sent.size)
+
+  // A quake that stands once chatter has been struck from it gets one search.
+  for update in @associator.outbox[published..] {
+    estimate = update.estimate else continue
+    seeds = estimate.reports().filter(each => @added_jobs(jobs_before, each) > 0)
+    expect seeds.size == 1 and @added_jobs(jobs_before, seeds[0]) == 1
+    @due.push(Due { seed: seeds[0], deadline: @now + 1s, is_for_strike: true })
+  }
 
   // It may push out its own station's oldest, and chatter takes along those within the window.
   var lost = @owed.difference(@associator.checked_reports()).keys()
@@ -437,17 +460,25 @@ fn Audit.hear(edit self, report: Report) {
   for assignment in wanted {
     seed = assignment.snapshot.seed
     if @associator.is_wanted(assignment.id) or not @owed.has(seed) { continue }
-    expect verdict is :accepted and not @due[seed].was_canceled
-    expect @associator.searches.jobs.any(job => job.seed == seed)
-    @due[seed].was_canceled = true
+    expect verdict is :accepted and @associator.searches.jobs.any(job => job.seed == seed)
+    edit due = @due.first_where(
+      each => each.is_for(seed, assignment.deadline) and not each.was_canceled
+    ) else panic("a search was canceled twice")
+    due.was_canceled = true
   }
+}
+
+// Returns how many jobs with a new deadline this step has added for a report.
+fn Audit.added_jobs(self, before: [Job], seed: Report) -> Int {
+  @associator.searches.jobs.count(job => job.seed == seed and job.deadline == @now + 1s)
+    - before.count(job => job.seed == seed and job.deadline == @now + 1s)
 }
 
 fn Audit.start(edit self) {
   assignment = @associator.start_search(@now) else return
   expect assignment.snapshot.evidence == @sent.size
   expect assignment.deadline > @now
-  expect assignment.deadline == @due[assignment.snapshot.seed].deadline
+  expect @due.any(due => due.is_for(assignment.snapshot.seed, assignment.deadline))
   @running.push(assignment)
 }
 
@@ -460,13 +491,23 @@ fn Audit.finish(edit self, at: Int) {
   )
 }
 
-// Checks that no report has been lost, and that each one that has just become loose gets a search.
-fn Audit.end_step(edit self, loose_before: Set<Report>) {
+// Checks that no report has been lost, that each one that has just become loose gets a search, and
+// that every search is due.
+fn Audit.end_step(edit self, before: Associator) {
   expect @associator.checked_reports() == @owed
-  for report in Set.of(@associator.senders.loose_reports()).difference(loose_before) {
-    expect @associator.searches.jobs.count(job => job.seed == report) == 1
-    @due[report] = Due { deadline: @now + 1s }
+  loose = Set.of(@associator.senders.loose_reports())
+  for seed in loose.difference(Set.of(before.senders.loose_reports())) {
+    expect @added_jobs(before.searches.jobs, seed) == 1
+    @due.push(Due { seed, deadline: @now + 1s, is_for_strike: false })
   }
+
+  jobs = @associator.searches.jobs
+  @due.retain(due => {
+    (due.is_for_strike or loose.has(due.seed))
+      and jobs.any(job => due.is_for(job.seed, job.deadline))
+  })
+
+  expect jobs.all(job => @due.any(due => due.is_for(job.seed, job.deadline)))
 }
 
 test "the rules hold in whatever order reports come and searches end" (seed: u32, is_full: Bool) {
@@ -480,14 +521,14 @@ test "the rules hold in whatever order reports come and searches end" (seed: u32
   var coming = tangle(edit rng).reversed()
   while not coming.is_empty() or not audit.associator.searches.jobs.is_empty() {
     audit.now += 1ms * rng.below(100)
-    loose = Set.of(audit.associator.senders.loose_reports())
+    before = audit.associator
     match rng.below(3) {
       0 => if coming.pop() is some(report) { audit.hear(report) }
       1 => audit.start()
       else => if not audit.running.is_empty() { audit.finish(rng.below(audit.running.size)) }
     }
 
-    audit.end_step(loose)
+    audit.end_step(before)
   }
 
   times = row_criteria().times

@@ -61,6 +61,15 @@ pub fn Criteria.residual(self, estimate: Estimate, report: Report) -> Int? {
   (report.time - travel_time - estimate.origin).abs()
 }
 
+// Returns the report that is nearest to the time that its estimate predicts.
+pub fn Criteria.best_fitting(self, estimate: Estimate) -> Report {
+  claim estimate.has(result)
+
+  estimate.reports()
+      .min_by(report => @residual(estimate, report) else panic("its stations are in range"))
+    else panic("an estimate has reports")
+}
+
 // Returns the longest time that can separate two reports of one quake.
 pub fn Criteria.reach(self) -> Int { @times.longest + 2 * @tolerance }
 

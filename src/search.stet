@@ -100,6 +100,7 @@ fn fit(snapshot: Snapshot, location: Location, candidates: [Candidate]) -> Findi
 fn widest_window(snapshot: Snapshot, candidates: [Candidate]) -> [Candidate]? {
   criteria = snapshot.criteria
   if candidates.size < criteria.min_stations { return none }
+  if not candidates.any(each => each.clue.report == snapshot.seed) { return none }
 
   var reports_at = List.filled(criteria.times.stations.size, 0), station_count = 0, end = 0
   var best = (0, 0), most = 0

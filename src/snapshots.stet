@@ -15,7 +15,8 @@ pub data Holder { report_count: Size, score: Int }
 pub data Snapshot {
   criteria: Criteria,
   evidence: Evidence,
-  // The report that the search has to explain. It supports no quake, so it's called loose.
+  // The report that the search has to explain. It's loose, which means that it supports no quake,
+  // or else its quake has had chatter struck from it.
   seed: Report,
   // The reports that are close enough in time to share a quake with the seed. That includes the
   // seed, unless it has become late.
