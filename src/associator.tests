@@ -62,6 +62,24 @@ test "quakes that overlap are kept apart" {
   expect associator.known.quakes.map((_, quake) => quake.estimate) == quakes
 }
 
+// Thirty stations feel the one location at the same moment, and four have to agree within 500 ms.
+fn in_a_ring() -> Associator {
+  names = List.filled_by(30, n => "S{n}").join(",")
+  times = travel.parse("location,{names}\ncenter{",0".repeat(30)}")
+  Associator.new(Settings {
+    criteria: Criteria { times: Frozen.of(times), min_stations: 4, tolerance: 500 },
+    chatter_limit: ChatterLimit { max_reports: 5, window: 10_000 },
+    time_limit: 1s,
+  })
+}
+
+test "a stray report doesn't split a quake in two" {
+  var associator = in_a_ring()
+  real = List.filled_by(29, station => Report { station, time: 0 })
+  associator.play(real[..20] + [Report { station: 29, time: 900 }] + real[20..])
+  expect associator.known.quakes.map((_, quake) => quake.estimate.onsets.size) == [29]
+}
+
 test "a quake is withdrawn once other quakes explain its reports better" {
   var associator = on_the_row()
 
