@@ -80,6 +80,18 @@ test "a stray report doesn't split a quake in two" {
   expect associator.known.quakes.map((_, quake) => quake.estimate.onsets.size) == [29]
 }
 
+test "one quake ends up with all of its reports, whatever strays come" (seed: u32) {
+  var rng = random.new(seed), associator = in_a_ring()
+  real = List.filled_by(rng.between(12, 28), station => {
+    Report { station, time: rng.between(-100, 100) }
+  })
+
+  var coming = real + [28, 29].map(station => Report { station, time: rng.between(-1200, 1200) })
+  rng.shuffle(edit coming)
+  associator.play(coming)
+  expect associator.known.quakes.size == 1 and real.all(report => associator.known.holds(report))
+}
+
 test "a quake is withdrawn once other quakes explain its reports better" {
   var associator = on_the_row()
 

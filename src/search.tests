@@ -59,17 +59,25 @@ const model_times = [
   [10_000, 8000, 6000, 4000, 2000],
 ]
 
-// Tries every location with every origin that could matter.
-fn model_has_quake(reports: [Report], seed: Report) -> Bool {
+// Tries every location with every origin that could matter, and returns the best score. A report is
+// worth 400 less its error, and a quake costs 899.
+fn model_best_score(reports: [Report], seed: Report) -> Int? {
+  var scores = List<Int>()
   for times in model_times {
     for error in -100..=100 by 50 {
       origin = seed.time - times[seed.station] + error
-      agreeing = reports.filter(each => (each.time - origin - times[each.station]).abs() <= 100)
-      if Set.of(agreeing.map(each => each.station)).size >= 3 { return true }
+      var errors: List<Int> = [error.abs()]
+      for station in 0..5 {
+        own = reports.filter(each => each.station == station and station != seed.station)
+        nearest = own.map(each => (each.time - origin - times[station]).abs()).min() else continue
+        if nearest <= 100 { errors.push(nearest) }
+      }
+
+      if errors.size >= 3 { scores.push(400 * errors.size - errors.sum() - 899) }
     }
   }
 
-  false
+  scores.max()
 }
 
 fn reports_of(drawn: [Drawn]) -> List<Report> {
@@ -79,13 +87,14 @@ fn reports_of(drawn: [Drawn]) -> List<Report> {
   })).keys()
 }
 
-test "a search explains a loose report just when enough stations agree with it" (
+test "a search finds the best estimate for a loose report, if enough stations agree with it" (
   drawn: List<Drawn>,
 ) {
   loose = reports_of(drawn)
   for seed in loose {
     found = search_beside([], loose, seed)
-    expect (found is not none) == model_has_quake(loose, seed)
+    expect found.map(estimate => snapshots.score(row_criteria(), estimate))
+      == model_best_score(loose, seed)
     if found is some(estimate) {
       expect row_criteria().accepts(estimate) and estimate.has(seed)
       expect estimate.reports().all(report => loose.has(report))
