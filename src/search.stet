@@ -1,6 +1,6 @@
 // Tests groups of reports against the table's locations. It only computes, so it can run on any
 // thread, and it only proposes, so a mistake here can't break the catalog's rules.
-import ./estimates { Estimate }
+import ./estimates { Criteria, Estimate }
 import ./snapshots { Clue, Snapshot }
 import ./travel { Location }
 
@@ -38,6 +38,7 @@ pub fn better(take first: Finding?, take second: Finding?) -> Finding? {
 }
 
 // Returns the seed, and the other stations' reports that could agree with it at this location.
+// They're listed by station, in order of time.
 fn clues_at(snapshot: Snapshot, location: Location) -> List<Clue> {
   times = snapshot.criteria.times
   seed = snapshot.seed
@@ -57,15 +58,13 @@ fn clues_at(snapshot: Snapshot, location: Location) -> List<Clue> {
 }
 
 fn search_location(snapshot: Snapshot, location: Location, clues: [Clue]) -> Finding? {
-  var candidates = clues.map(clue => {
+  candidates = clues.map(clue => {
     travel_time = snapshot.criteria.times.travel_time(location, clue.report.station)
       else panic("a location's clues are in its range")
     Candidate { clue, origin: clue.report.time - travel_time }
   })
 
-  candidates.sort_by(candidate => candidate.origin)
-
-  // The largest group may cost other quakes more than it gains. So there are three kinds of try: a
+  // The best group may cost other quakes more than it gains. So there are three kinds of try: a
   // new quake of loose reports, a quake that grows by loose reports, and a free choice of them all.
   var best = fit(snapshot, location, candidates.filter(each => each.clue.holder is none))
   held = snapshots.shares(clues)
@@ -78,14 +77,16 @@ fn search_location(snapshot: Snapshot, location: Location, clues: [Clue]) -> Fin
   if held.is_empty() { best } else { better(best, fit(snapshot, location, candidates)) }
 }
 
-// Returns the estimate that the most stations agree with, if it's a gain.
+// Returns the estimate with the best score that has the seed, if it's a gain. It may not have the
+// most stations, since fitting a stray report in can drag the origin away from all the rest.
 fn fit(snapshot: Snapshot, location: Location, candidates: [Candidate]) -> Finding? {
   criteria = snapshot.criteria
-  group = one_per_station(try widest_window(snapshot, candidates))
+  if candidates.size < criteria.min_stations { return none }
+  seed = try candidates.first_where(each => each.clue.report == snapshot.seed)
+  turfs = turfs_of(candidates, criteria.tolerance)
+  origin = try best_origin(criteria, turfs, seed.origin)
 
-  // The median fits best, but it may have to move to keep both ends within the tolerance.
-  origin = median_origin(group)
-    .clamp(group[group.size - 1].origin - criteria.tolerance, group[0].origin + criteria.tolerance)
+  group = turfs.filter(turf => turf.from <= origin < turf.end).map(turf => turf.owner)
   score = group.sum(each => snapshots.worth(criteria, (each.origin - origin).abs()))
     - snapshots.quake_cost(criteria)
   gain = snapshot.appraise_group(group.map(each => each.clue), score).gain
@@ -95,47 +96,74 @@ fn fit(snapshot: Snapshot, location: Location, candidates: [Candidate]) -> Findi
   Finding { estimate: Estimate { location, origin, onsets }, gain }
 }
 
-// Returns the run of candidates with the most stations, among those that have the seed and span no
-// more than twice the tolerance. Returns none if no such run has enough stations.
-fn widest_window(snapshot: Snapshot, candidates: [Candidate]) -> [Candidate]? {
-  criteria = snapshot.criteria
-  if candidates.size < criteria.min_stations { return none }
-  if not candidates.any(each => each.clue.report == snapshot.seed) { return none }
+// The origins, from `from` until just before `end`, that a candidate agrees with and is nearer to
+// than its station's other candidates are.
+data Turf { owner: Candidate, from: Int, end: Int }
 
-  var reports_at = List.filled(criteria.times.stations.size, 0), station_count = 0, end = 0
-  var best = (0, 0), most = 0
-  for start, first in candidates {
-    while end < candidates.size
-        and candidates[end].origin - first.origin <= 2 * criteria.tolerance {
-      edit count = reports_at[candidates[end].clue.report.station]
-      if count == 0 { station_count += 1 }
-      count += 1
-      end += 1
+// The candidates have to be listed by station, in order of time.
+fn turfs_of(candidates: [Candidate], tolerance: Int) -> List<Turf> {
+  var turfs = List<Turf>()
+  for owner in candidates {
+    var from = owner.origin - tolerance
+    if edit turfs.last() is some(last)
+        and last.owner.clue.report.station == owner.clue.report.station {
+      halfway = (last.owner.origin + owner.origin).floor_div(2) + 1
+      last.end = min(last.end, halfway)
+      from = max(from, halfway)
     }
 
-    if station_count > most {
-      best = (start, end)
-      most = station_count
-    }
-
-    if first.clue.report == snapshot.seed { break }
-    edit count = reports_at[first.clue.report.station]
-    count -= 1
-    if count == 0 { station_count -= 1 }
+    turfs.push(Turf { owner, from, end: owner.origin + tolerance + 1 })
   }
 
-  if most < criteria.min_stations { none } else { candidates[best.0..best.1] }
+  turfs
 }
 
-// Keeps each station's report that is nearest to the median, in order of their origins.
-fn one_per_station(window: [Candidate]) -> List<Candidate> {
-  center = median_origin(window)
-  var group = window.sorted_by(each => (each.clue.report.station, (each.origin - center).abs()))
-  group.dedup_by(each => each.clue.report.station)
-  group.sort_by(each => each.origin)
-  group
-}
+// What changes as the origin gets to `at`: how many stations agree, what their reports are worth,
+// and how much that rises with each millisecond after it.
+data Change { at: Int, stations: Int = 0, worth: Int = 0, slope: Int }
 
-fn median_origin(sorted: [Candidate]) -> Int {
-  (sorted[(sorted.size - 1) / 2].origin + sorted[sorted.size / 2].origin).floor_div(2)
+// Returns the origin that makes the reports worth the most, among those that the seed and enough
+// stations agree with. Their worth is a straight line from each change to the next.
+fn best_origin(criteria: Criteria, turfs: [Turf], seed_origin: Int) -> Int? {
+  var changes = List<Change>()
+  for turf in turfs {
+    peak = turf.owner.origin
+    changes.extend([
+      Change {
+        at: turf.from,
+        stations: 1,
+        worth: snapshots.worth(criteria, peak - turf.from),
+        slope: 1,
+      },
+      Change { at: peak, slope: -2 },
+      Change {
+        at: turf.end,
+        stations: -1,
+        worth: -snapshots.worth(criteria, turf.end - peak),
+        slope: 1,
+      },
+    ])
+  }
+
+  changes.sort_by_int(change => change.at)
+
+  var best: Int? = none, most = 0, stations = 0, worth = 0, slope = 0
+  for index, change in changes[..changes.size - 1] {
+    stations += change.stations
+    worth += change.worth
+    slope += change.slope
+    length = changes[index + 1].at - change.at
+    has_seed = (change.at - seed_origin).abs() <= criteria.tolerance
+    if length > 0 and has_seed and stations >= criteria.min_stations {
+      step = if slope > 0 { length - 1 } else if slope < 0 { 0 } else { length / 2 }
+      if worth + slope * step > most {
+        most = worth + slope * step
+        best = change.at + step
+      }
+    }
+
+    worth += slope * length
+  }
+
+  best
 }

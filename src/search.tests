@@ -1,6 +1,7 @@
 import ./catalog { Catalog }
 import ./estimates { Criteria, Report }
 import ./samples { east, exact, middle, row_criteria, west }
+import ./millis
 
 fn search_beside(quakes: [Estimate], loose: [Report], seed: Report) -> Estimate? {
   var known = Catalog.new(row_criteria())
@@ -98,6 +99,37 @@ test "a search finds the best estimate for a loose report, if enough stations ag
     if found is some(estimate) {
       expect row_criteria().accepts(estimate) and estimate.has(seed)
       expect estimate.reports().all(report => loose.has(report))
+    }
+  }
+}
+
+type Millisecond = Int where -7 <= it <= 7
+type Narrow = Int where 1 <= it <= 4
+
+test "the origin is the best to the millisecond" (
+  drawn: List<(Sender, Millisecond)>,
+  tolerance: Narrow,
+) {
+  times = Frozen.of(travel.parse("location,A,B,C,D,E\nhere,0,0,0,0,0"))
+  criteria = Criteria { times, min_stations: 3, tolerance }
+  loose = Set.of(drawn.map(((station, time)) => Report { station, time })).keys()
+  for seed in loose {
+    usable = loose.filter(each => each == seed or each.station != seed.station)
+    var scores = List<Int>()
+    for origin in seed.time - tolerance..=seed.time + tolerance {
+      var onsets = Map<travel.Station, millis.Time>()
+      for report in usable.sorted_by(each => -(each.time - origin).abs()) {
+        if (report.time - origin).abs() <= tolerance { onsets[report.station] = report.time }
+      }
+
+      estimate = Estimate { location: 0, origin, onsets }
+      if criteria.accepts(estimate) { scores.push(snapshots.score(criteria, estimate)) }
+    }
+
+    found = run_pass(Snapshot.new(Catalog.new(criteria), loose, seed, 0), 0)
+    expect found?.gain == scores.max()
+    if found is some(finding) {
+      expect criteria.accepts(finding.estimate) and finding.estimate.has(seed)
     }
   }
 }
