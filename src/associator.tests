@@ -80,6 +80,19 @@ test "a stray report doesn't split a quake in two" {
   expect associator.known.quakes.map((_, quake) => quake.estimate.onsets.size) == [29]
 }
 
+fn Associator.play_backlog(edit self, reports: [Report]) {
+  for report in reports { _ = @hear(report, 0s) }
+  while @start_search(0s) is some(assignment) { @complete(assignment) }
+}
+
+test "a stray that's searched first doesn't keep the reports that are waiting to join a quake" {
+  var associator = in_a_ring()
+  real = List.filled_by(29, station => Report { station, time: 0 })
+  associator.play(real[..23])
+  associator.play_backlog([Report { station: 29, time: 900 }] + real[23..])
+  expect associator.known.quakes.map((_, quake) => quake.estimate.onsets.size) == [29]
+}
+
 test "one quake ends up with all of its reports, whatever strays come" (seed: u32) {
   var rng = random.new(seed), associator = in_a_ring()
   real = List.filled_by(rng.between(12, 28), station => {
