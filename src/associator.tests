@@ -101,7 +101,7 @@ test "one quake ends up with all of its reports, whatever strays come" (seed: u3
 
   var coming = real + [28, 29].map(station => Report { station, time: rng.between(-1200, 1200) })
   rng.shuffle(edit coming)
-  associator.play(coming)
+  for backlog in coming.chunks(each(1, 3, 6, 10, 30)) { associator.play_backlog(backlog) }
   expect associator.known.quakes.size == 1 and real.all(report => associator.known.holds(report))
 }
 
