@@ -28,9 +28,12 @@ SPEC.md is a brief, so these were decided here. The owner may want them otherwis
 - The same station and time sent twice is one report. Blank lines and unknown fields are skipped.
 - An estimate is adopted only if all the quakes together then explain the reports better. It may
   take reports from other quakes, which are first revised, or withdrawn if too few are left.
+- A report that could be fitted into a quake is left out if that would drag the origin too far from
+  the other reports.
 - An estimate that takes over half of a quake's reports is that quake's revision, even if it moves
   it. A withdrawn quake's id is never used again.
 - A report that a quake lets go gets a new search, with a new deadline.
+- A report's search ends when a quake takes it, unless it could join another quake too.
 - A newer report cancels a search only if the two could share a quake, only once, and only in the
   first half of the search's time. The search then starts again with the same deadline.
 - A search whose result has been overtaken tries again, if its deadline allows. That includes one

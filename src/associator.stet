@@ -323,7 +323,7 @@ fn Associator.adopt(
     @senders.remove(report)
   }
 
-  @searches.drop_explained(estimate)
+  @searches.drop_explained(estimate, @known)
   let_go = at_stake.filter(report => not estimate.has(report) and not @known.holds(report))
   prove every report: Report {
     if (old self).keeps(report) { @keeps(report) or let_go.has(report) }

@@ -456,7 +456,7 @@ fn Associator.checked_reports(self) -> Set<Report> {
 }
 
 // A search that a report is due, going by when it became loose or its quake had chatter struck.
-data Due { seed: Report, deadline: Duration, is_for_strike: Bool, was_canceled: Bool = false }
+data Due { seed: Report, deadline: Duration, may_be_held: Bool, was_canceled: Bool = false }
 
 fn Due.is_for(self, seed: Report, deadline: Duration) -> Bool {
   @seed == seed and @deadline == deadline
@@ -487,7 +487,7 @@ fn Audit.hear(edit self, report: Report) {
     estimate = update.estimate else continue
     seeds = estimate.reports().filter(each => @added_jobs(jobs_before, each) > 0)
     expect seeds.size == 1 and @added_jobs(jobs_before, seeds[0]) == 1
-    @due.push(Due { seed: seeds[0], deadline: @now + 1s, is_for_strike: true })
+    @due.push(Due { seed: seeds[0], deadline: @now + 1s, may_be_held: true })
   }
 
   // It may push out its own station's oldest, and chatter takes along those within the window.
@@ -541,13 +541,25 @@ fn Audit.end_step(edit self, before: Associator) {
   loose = Set.of(@associator.senders.loose_reports())
   for seed in loose.difference(Set.of(before.senders.loose_reports())) {
     expect @added_jobs(before.searches.jobs, seed) == 1
-    @due.push(Due { seed, deadline: @now + 1s, is_for_strike: false })
+    @due.push(Due { seed, deadline: @now + 1s, may_be_held: false })
+  }
+
+  // A search may outlast its seed's being taken, if another quake could have taken it too.
+  known = @associator.known
+  for edit due in @due {
+    if loose.has(due.seed) { continue }
+    for _, quake in known.quakes {
+      var joined = copy quake.estimate
+      joined.onsets[due.seed.station] = due.seed.time
+      if joined.onsets.size > quake.estimate.onsets.size and known.criteria.accepts(joined) {
+        due.may_be_held = true
+      }
+    }
   }
 
   jobs = @associator.searches.jobs
   @due.retain(due => {
-    (due.is_for_strike or loose.has(due.seed))
-      and jobs.any(job => due.is_for(job.seed, job.deadline))
+    (due.may_be_held or loose.has(due.seed)) and jobs.any(job => due.is_for(job.seed, job.deadline))
   })
 
   expect jobs.all(job => @due.any(due => due.is_for(job.seed, job.deadline)))

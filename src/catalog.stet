@@ -201,6 +201,15 @@ pub fn Catalog.holds(self, report: Report) -> Bool {
   @quakes.any((_, quake) => quake.estimate.has(report))
 }
 
+// Returns whether a report agrees with an open quake that has none from its station.
+pub fn Catalog.has_place_for(self, report: Report) -> Bool {
+  @quakes.any((_, quake) => {
+    not quake.estimate.onsets.has(report.station)
+      and @criteria.residual(quake.estimate, report) is some(residual)
+      and residual <= @criteria.tolerance
+  })
+}
+
 // A report supports one of the quakes that adopting an estimate would change.
 pub spec fn Catalog.is_at_stake(
   self,

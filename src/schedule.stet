@@ -1,5 +1,6 @@
 // Which reports still need a search, which goes next, and which searches are outdated. Times here
 // are the worker's own, counted from its start, and have nothing to do with the stations' clocks.
+import ./catalog { Catalog }
 import ./estimates { Criteria, Estimate, Report }
 import ./millis { Time }
 import ./travel { Station }
@@ -89,12 +90,13 @@ pub fn Schedule.drop_where(edit self, is_unwanted: fn(Report) -> Bool) -> Int {
   before - @jobs.size
 }
 
-// Removes the jobs whose seeds a quake has taken.
-pub fn Schedule.drop_explained(edit self, estimate: Estimate) {
+// Removes the jobs whose seeds a quake has taken. One stays if its seed could join another quake
+// instead, since only its search would find that the two are one.
+pub fn Schedule.drop_explained(edit self, estimate: Estimate, known: Catalog) {
   claim every job in old @jobs { @jobs.has(job) or estimate.has(job.seed) }
   claim every job in @jobs { (old @jobs).has(job) }
 
-  _ = @drop_where(seed => estimate.has(seed))
+  _ = @drop_where(seed => estimate.has(seed) and not known.has_place_for(seed))
 }
 
 // Removes the jobs whose deadlines passed while they waited, and returns how many there were.

@@ -15,8 +15,8 @@ pub data Holder { report_count: Size, score: Int }
 pub data Snapshot {
   criteria: Criteria,
   evidence: Evidence,
-  // The report that the search has to explain. It's loose, which means that it supports no quake,
-  // or else its quake has had chatter struck from it.
+  // The report that the search has to explain. It's usually loose, which means that it supports no
+  // quake. If it does support one, that may be the wrong one or have had chatter struck from it.
   seed: Report,
   // The reports that are close enough in time to share a quake with the seed. That includes the
   // seed, unless it has become late.
