@@ -565,6 +565,25 @@ fn Audit.end_step(edit self, before: Associator) {
   expect jobs.all(job => @due.any(due => due.is_for(job.seed, job.deadline)))
 }
 
+test "with time to spare, no quake is left unannounced, however the searches overlap" (seed: u32) {
+  var rng = random.new(seed), associator = on_the_row(), running = List<Assignment>()
+  var coming = tangle(edit rng).reversed()
+  while not coming.is_empty() or not associator.searches.jobs.is_empty() {
+    match rng.below(3) {
+      0 => if coming.pop() is some(report) { _ = associator.hear(report, 0s) }
+      1 => if associator.start_search(0s) is some(assignment) { running.push(assignment) }
+      else => if not running.is_empty() {
+        associator.complete(running.remove(rng.below(running.size)))
+      }
+    }
+  }
+
+  loose = associator.senders.loose_reports()
+  for report in loose {
+    expect search.run_pass(Snapshot.new(Catalog.new(row_criteria()), loose, report, 0), 0) is none
+  }
+}
+
 test "the rules hold in whatever order reports come and searches end" (seed: u32, is_full: Bool) {
   var rng = random.new(seed), associator = on_the_row()
 

@@ -69,7 +69,7 @@ pub fn Stations.hear(
 ) -> Chatter? {
   claim (result is none) == (old self).has_room(report, unsearched)
   claim if result is none { @is_loose(report) }
-  claim @entries[report.station].size <= max(max_remembered, old @entries[report.station].size)
+  claim @entries[report.station].size <= max(100, old @entries[report.station].size)
 
   // Rule 5: nothing that it sends touches another station's reports.
   claim every station in 0..@entries.size {
