@@ -12,6 +12,26 @@ SPEC.md is a brief, so these were decided here. The owner may want them otherwis
 - **How far out of order may reports come?** At most 200 quakes are kept open, so that each report
   stays cheap. The price is that a long recording that's been shuffled has many reports refused as
   late. One that runs newest first doesn't.
+- **Should a cancel be allowed to cost a warning?** If a search needs over half of its deadline for
+  its first result, one stray report can restart it too late, and the quake waits for its next
+  report, if any. The alternative is to let a search run on until it has something to offer.
+- **Should an honest station get back in while a swarm lasts?** Ignored reports can't be explained,
+  so a station that has once been over its limit stays ignored until it reports less often. At two
+  quakes a second, the defaults silence most of the network. The alternative is to let ignored
+  reports join quakes that stand without them, and then not count them.
+- **Is a burst that comes all at once chatter?** It's judged only as each report is read. So `watch`
+  lets in up to four times the limit as a backlog, and they stay even if no quake explains them,
+  while `replay` ignores them. The alternative is to judge them again after their searches.
+- **May the stations' clocks go back?** Once over 100 quakes have been announced at wrong times that
+  are ahead, their stations' correct reports can all be late, until a restart. Only the closing
+  totals show it. The alternative is to make only the times among settled quakes late.
+- **Should a quake that's a coincidence count toward settling a real one?** It does, unless it's
+  withdrawn, since nothing tells them apart. The alternative is to settle by age.
+- **Does a replay have to be repeatable?** It is with `--searches 1`, if no deadline is missed. With
+  more, searches end in any order. The alternative is to make 1 the default for `replay`.
+- **Can the input and standard error be trusted?** A line of any length is read into memory, and the
+  worker stalls if nobody reads standard error. The alternatives are to limit a line's length, and
+  to drop messages.
 
 ## Rules that must always hold
 1. No quake is announced or revised unless enough distinct stations agree within the tolerance.

@@ -36,6 +36,7 @@ Or work through a recording at full speed:
 
 The defaults suit a dozen stations and a quake every five seconds or so. With more stations or more
 quakes, reports agree by chance more often, so raise `--min-stations` or narrow `--tolerance`.
+With more quakes, raise `--chatter-limit` too, or honest stations may be taken for chatterers.
 
 A long recording should be roughly in order of time, either forward or backward. If it's shuffled,
 many of its reports come after their neighbors' quakes have been settled, and are refused as late.
@@ -65,8 +66,8 @@ reports had been read when its search began.
 
 The proofs are about the associator (src/associator.stet), which holds all of the worker's state.
 They hold whatever the searches propose, and in whatever order they end. They begin once a line has
-been read as a report, and stop where updates are handed to the printer, which is given every one in
-order.
+been read as a report, and stop where updates are taken from the associator, which gives out every
+one in order. The tasks around it (src/worker.stet) are only tested.
 
 **Updates**
 - Each estimate has enough distinct stations, all within the tolerance. Every proposal is checked
@@ -86,13 +87,15 @@ order.
   100 quakes open, and only makes reports late at the settled quake's own stations. Which quake is
   settled, and which times become late, is only tested. A chance quake that's never withdrawn
   counts toward the 100 like any other.
-- Whether a station counts as chattering depends on just its own unexplained reports, and on a count
-  of those that are waiting for a search. That the count is right is only tested.
+- A report is accepted just if it isn't late or a repeat, and its station is within its limit in
+  every window that includes it. That goes by the unexplained reports that the station remembers,
+  and excuses only those that are waiting for a search. Which other reports are ignored or struck
+  along with one that's refused is only tested.
 
 **Deadlines**
 - A search is only started before its deadline, and one is started if any is waiting in time.
-- Neither a cancel nor a retry moves a deadline. Only a new report, or one that supported a quake,
-  gets a new one.
+- Neither a cancel nor a retry moves a deadline. Only a new report, or one that a quake held, gets a
+  new one.
 - New reports cancel a search at most once. They only end it for good if they're from its own
   station, and have made that station give up the report that it's for.
 - Stopping a running search at its deadline is only tested.
@@ -110,6 +113,10 @@ order.
 - That real quakes are found and overlapping ones kept apart. The search is compared with a slow
   model, and whole rehearsals with their truth. Grouping is a heuristic, so an early estimate may be
   a coincidence, and now and then one is never withdrawn.
+- That a quake is announced at all, however the searches overlap, if they have time. The proofs
+  would allow a worker that never published anything.
+- That stray reports don't split a lone quake, and that it's as good once chatter has been struck
+  from it as if there had been none.
 - That a report which a quake lets go gets a new search, and that a search which has been overtaken
   tries again.
 - That searches stop at their deadlines, that canceled ones stop at once, and that a flood from one

@@ -291,8 +291,8 @@ pub fn Catalog.settle_old_quakes(edit self) {
         and @holds(report) == (old self).holds(report))
   }
 
-  // The earliest goes first, so that stations whose clocks once put a quake far in the future are
-  // still heard when they're put right.
+  // The earliest goes first, so that stations whose clocks once put a few quakes far in the future
+  // are still heard when they're put right.
   while @quakes.keys().min_by(id => @quakes[id].estimate.origin) is some(id) {
     invariant identical(@history, old @history) and is_settling(old self, self)
     invariant @quakes.size <= (old @quakes).size
