@@ -87,8 +87,6 @@ pub fn Stations.hear(
   } by {
     if starts.first_where(start => has_all_of(own, start, from, limit.window)) is some(start) {
       prove count_in(own, from, limit.window) <= count_in(own, start, limit.window)
-      prove has_all_of(searched, start, from, limit.window)
-      prove count_in(searched, from, limit.window) <= count_in(searched, start, limit.window)
     }
   }
 
