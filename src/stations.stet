@@ -46,10 +46,15 @@ pub spec fn Stations.has_room(self, report: Report, unsearched: [Time]) -> Bool 
   searched = own.filter(entry => not unsearched.has(entry.time))
   every from: Int {
     if from <= report.time < from + @limit.window {
-      count_in(searched, from, @limit.window) < @limit.max_reports
-        and count_in(own, from, @limit.window) < min(4 * @limit.max_reports, 100)
+      sent_within(searched, from, @limit.window) < @limit.max_reports
+        and sent_within(own, from, @limit.window) < min(4 * @limit.max_reports, 100)
     }
   }
+}
+
+// Two reports that are exactly a window apart are never in the same one.
+spec fn sent_within(own: [Entry], from: Int, window: Window) -> Int {
+  own.count(entry => 0 <= entry.time - from < window)
 }
 
 // The times that a station's chatter covers, and whether it has only now been noticed.
@@ -110,6 +115,8 @@ fn ChatterLimit.is_full(self, own: [Entry], searched: [Entry], from: Int) -> Boo
 }
 
 fn count_in(own: [Entry], from: Int, window: Window) -> Size {
+  claim result == sent_within(own, from, window)
+
   own.count(entry => from <= entry.time < from + window)
 }
 
