@@ -13,10 +13,14 @@ fn long_table() -> Text {
   row_table + List.filled_by(1000, n => "\nfar{n},,,,,,").join("")
 }
 
+// Five stations in a line, for the default options.
+const line_table = "location,A,B,C,D,E\nwest,0,2,4,6,8\neast,8,6,4,2,0\n"
+
 fn with_tool(scene: fn()) {
   long = long_table()
   files = [
     ("row.csv", row_table.bytes),
+    ("line.csv", line_table.bytes),
     ("long.csv", long.bytes),
     ("bad.csv", "location,A,B\nx,1,soon\n".bytes),
   ]
@@ -35,7 +39,15 @@ fn reports(outline: Str) -> Text {
 
 // Returns each quake that stands at the end, having checked the rules at every line.
 fn standing(sent: Str, output: Str) -> List<Text> {
-  listener.check_output(row_table, 3, 0.1, reports(sent), output)
+  describe(listener.check_output(row_table, 3, 0.1, reports(sent), output))
+}
+
+fn standing_on_line(sent: Str, output: Str) -> List<Text> {
+  describe(listener.check_output(line_table, 4, 0.5, reports(sent), output))
+}
+
+fn describe(quakes: [listener.Heard]) -> List<Text> {
+  quakes
     .map(quake => "{quake.location} {quake.origin} {quake.reports.keys().sorted().join("")}")
     .sorted()
 }
@@ -94,6 +106,16 @@ test "a newer report cancels a slow search, so the first estimate has that repor
     expect process.stdout().lines().size == 1
     expect standing("A 0, B 2, C 4, D 6", process.stdout()) == ["west 0.000 ABCD"]
     expect finish(process) == "searches: 1 outdated, 0 cut short, 0 skipped"
+  })
+}
+
+test "a stray report that cancels a slow search doesn't cost the warning" with scenarios {
+  with_tool(() => {
+    process = start_command("watch line.csv --drag 700ms")
+    send(process, "A 10, B 12, C 14, D 16", 400ms)
+    send(process, "E 15", 2s)
+    expect standing_on_line("A 10, B 12, C 14, D 16, E 15", process.stdout())
+      == ["west 10.000 ABCD"]
   })
 }
 
