@@ -124,6 +124,14 @@ pub fn Associator.hear(edit self, report: Report, now: Duration) -> Verdict {
     survives(job, @searches.jobs) or (job.seed.station == report.station and not @keeps(job.seed))
   }
 
+  // Rule 6: a report can't leave a search with too little time. One that it stops has a whole time
+  // limit to start again in.
+  claim every job in old @searches.jobs {
+    if @keeps(job.seed) and not @searches.jobs.has(job) {
+      any again in @searches.jobs { again.seed == job.seed and @is_new_job(again, now) }
+    }
+  }
+
   claim every job in @searches.jobs {
     carries_on(job, old @searches.jobs)
       or (@is_new_job(job, now) and (job.seed == report or (old @known).holds(job.seed)))

@@ -119,6 +119,27 @@ test "a stray report that cancels a slow search doesn't cost the warning" with s
   })
 }
 
+type SearchMillis = Int where 1 <= it <= 990
+type PauseMillis = Int where 0 <= it <= 600
+
+test "a search that fits its deadline warns in time, whenever strays come" (
+  drag: SearchMillis,
+  first_pause: PauseMillis,
+  second_pause: PauseMillis,
+) with scenarios {
+  with_tool(() => {
+    process = start_command("watch line.csv --drag {drag}ms")
+    send(process, "A 10, B 12, C 14", 1s)
+    send(process, "D 16", 1ms * first_pause)
+    send(process, "E 15", 1ms * second_pause)
+
+    // A search is only canceled in the first half of its time, so 1.5 s is the longest wait.
+    send(process, "E 14", 1ms * (1500 - first_pause - second_pause))
+    expect standing_on_line("A 10, B 12, C 14, D 16, E 15, E 14", process.stdout())
+      == ["west 10.000 ABCD"]
+  })
+}
+
 // The window is too short to catch the stream as chatter, and each of its reports is near enough to
 // cancel the search.
 test "a stream of new reports cancels a search just once" with scenarios {
