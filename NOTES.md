@@ -12,9 +12,6 @@ SPEC.md is a brief, so these were decided here. The owner may want them otherwis
 - **How far out of order may reports come?** At most 200 quakes are kept open, so that each report
   stays cheap. The price is that a long recording that's been shuffled has many reports refused as
   late. One that runs newest first doesn't.
-- **Should a cancel be allowed to cost a warning?** If a search needs over half of its deadline for
-  its first result, one stray report can restart it too late, and the quake waits for its next
-  report, if any. The alternative is to let a search run on until it has something to offer.
 - **Should an honest station get back in while a swarm lasts?** Ignored reports can't be explained,
   so a station that has once been over its limit stays ignored until it reports less often. At two
   quakes a second, the defaults silence most of the network. The alternative is to let ignored
@@ -39,7 +36,8 @@ SPEC.md is a brief, so these were decided here. The owner may want them otherwis
 3. A quake's update numbers only rise, and nothing follows its withdrawal.
 4. A slow search never overwrites an estimate that is based on newer evidence.
 5. A chattering station can't crowd out the rest: nobody else loses a report because of it.
-6. Every search ends by its deadline, and a stream of new reports can't keep canceling it.
+6. Every search ends by its deadline, which moves once at most, so a stream of reports can't put off
+   a warning.
 7. At most 200 quakes are open to revision, in whatever order the reports come.
 
 ## Other rules
@@ -55,7 +53,7 @@ SPEC.md is a brief, so these were decided here. The owner may want them otherwis
 - A report that a quake lets go gets a new search, with a new deadline.
 - A report's search ends when a quake takes it, unless it could join another quake too.
 - A newer report cancels a search only if the two could share a quake, only once, and only in the
-  first half of the search's time. The search then starts again with the same deadline.
+  first half of the search's time. The search then starts again with that report's deadline.
 - A search whose result has been overtaken tries again, if its deadline allows. That includes one
   that uses a report which a newer update has let go.
 - Waiting searches go in this order: stations with the fewest searches, then restarts, then the

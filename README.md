@@ -29,7 +29,7 @@ Or work through a recording at full speed:
 |-|-|-|
 | `--min-stations` | 4 | How many distinct stations have to agree |
 | `--tolerance` | 500ms | How far a report may be from the time that the estimate predicts |
-| `--deadline` | 1s | How long after a report is read its search has to end. It then offers its best so far |
+| `--deadline` | 1s | How long after a report is read its search has to end. It then offers its best so far. If a newer report cancels it, it starts again with that one's deadline |
 | `--searches` | 4 | How many searches run at once |
 | `--chatter-limit`, `--chatter-window` | 5, 10s | How many reports that support no quake a station may send, and in how long |
 | `--drag` | 0s | Slows each search by this much for every 256 locations, to rehearse a slow machine |
@@ -94,8 +94,9 @@ one in order. The tasks around it (src/worker.stet) are only tested.
 
 **Deadlines**
 - A search is only started before its deadline, and one is started if any is waiting in time.
-- Neither a cancel nor a retry moves a deadline. Only a new report, or one that a quake held, gets a
-  new one.
+- A search that a report cancels starts again with that report's deadline, which is at most half of
+  `--deadline` later than its own was. Nothing else moves a deadline, not even a retry. Only a new
+  report, or one that a quake held, gets a new one.
 - New reports cancel a search at most once. They only end it for good if they're from its own
   station, and have made that station give up the report that it's for.
 - Stopping a running search at its deadline is only tested.
@@ -119,6 +120,7 @@ one in order. The tasks around it (src/worker.stet) are only tested.
   from it as if there had been none.
 - That a report which a quake lets go gets a new search, and that a search which has been overtaken
   tries again.
+- That a search which fits its deadline gives its warning, whenever stray reports come.
 - That searches stop at their deadlines, that canceled ones stop at once, and that a flood from one
   station doesn't hold up a warning. The built program is timed too, while it's really computing and
   behind a backlog of 20,000 reports, and has to be within a second of the deadline.

@@ -3,7 +3,7 @@
 import ./catalog { Catalog, Evidence, Update, was_read }
 import ./estimates { Criteria, Estimate, Report }
 import ./millis { Time }
-import ./schedule { Job, Schedule, SearchId, carries_on, survives }
+import ./schedule { Job, Schedule, SearchId, carries_on, restarts }
 import ./snapshots { Snapshot }
 import ./stations { Chatter, ChatterLimit, Stations }
 import ./travel { Station }
@@ -121,7 +121,9 @@ pub fn Associator.hear(edit self, report: Report, now: Duration) -> Verdict {
   // Rules 5 and 6: a report cancels a search at most once, and only ends one if it has made its own
   // station give up that search's seed.
   claim every job in old @searches.jobs {
-    survives(job, @searches.jobs) or (job.seed.station == report.station and not @keeps(job.seed))
+    @searches.jobs.has(job)
+      or (job.seed.station == report.station and not @keeps(job.seed))
+      or any again in @searches.jobs { restarts(job, again, now + @searches.time_limit) }
   }
 
   // Rule 6: a report can't leave a search with too little time. One that it stops has a whole time
@@ -132,9 +134,11 @@ pub fn Associator.hear(edit self, report: Report, now: Duration) -> Verdict {
     }
   }
 
+  // Rule 6: no other deadline moves.
   claim every job in @searches.jobs {
     carries_on(job, old @searches.jobs)
       or (@is_new_job(job, now) and (job.seed == report or (old @known).holds(job.seed)))
+      or any before in old @searches.jobs { restarts(before, job, now + @searches.time_limit) }
   }
 
   @evidence += 1

@@ -508,6 +508,7 @@ fn Audit.hear(edit self, report: Report) {
       each => each.is_for(seed, assignment.deadline) and not each.was_canceled
     ) else panic("a search was canceled twice")
     due.was_canceled = true
+    due.deadline = @now + 1s
   }
 }
 

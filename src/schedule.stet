@@ -32,10 +32,12 @@ pub spec fn carries_on(job: Job, before: [Job]) -> Bool {
   }
 }
 
-// Rule 6: a job is still among these, either untouched or canceled for the first time.
-pub spec fn survives(job: Job, after: [Job]) -> Bool {
-  after.has(job)
-    or (not job.is_restart and after.has(Job { ..job, search: none, is_restart: true }))
+// Rule 6: a running job has been canceled for the first time, and is now a restart with this
+// deadline. A restart is never canceled, so that's the only time that its deadline moves.
+pub spec fn restarts(before: Job, after: Job, deadline: Duration) -> Bool {
+  before.search is not none
+    and not before.is_restart
+    and after == Job { seed: before.seed, deadline, is_restart: true }
 }
 
 pub fn Schedule.new(time_limit: Duration) -> Schedule { Schedule { time_limit } }
@@ -53,20 +55,24 @@ pub fn Schedule.unsearched(self, station: Station) -> List<Time> {
   @jobs.filter(job => job.seed.station == station).map(job => job.seed.time)
 }
 
-// Cancels the running searches that a new report bears on, so that they start again with it, and
-// returns how many. In a swarm there's always a newer report, so a search is left to finish if it
-// has been restarted already or has used half of its time.
+// Cancels the running searches that a new report bears on, so that they start again with it and
+// with its deadline, and returns how many. In a swarm there's always a newer report, so a search is
+// left to finish if it has been restarted already or has used half of its time.
 pub fn Schedule.cancel_outdated(
   edit self,
   criteria: Criteria,
   report: Report,
   now: Duration,
 ) -> Int {
-  // Rule 6: no job is lost or gets more time, and a restarted search isn't canceled again.
+  // Rule 6: no job is lost, and a restarted search isn't canceled again.
   claim @jobs.size == (old @jobs).size
   claim every at, before in old @jobs {
-    @jobs[at] == before
-      or (not before.is_restart and @jobs[at] == Job { ..before, search: none, is_restart: true })
+    @jobs[at] == before or restarts(before, @jobs[at], now + @time_limit)
+  }
+
+  // Rule 6: a warning is put off by half of the time limit at most.
+  claim every at, before in old @jobs {
+    @jobs[at].deadline - before.deadline <= max(@time_limit / 2, 0s)
   }
 
   var canceled = 0
@@ -75,6 +81,7 @@ pub fn Schedule.cancel_outdated(
       job.search is not none and not job.is_restart and job.deadline - now > @time_limit / 2
     if may_cancel and criteria.may_share_quake(job.seed, report) {
       job.search = none
+      job.deadline = now + @time_limit
       job.is_restart = true
       canceled += 1
     }

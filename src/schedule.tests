@@ -22,7 +22,7 @@ test "the newest job goes first, unless its station has more jobs than another" 
   expect schedule.start_all() == [2, 1, 0, 5, 5, 5]
 }
 
-test "newer evidence restarts a search once, ahead of newer jobs and with the same deadline" {
+test "newer evidence restarts a search once, ahead of newer jobs and with its own deadline" {
   var schedule = with_jobs([0])
   first = schedule.start()
   expect schedule.cancel_outdated(row_criteria(), from(1), 10ms) == 1
@@ -31,7 +31,7 @@ test "newer evidence restarts a search once, ahead of newer jobs and with the sa
 
   second = schedule.start()
   expect schedule.cancel_outdated(row_criteria(), from(2), 20ms) == 0
-  expect schedule.finish(second)?.deadline == 1s
+  expect schedule.finish(second)?.deadline == 1010ms
 }
 
 test "a search isn't canceled once half of its time is gone, or by an unrelated report" {
@@ -62,6 +62,17 @@ test "a retry isn't canceled, however much time it has left" {
   schedule.retry(schedule.finish(first) else panic("it was running"))
   second = schedule.start()
   expect schedule.cancel_outdated(row_criteria(), from(1), 0s) == 0 and schedule.is_running(second)
+}
+
+test "a restart that's retried keeps the deadline that it was given" {
+  var schedule = with_jobs([0])
+  _ = schedule.start()
+  expect schedule.cancel_outdated(row_criteria(), from(1), 400ms) == 1
+  restart = schedule.start()
+  schedule.retry(schedule.finish(restart) else panic("it was running"))
+  retry = schedule.start()
+  expect schedule.cancel_outdated(row_criteria(), from(2), 500ms) == 0
+  expect schedule.finish(retry)?.deadline == 1400ms
 }
 
 test "a retry gets no more time" {
