@@ -251,6 +251,35 @@ test "a flood is caught under a high chatter limit too" with scenarios {
   })
 }
 
+// Returns the outline of quakes in the west of the line, a minute apart, at A, B, C and D.
+fn west_quakes(first_origin: Int, count: Int = 1) -> Text {
+  List
+    .filled_by(count, n => first_origin + 60 * n)
+    .map(origin => "A {origin}, B {origin + 2}, C {origin + 4}, D {origin + 6}")
+    .join(",")
+}
+
+test "stations are heard again once their clocks are put right" with scenarios {
+  with_tool(() => {
+    sent = "{west_quakes(1_000_000, 101)}, {west_quakes(10)}"
+    result = run_command("replay line.csv", input: reports(sent))
+    quakes = standing_on_line(sent, result.stdout)
+    expect quakes.size == 102 and quakes.has("west 10.000 ABCD")
+    expect result.stderr.contains(" 0 late")
+  })
+}
+
+test "settled quakes' reports stay late on both sides of a clock's jump" with scenarios {
+  with_tool(() => {
+    again = [2000, 0, 600, 1_000_000].map(origin => west_quakes(origin)).join(",")
+    sent = "{west_quakes(0, 20)}, {west_quakes(1_000_000, 101)}, {again}"
+    result = run_command("replay line.csv", input: reports(sent))
+    quakes = standing_on_line(sent, result.stdout)
+    expect quakes.size == 122 and quakes.has("west 2000.000 ABCD")
+    expect result.stderr.contains(" 12 late")
+  })
+}
+
 test "a bad line is reported and skipped, and the exit code is 1" with scenarios {
   with_tool(() => {
     result = run_command(watch_row, input: reports("A 0, Z 1") + "\n" + reports("B 2, C 4"))
