@@ -347,6 +347,13 @@ fn Catalog.settle(edit self, id: QuakeId, closes_past: Bool) {
       or (old @quakes)[id].estimate.onsets.has(report.station)
   }
 
+  // Only its own reports become late, except at a station that has to join two stretches.
+  claim every report: Report {
+    if @is_late(report) and not (old self).is_late(report) {
+      (old @quakes)[id].estimate.has(report) or (old @late).is_full(report.station)
+    }
+  }
+
   for station, time in @quakes[id].estimate.onsets {
     @late.add(station, Stretch {
       from: if closes_past { -millis.max_time } else { time },

@@ -1,3 +1,4 @@
+import random
 import ./millis { Time }
 import ./samples { east, exact, middle, row_criteria, west }
 
@@ -110,4 +111,27 @@ test "open quakes stay few while some stations' clocks are far ahead of the othe
 
   // They're heard again once their clocks are put right.
   expect catalog.adopt(exact(west, 60_000 * 500, [0, 1, 2]), 9, none) succeeds
+}
+
+test "however the clocks jump, only the times among settled quakes are late" (seed: u32) {
+  set_time_limit(120s)
+  var rng = random.new(seed), catalog = Catalog.new(row_criteria()), origins = List<Time>()
+
+  // The clocks spend a while in each of some days, going forward or backward.
+  day = 24 * 60 * 60_000
+  days = rng.sample(List.filled_by(12, n => Int(n) - 6), rng.between(2, 6))
+  for number in days {
+    run = List.filled_by(rng.between(1, 110), n => Time(number * day + 60_000 * n))
+    origins.extend(if rng.chance(0.5) { run } else { run.reversed() })
+  }
+
+  for origin in origins { catalog.announce_many(1, origin) }
+  open = Set.of(catalog.quakes.map((_, quake) => quake.estimate.origin))
+  settled = origins.filter(origin => not open.has(origin))
+  expect settled.all(time => catalog.is_late(Report { station: 0, time }))
+  for number in -7..7 {
+    own = settled.filter(time => time.floor_div(day) == number)
+    outside = [(own.min() else number * day) - 1, (own.max() else number * day) + 1]
+    expect not outside.any(time => catalog.is_late(Report { station: 0, time }))
+  }
 }

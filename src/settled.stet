@@ -22,6 +22,10 @@ pub fn Settled.covers(self, report: Report) -> Bool {
   @stretches.get(report.station) is some(own) and is_within(own, report.time)
 }
 
+pub spec fn Settled.is_full(self, station: Station) -> Bool {
+  @stretches.get(station) is some(own) and own.size >= 16
+}
+
 fn is_within(stretches: [Stretch], time: Time) -> Bool {
   stretches.any(stretch => stretch.from <= time <= stretch.to)
 }
