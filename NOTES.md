@@ -19,9 +19,6 @@ SPEC.md is a brief, so these were decided here. The owner may want them otherwis
 - **Is a burst that comes all at once chatter?** It's judged only as each report is read. So `watch`
   lets in up to four times the limit as a backlog, and they stay even if no quake explains them,
   while `replay` ignores them. The alternative is to judge them again after their searches.
-- **May the stations' clocks go back?** Once over 100 quakes have been announced at wrong times that
-  are ahead, their stations' correct reports can all be late, until a restart. Only the closing
-  totals show it. The alternative is to make only the times among settled quakes late.
 - **Should a quake that's a coincidence count toward settling a real one?** It does, unless it's
   withdrawn, since nothing tells them apart. The alternative is to settle by age.
 - **Does a replay have to be repeatable?** It is with `--searches 1`, if no deadline is missed. With
@@ -39,6 +36,7 @@ SPEC.md is a brief, so these were decided here. The owner may want them otherwis
 6. Every search ends by its deadline, which moves once at most, so a stream of reports can't put off
    a warning.
 7. At most 200 quakes are open to revision, in whatever order the reports come.
+8. A settled quake's reports never support another quake, however often they're sent.
 
 ## Other rules
 - Times are rounded to the millisecond. A report's is within 10^12 s of zero, and a travel time is
@@ -68,11 +66,11 @@ SPEC.md is a brief, so these were decided here. The owner may want them otherwis
 - Once a station has 100 unexplained reports, each new one that it sends replaces its oldest. One
   that a quake lets go replaces none, and counts as the newest.
 - The earliest quake is settled once 100 that were announced after it are open, so withdrawn ones
-  don't count. It then stands as last published, and its stations' reports up to those times are
-  refused as late.
-- If over 200 quakes are still open, as when the newest come first, the first to be announced is
-  settled. Its reports are then late, and earlier ones aren't. A station remembers 16 stretches of
-  late times, and beyond that the two nearest are joined, which makes the times between them late.
+  don't count. If over 200 are still open, as when the newest come first, the first to be announced
+  is settled.
+- A settled quake stands as last published, and just its own reports are refused as late. A station
+  remembers 16 stretches of late times, and beyond that the two nearest are joined, which makes the
+  times between them late.
 - Reading pauses while 1,000 updates are waiting for a slow subscriber.
 - At the end of the input, the searches that are left run to their ends. A signal stops the worker
   at once, and nothing is kept from one run to the next.

@@ -84,9 +84,10 @@ one in order. The tasks around it (src/worker.stet) are only tested.
 - Reading one station's report never makes another station lose a report or a waiting search, even
   when it's chatter that withdraws a quake. Each still supports a quake, or is kept as unexplained.
 - The end of a search loses no report either, except by settling a quake. Settling leaves at least
-  100 quakes open, and only makes reports late at the settled quake's own stations. Which quake is
-  settled, and which times become late, is only tested. A chance quake that's never withdrawn
-  counts toward the 100 like any other.
+  100 quakes open. It makes the settled quake's reports late for good, and no others, unless one of
+  its stations already has 16 stretches of late times and has to join two. Which quake is settled,
+  and which times a join makes late, is only tested. A chance quake that's never withdrawn counts
+  toward the 100 like any other.
 - A report is accepted just if it isn't late or a repeat, and its station is within its limit in
   every window that includes it. That goes by the unexplained reports that the station remembers,
   and excuses only those that are waiting for a search. Which other reports are ignored or struck

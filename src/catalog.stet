@@ -1,8 +1,7 @@
 // The quakes that have been announced. Every update comes from here, so this is where rules 1 to 4
 // of NOTES.md are kept, whatever the searches propose and in whatever order they end.
 import ./estimates { Criteria, Estimate, Report, are_disjoint, is_agreed }
-import ./millis
-import ./settled { Settled, Stretch }
+import ./settled { Settled }
 import ./travel { Station }
 
 // A quake stays open to revision at least until this many newer ones stand. Those that have been
@@ -291,23 +290,22 @@ pub fn Catalog.settle_old_quakes(edit self) {
         and @holds(report) == (old self).holds(report))
   }
 
-  // The earliest goes first, so that stations whose clocks once put a few quakes far in the future
-  // are still heard when they're put right.
+  // The earliest goes first, since it's the least likely to get more reports.
   while @quakes.keys().min_by(id => @quakes[id].estimate.origin) is some(id) {
     invariant identical(@history, old @history) and is_settling(old self, self)
     invariant @quakes.size <= (old @quakes).size
 
     if @quakes.count((other, _) => other > id) < open_for { break }
-    @settle(id, closes_past: true)
+    @settle(id)
   }
 
   // If the earliest is always a new one, as when time runs backward, then the others pile up behind
-  // it. Reports from before those are still coming, so they mustn't become late.
+  // it.
   while @quakes.size > max_open {
     invariant identical(@history, old @history) and is_settling(old self, self)
     invariant @quakes.size <= (old @quakes).size
 
-    @settle(@quakes.keys().min() else panic("some are open"), closes_past: false)
+    @settle(@quakes.keys().min() else panic("some are open"))
   }
 }
 
@@ -329,8 +327,8 @@ pub spec fn is_settling(before: Catalog, after: Catalog) -> Bool {
     }
 }
 
-// Makes a quake's reports late, and with `closes_past` its stations' earlier ones too.
-fn Catalog.settle(edit self, id: QuakeId, closes_past: Bool) {
+// Forgets a quake, and makes its reports late.
+fn Catalog.settle(edit self, id: QuakeId) {
   proved require @quakes.has(id)
   claim identical(@history, old @history) and @quakes.size == (old @quakes).size - 1
   claim not @quakes.has(id) and is_settled((old @quakes)[id].estimate, @late)
@@ -354,11 +352,19 @@ fn Catalog.settle(edit self, id: QuakeId, closes_past: Bool) {
     }
   }
 
-  for station, time in @quakes[id].estimate.onsets {
-    @late.add(station, Stretch {
-      from: if closes_past { -millis.max_time } else { time },
-      to: time,
-    })
+  estimate = @quakes[id].estimate
+  for station, time in estimate.onsets {
+    invariant every other: Station {
+      if _rest.has(other) { @late.is_full(other) == (old @late).is_full(other) }
+    }
+
+    invariant every report: Report {
+      if @late.covers(report) and not (old @late).covers(report) {
+        estimate.has(report) or (old @late).is_full(report.station)
+      }
+    }
+
+    @late.add(Report { station, time })
   }
 
   @quakes.swap_remove(id)

@@ -70,7 +70,7 @@ test "a quake is settled after 100 more, and its reports can't be used again" {
   catalog.announce_many(1, 30_000)
   expect not catalog.quakes.has(1) and catalog.quakes.size == 100
   expect catalog.is_late(Report { station: 3, time: 6000 })
-  expect not catalog.is_late(Report { station: 3, time: 6001 })
+  expect not [5999, 6001].any(time => catalog.is_late(Report { station: 3, time }))
   expect catalog.adopt(exact(middle, 4000, [3, 4, 5]), 9, none) fails :too_late
 }
 

@@ -10,7 +10,7 @@ import ./travel { Station }
 const max_stretches = 16
 
 // Both of its ends are included.
-pub data Stretch { from: Time, to: Time }
+data Stretch { from: Time, to: Time }
 
 // Each station's stretches are in order of their starts.
 pub type Settled { stretches: Map<Station, List<Stretch>> = Map() }
@@ -30,23 +30,28 @@ fn is_within(stretches: [Stretch], time: Time) -> Bool {
   stretches.any(stretch => stretch.from <= time <= stretch.to)
 }
 
-pub fn Settled.add(edit self, station: Station, added: Stretch) {
-  // The stretch is late, what was late stays so, and no other station is touched.
-  claim every time: Time {
-    if added.from <= time <= added.to { @covers(Report { station, time }) }
-  }
-
+pub fn Settled.add(edit self, added: Report) {
+  // The report is late, and what was late stays so.
+  claim @covers(added)
   claim every report: Report {
     if (old self).covers(report) { @covers(report) }
   }
 
+  // No other becomes late, unless this station has to join two stretches.
   claim every report: Report {
-    report.station == station or @covers(report) == (old self).covers(report)
+    report == added
+      or @covers(report) == (old self).covers(report)
+      or (report.station == added.station and (old self).is_full(added.station))
   }
 
-  edit own = @stretches.get_or_insert(station, [])
-  own.retain(stretch => stretch.from < added.from or stretch.to > added.to)
-  own.insert(own.count(stretch => stretch.from < added.from), added)
+  claim every station: Station {
+    station == added.station or @is_full(station) == (old self).is_full(station)
+  }
+
+  time = added.time
+  edit own = @stretches.get_or_insert(added.station, [])
+  if is_within(own, time) { return }
+  own.insert(own.count(stretch => stretch.from < time), Stretch { from: time, to: time })
   if own.size > max_stretches { join_nearest(edit own) }
 }
 

@@ -1,16 +1,22 @@
 fn with_moments(times: [Time]) -> Settled {
   var settled = Settled.new()
-  for time in times { settled.add(0, Stretch { from: time, to: time }) }
+  for time in times { settled.add(at(time)) }
   settled
 }
 
 fn at(time: Time) -> Report { Report { station: 0, time } }
 
 test "a stretch covers both of its ends, at its own station alone" {
-  var settled = Settled.new()
-  settled.add(0, Stretch { from: 10, to: 20 })
+  // The two nearest of these 17 are joined.
+  settled = with_moments([10, 20] + List.filled_by(15, n => Time(1000 * (n + 1))))
   expect [9, 10, 20, 21].map(time => settled.covers(at(Time(time)))) == [false, true, true, false]
   expect not settled.covers(Report { station: 1, time: 15 })
+}
+
+test "up to 16 reports make no other time late, however often they're added" {
+  times = List.filled_by(16, n => Time(10 * n))
+  settled = with_moments(times + times)
+  for time in -10..170 { expect settled.covers(at(time)) == times.has(time) }
 }
 
 test "joining stretches leaves the gap before a wrong clock's times open" {
