@@ -91,6 +91,14 @@ def long_swarm():
     assert newest_first < 2.5 * in_order
 
 
+def same_replays():
+    write_table("dense.csv", station_count=12, side=7)
+    made = run("swarm dense.csv --quakes 1000 --gap 1s")
+    # Only a missed deadline may make a difference.
+    results = [run("replay dense.csv --deadline 1m", made.stdout) for _ in range(3)]
+    assert len({(result.stdout, result.stderr) for result in results}) == 1, "the replays differ"
+
+
 def overload():
     # Searching for every report would take many minutes, so this only ends if deadlines are kept.
     write_table("large.csv", station_count=200, side=200)
@@ -102,4 +110,5 @@ def overload():
 
 
 long_swarm()
+same_replays()
 overload()
