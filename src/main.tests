@@ -338,3 +338,15 @@ test "a rehearsal ends with every real quake located, and no other" with scenari
         == truth.join(" ")
   })
 }
+
+test "a recording gives one replay, in whatever order the tasks run" with scenarios {
+  set_time_limit(120s)
+  seed = each(1..=4)
+  scenarios.run(main, autostart: false, files: [("valley.csv", valley)], () => {
+    made = run_command("swarm valley.csv --quakes 8 --gap 1s --chatterers 0 --seed {seed}").stdout
+    replay = "replay valley.csv --chatter-limit 20 --deadline 1h"
+    first = run_command(replay, input: made)
+    expect first.exit_code == 0 and first.stdout.contains("revised")
+    expect simulate(only: [], () => run_command(replay, input: made)) == first
+  })
+}
