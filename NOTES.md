@@ -21,8 +21,6 @@ SPEC.md is a brief, so these were decided here. The owner may want them otherwis
   while `replay` ignores them. The alternative is to judge them again after their searches.
 - **Should a quake that's a coincidence count toward settling a real one?** It does, unless it's
   withdrawn, since nothing tells them apart. The alternative is to settle by age.
-- **Does a replay have to be repeatable?** It is with `--searches 1`, if no deadline is missed. With
-  more, searches end in any order. The alternative is to make 1 the default for `replay`.
 - **Can the input and standard error be trusted?** A line of any length is read into memory, and the
   worker stalls if nobody reads standard error. The alternatives are to limit a line's length, and
   to drop messages.

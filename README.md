@@ -30,13 +30,16 @@ Or work through a recording at full speed:
 | `--min-stations` | 4 | How many distinct stations have to agree |
 | `--tolerance` | 500ms | How far a report may be from the time that the estimate predicts |
 | `--deadline` | 1s | How long after a report is read its search has to end. It then offers its best so far. If a newer report cancels it, it starts again with that one's deadline |
-| `--searches` | 4 | How many searches run at once |
+| `--searches` | 4 for `watch`, 1 for `replay` | How many searches run at once |
 | `--chatter-limit`, `--chatter-window` | 5, 10s | How many reports that support no quake a station may send, and in how long |
 | `--drag` | 0s | Slows each search by this much for every 256 locations, to rehearse a slow machine |
 
 The defaults suit a dozen stations and a quake every five seconds or so. With more stations or more
 quakes, reports agree by chance more often, so raise `--min-stations` or narrow `--tolerance`.
 With more quakes, raise `--chatter-limit` too, or honest stations may be taken for chatterers.
+
+One recording always gives the same replay, so long as no deadline is missed and `--searches` is 1.
+With more, searches end in any order.
 
 A long recording should be roughly in order of time, either forward or backward. If it's shuffled,
 many of its reports come after their neighbors' quakes have been settled, and are refused as late.
@@ -125,5 +128,6 @@ one in order. The tasks around it (src/worker.stet) are only tested.
 - That searches stop at their deadlines, that canceled ones stop at once, and that a flood from one
   station doesn't hold up a warning. The built program is timed too, while it's really computing and
   behind a backlog of 20,000 reports, and has to be within a second of the deadline.
+- That a recording gives the same replay each time.
 - Size: a swarm of 2,000 quakes, both in order and newest first, and overload on a table of 200
   stations and 40,000 locations.

@@ -26,7 +26,7 @@ data Tuning {
   min_stations: MinStations = 4,   // how many stations have to agree
   tolerance: Interval = 500ms,     // how far a report may be from its predicted time
   deadline: Interval = 1s,         // how long after a report its search has to end
-  searches: SearcherCount = 4,     // how many searches run at once
+  searches: SearcherCount?,        // how many searches run at once: 4 by default, or 1 in a replay
   chatter_limit: ReportLimit = 5,  // how many unexplained reports a station may send in the window
   chatter_window: Interval = 10s,  // the window for that limit
   drag: Duration = 0s,             // slow each search by this much for every 256 locations
@@ -72,6 +72,12 @@ fn check_station_count(times: Table, option: Str, count: Int) {
   }
 }
 
+// Searches that run side by side end in any order, which would make each replay different.
+table default_searches(pace: worker.Pace) -> SearcherCount {
+  :live     => 4
+  :recorded => 1
+}
+
 fn worker_options(take times: Table, tuning: Tuning, pace: worker.Pace) -> worker.Options {
   check_station_count(times, "--min-stations", tuning.min_stations)
   worker.Options {
@@ -88,7 +94,7 @@ fn worker_options(take times: Table, tuning: Tuning, pace: worker.Pace) -> worke
       },
       time_limit: tuning.deadline,
     },
-    searcher_count: tuning.searches,
+    searcher_count: tuning.searches else default_searches(pace),
     drag: tuning.drag,
   }
 }

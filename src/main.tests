@@ -203,6 +203,17 @@ test "slow searches run side by side" with scenarios {
   })
 }
 
+test "watch runs four searches at once by default" with scenarios {
+  with_tool(() => {
+    process = start_command("{watch_row} --drag 600ms")
+    first = List.filled_by(5, n => "A {100 * n}, B {100 * n + 2}").join(",")
+    last = List.filled_by(5, n => "C {100 * n + 4}").join(",")
+    send(process, first, 1s)
+    send(process, last, 2s)
+    expect standing("{first}, {last}", process.stdout()).size == 4
+  })
+}
+
 // The window is too short to catch this flood as chatter, so only the schedule holds it back.
 test "a flood from one station doesn't hold up a warning" with scenarios {
   with_tool(() => {

@@ -10,6 +10,8 @@ pub type SearchId = Int
 pub data Job {
   seed: Report,
   deadline: Duration,
+  // The latest search to have started when it was added.
+  added_after: SearchId,
   // The search that's working on it now. A restart gets a new id.
   search: SearchId? = none,
   is_restart: Bool = false,
@@ -37,13 +39,13 @@ pub spec fn carries_on(job: Job, before: [Job]) -> Bool {
 pub spec fn restarts(before: Job, after: Job, deadline: Duration) -> Bool {
   before.search is not none
     and not before.is_restart
-    and after == Job { seed: before.seed, deadline, is_restart: true }
+    and after == Job { ..before, deadline, search: none, is_restart: true }
 }
 
 pub fn Schedule.new(time_limit: Duration) -> Schedule { Schedule { time_limit } }
 
 pub fn Schedule.add(edit self, seed: Report, now: Duration) {
-  @jobs.push(Job { seed, deadline: now + @time_limit })
+  @jobs.push(Job { seed, deadline: now + @time_limit, added_after: @last_id })
 }
 
 // Returns the times of a station's reports whose searches haven't ended.
@@ -117,13 +119,15 @@ pub fn Schedule.drop_overdue(edit self, now: Duration) -> Int {
 // - A station with few jobs goes before one with many, so a flood only delays its sender.
 // - A restart goes next, as its time is running out.
 // - Then the newest goes. Its search sees the older reports too, and under overload the oldest
-//   would always be about to miss its deadline.
+//   would always be about to miss its deadline. `added_after` tells which is newer if the clock
+//   hasn't moved, so that a replay doesn't depend on when the clock ticks.
 pub fn Schedule.start_next(edit self) -> Job? {
   var job_counts = Map<Station, Int>()
   for job in @jobs { job_counts.increment(job.seed.station) }
 
   at = try @jobs.find_min_by(job => {
-    (job.search is not none, job_counts[job.seed.station], not job.is_restart, 0s - job.deadline)
+    age = (0s - job.deadline, -job.added_after)
+    (job.search is not none, job_counts[job.seed.station], not job.is_restart, age)
   })
 
   if @jobs[at].search is not none { return none }

@@ -22,6 +22,14 @@ test "the newest job goes first, unless its station has more jobs than another" 
   expect schedule.start_all() == [2, 1, 0, 5, 5, 5]
 }
 
+test "jobs go in the same order whether or not the clock moves" {
+  var schedule = with_jobs([0, 1, 2])
+  _ = schedule.start()
+  now = each(2ms, 3ms)
+  for station in [3, 4] { schedule.add(from(station), now) }
+  expect schedule.start_all() == [3, 4, 1, 0]
+}
+
 test "newer evidence restarts a search once, ahead of newer jobs and with its own deadline" {
   var schedule = with_jobs([0])
   first = schedule.start()
