@@ -93,8 +93,9 @@ one in order. The tasks around it (src/worker.stet) are only tested.
   toward the 100 like any other.
 - A report is accepted just if it isn't late or a repeat, and its station is within its limit in
   every window that includes it. That goes by the unexplained reports that the station remembers,
-  and excuses only those that are waiting for a search. Which other reports are ignored or struck
-  along with one that's refused is only tested.
+  and excuses only those that are waiting for a search.
+- Chatter strikes just its station's reports from between its first and last times. Finding those
+  times, and ignoring the other reports between them, is only tested.
 
 **Deadlines**
 - A search is only started before its deadline, and one is started if any is waiting in time.

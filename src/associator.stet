@@ -1,6 +1,6 @@
 // All of the worker's state, and how it changes when a report comes or a search ends. It never
 // waits and reads no clock, so a test can try searches that end in any order.
-import ./catalog { Catalog, Evidence, Update, was_read }
+import ./catalog { Catalog, Evidence, QuakeId, Update, was_read }
 import ./estimates { Criteria, Estimate, Report }
 import ./millis { Time }
 import ./schedule { Job, Schedule, SearchId, carries_on, restarts }
@@ -181,12 +181,19 @@ fn Associator.strike_chatter(edit self, station: Station, chatter: Chatter, now:
   claim adds_jobs_for_held(old self, self, now)
   claim every job in old @searches.jobs { @searches.jobs.has(job) }
 
+  // The station's reports from during the chatter are struck, and no others.
+  claim every time: Time {
+    report = Report { station, time }
+    @known.holds(report)
+      == ((old @known).holds(report) and not (chatter.from <= time <= chatter.to))
+  }
+
   misled = @known.quakes.filter_map((id, quake) => {
     time = try quake.estimate.onsets.get(station)
     if chatter.from <= time <= chatter.to { id } else { none }
   })
 
-  for id in misled {
+  for at, id in misled {
     invariant adds_updates(old @outbox, @outbox, @evidence)
     invariant spares_others(old self, self, station)
     invariant adds_jobs_for_held(old self, self, now)
@@ -195,8 +202,22 @@ fn Associator.strike_chatter(edit self, station: Station, chatter: Chatter, now:
       if @known.holds(report) { (old @known).holds(report) }
     }
 
+    invariant every other: QuakeId {
+      if misled[..at].has(other) {
+        @known.quakes.get(other)?.estimate.onsets.has(station) != true
+      } else {
+        identical(@known.quakes.get(other), (old @known.quakes).get(other))
+      }
+    }
+
     others = @known.quakes[id].estimate.reports().filter(report => report.station != station)
     update = @known.strike(id, station, @evidence)
+    prove if update.estimate is some(remainder) {
+      every report: Report {
+        if remainder.has(report) { (old @known).holds(report) }
+      }
+    }
+
     @outbox.push(update)
     match update.estimate {
       some(remainder) => @searches.add(@known.criteria.best_fitting(remainder), now)

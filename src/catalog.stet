@@ -274,6 +274,12 @@ pub fn Catalog.strike(edit self, id: QuakeId, station: Station, evidence: Eviden
     if @holds(report) { (old self).holds(report) }
   }
 
+  claim every other: QuakeId {
+    other == id or identical(@quakes.get(other), (old @quakes).get(other))
+  }
+
+  claim identical(@quakes.get(id)?.estimate, result.estimate)
+
   var remainder = copy @quakes[id].estimate
   remainder.onsets.retain((other, _) => other != station)
   @shrink(id, remainder, evidence)

@@ -251,6 +251,15 @@ test "chatter is reported once, and the other stations are still heard" with sce
   })
 }
 
+test "chatter that's delayed doesn't strike a report from after it" with scenarios {
+  with_tool(() => {
+    sent = "A 100, B 102, C 104, D 106, D 10, D 11, D 12, D 13, D 14, D 15"
+    result = run_command("replay line.csv", input: reports(sent))
+    expect standing_on_line(sent, result.stdout) == ["west 100.000 ABCD"]
+    expect result.stdout.lines().size == 1 and result.stderr.contains("ignoring D")
+  })
+}
+
 test "a flood is caught under a high chatter limit too" with scenarios {
   with_tool(() => {
     flood = List.filled_by(500, n => "C 3.{n.zero_pad(3)}").join(",")
