@@ -82,6 +82,8 @@ one in order. The tasks around it (src/worker.stet) are only tested.
   chatter has the number read so far.
 - An estimate's reports were all among the first `evidence` that were read. Every proposal is
   checked for this too.
+- A group of reports is appraised as a quake's revision only if it takes over half of that quake's
+  reports, and as a new quake only if there's no such quake. That it's published so is only tested.
 
 **Other stations' reports**
 - Reading one station's report never makes another station lose a report or a waiting search, even

@@ -16,11 +16,15 @@ fn long_table() -> Text {
 // Five stations in a line, for the default options.
 const line_table = "location,A,B,C,D,E\nwest,0,2,4,6,8\neast,8,6,4,2,0\n"
 
+// Only C and D feel both locations.
+const overlap_table = "location,A,B,C,D,E,F,G\nwest,0,2,4,6,,,\neast,,,0,2,4,6,8\n"
+
 fn with_tool(scene: fn()) {
   long = long_table()
   files = [
     ("row.csv", row_table.bytes),
     ("line.csv", line_table.bytes),
+    ("overlap.csv", overlap_table.bytes),
     ("long.csv", long.bytes),
     ("bad.csv", "location,A,B\nx,1,soon\n".bytes),
   ]
@@ -83,6 +87,19 @@ test "searches that run at once keep overlapping quakes apart, in any order" wit
       simulate(only: [], () => run_command("{watch_row} --deadline 1h", input: reports(two_quakes)))
     expect result.exit_code == 0
     expect standing(two_quakes, result.stdout) == ["east 0.500 ABCDEF", "west 0.000 ABCDE"]
+  })
+}
+
+test "an estimate that takes just half of a quake's reports is a new quake" with scenarios {
+  with_tool(() => {
+    sent = reports("A 10, B 12, C 14, D 16, E 18, F 20, G 22")
+    expect run_command("replay overlap.csv", input: sent).stdout.lines() == [
+      `{"quake":1,"update":1,"status":"early","evidence":4,"location":"west","origin":10.000,`
+        + `"reports":{"A":10.000,"B":12.000,"C":14.000,"D":16.000}}`,
+      `{"quake":1,"update":2,"status":"withdrawn","evidence":7}`,
+      `{"quake":2,"update":1,"status":"early","evidence":7,"location":"east","origin":14.000,`
+        + `"reports":{"C":14.000,"D":16.000,"E":18.000,"F":20.000,"G":22.000}}`,
+    ]
   })
 }
 

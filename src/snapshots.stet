@@ -89,6 +89,14 @@ pub fn Snapshot.appraise(self, estimate: Estimate) -> Appraisal? {
 // The group revises the quake that it takes the most reports from, if that's over half of them. The
 // older quake wins a tie, so that the answer doesn't depend on the group's order.
 pub fn Snapshot.appraise_group(self, group: [Clue], group_score: Int) -> Appraisal {
+  // A quake is revised just if the group takes more of its reports than it leaves.
+  claim match result.revises {
+    some(id) => @takes_most(group, id)
+    none => every clue in group {
+      if clue.holder is some(id) { not @takes_most(group, id) }
+    }
+  }
+
   taken = shares(group)
   revises = taken
     .filter(share => @is_majority(share))
@@ -105,6 +113,11 @@ pub fn Snapshot.appraise_group(self, group: [Clue], group_score: Int) -> Apprais
   Appraisal { gain: group_score - loss, revises }
 }
 
+spec fn Snapshot.takes_most(self, group: [Clue], quake: QuakeId) -> Bool {
+  taken = group.count(clue => clue.holder == quake)
+  @holders.get(quake) is some(holder) and taken > holder.report_count - taken
+}
+
 // Returns a gain that no group of these clues can beat. It supposes that they all fit perfectly.
 pub fn Snapshot.gain_limit(self, clues: [Clue]) -> Int {
   least_loss = shares(clues).sum(share => {
@@ -118,9 +131,26 @@ pub fn Snapshot.gain_limit(self, clues: [Clue]) -> Int {
 // What some clues make up of one quake.
 pub data Share { quake: QuakeId, report_count: Size, worth: Int }
 
+// Each quake that holds any of the clues has one share, which counts them.
+pub spec fn are_shares(found: [Share], clues: [Clue]) -> Bool {
+  every share in found {
+    share.report_count == clues.count(clue => clue.holder == share.quake)
+  }
+    and every clue in clues {
+      clue.holder is none or any share in found { clue.holder == share.quake }
+    }
+    and every i in 0..found.size {
+      every j in 0..i { found[i].quake != found[j].quake }
+    }
+}
+
 pub fn shares(clues: [Clue]) -> List<Share> {
+  claim are_shares(result, clues)
+
   var found = List<Share>()
-  for clue in clues {
+  for at, clue in clues {
+    invariant are_shares(found, clues[..at])
+
     quake = clue.holder else continue
     if edit found.first_where(share => share.quake == quake) is some(share) {
       share.report_count += 1
