@@ -268,6 +268,27 @@ test "chatter is reported once, and the other stations are still heard" with sce
   })
 }
 
+test "watch names a station whose burst came all at once, and no quake stands" with scenarios {
+  with_tool(() => {
+    burst = List.filled_by(19, n => "D {(13.0 + 0.3 * F64(n)).to_fixed(1)}").join(",")
+    sent = "A 10, B 12, C 14, {burst}"
+    result = run_command("watch line.csv --drag 50ms", input: reports(sent))
+    expect standing_on_line(sent, result.stdout) == []
+    expect result.stderr.lines()[..2] == [
+      "tremor: ignoring D while it chatters",
+      "reports: 22 accepted, 0 chatter, 0 repeated, 0 late, 0 bad",
+    ]
+  })
+}
+
+test "a burst is chatter even if none of it fits a quake" with scenarios {
+  with_tool(() => {
+    sent = "A 10, B 15, C 10, D 13, D 13.5, D 14, D 14.5, D 15, D 15.5, D 16, D 16.5"
+    result = run_command("watch line.csv --drag 50ms --deadline 5s", input: reports(sent))
+    expect result.exit_code == 0 and result.stdout == "" and result.stderr.contains("ignoring D")
+  })
+}
+
 test "chatter that's delayed doesn't strike a report from after it" with scenarios {
   with_tool(() => {
     sent = "A 100, B 102, C 104, D 106, D 10, D 11, D 12, D 13, D 14, D 15"
