@@ -1,5 +1,6 @@
 // These tests run the real main on a simulated machine.
 import json
+import random
 import tasks
 import server/scenarios { CommandResult, HostProcess, run_command, start_command }
 import ./listener
@@ -286,6 +287,43 @@ test "a burst is chatter even if none of it fits a quake" with scenarios {
     sent = "A 10, B 15, C 10, D 13, D 13.5, D 14, D 14.5, D 15, D 15.5, D 16, D 16.5"
     result = run_command("watch line.csv --drag 50ms --deadline 5s", input: reports(sent))
     expect result.exit_code == 0 and result.stdout == "" and result.stderr.contains("ignoring D")
+  })
+}
+
+test "however fast a burst comes, it ends up named or within its limit" (seed: u32) with scenarios {
+  var rng = random.new(seed), names: List<Text> = ["A", "B", "C", "D", "E"]
+  at = rng.below(5)
+  chatterer = names[at]
+
+  // The others' reports fit a quake in the west at 10 s, and one of the burst may fit it too.
+  lures = [0, 1, 2, 3, 4].filter(n => n != at)[..3].map(n => "{names[n]} {10 + 2 * n}").join(",")
+  first = 10_000 + 2000 * at - rng.below(4000)
+  gap = rng.between(50, 400)
+  times = List.filled_by(rng.between(1, 24), n => listener.Seconds.units(first + gap * n))
+  burst = times.map(time => "{chatterer} {time}")
+  options = "--drag {rng.between(0, 200)}ms --searches {rng.between(1, 6)} --deadline 1m"
+  with_tool(() => {
+    process = start_command("watch line.csv {options}")
+    send(process, lures, 0s)
+    for part in burst.chunks(rng.between(1, 24)) {
+      send(process, part.join(","), 1ms * rng.below(300))
+    }
+
+    _ = finish(process)
+
+    sent = reports("{lures}, {burst.join(",")}")
+    explained = listener.check_output(line_table, 4, 0.5, sent, process.stdout())
+      .map(quake => quake.reports[chatterer])
+    match process.stderr().lines().filter(line => line.contains("ignoring")) {
+      [] => expect times.size - explained.size <= 5
+      [line] => {
+        expect line.ends_with("ignoring {chatterer} while it chatters") and times.size > 5
+
+        // The first report may be the real shaking that set the station off.
+        expect explained.all(time => time == times[0])
+      }
+      else => panic("a burst is named once")
+    }
   })
 }
 
