@@ -16,9 +16,10 @@ SPEC.md is a brief, so these were decided here. The owner may want them otherwis
   so a station that has once been over its limit stays ignored until it reports less often. At two
   quakes a second, the defaults silence most of the network. The alternative is to let ignored
   reports join quakes that stand without them, and then not count them.
-- **Is a burst that comes all at once chatter?** It's judged only as each report is read. So `watch`
-  lets in up to four times the limit as a backlog, and they stay even if no quake explains them,
-  while `replay` ignores them. The alternative is to judge them again after their searches.
+- **Is a report that's excused from a burst's second judgment also excused when a new one is read?**
+  No. One whose search was skipped or cut short, or whose quake fell with another station's chatter,
+  counts against its station's next report, like any that isn't waiting for a search. Excusing it
+  there too would let a chatterer send four times the limit whenever the worker is overloaded.
 - **Should a quake that's a coincidence count toward settling a real one?** It does, unless it's
   withdrawn, since nothing tells them apart. The alternative is to settle by age.
 - **Can the input and standard error be trusted?** A line of any length is read into memory, and the
@@ -30,7 +31,8 @@ SPEC.md is a brief, so these were decided here. The owner may want them otherwis
 2. A report supports at most one current quake, after every line of output.
 3. A quake's update numbers only rise, and nothing follows its withdrawal.
 4. A slow search never overwrites an estimate that is based on newer evidence.
-5. A chattering station can't crowd out the rest: nobody else loses a report because of it.
+5. A chattering station can't crowd out the rest: nobody else loses a report because of it, even
+   when a burst is judged again.
 6. Every search ends by its deadline, which moves once at most, so a stream of reports can't put off
    a warning.
 7. At most 200 quakes are open to revision, in whatever order the reports come.
@@ -58,6 +60,15 @@ SPEC.md is a brief, so these were decided here. The owner may want them otherwis
   many for a window is ignored, with the others in that window, and ignored reports count too.
 - Reports that are still waiting for a search are excused, up to three times the limit, so a backlog
   isn't chatter. Even with those, a station may have no more than 100 in a window.
+- A report that needed that excuse is judged again, even if a quake has taken it. If a window that
+  includes it then has more unexplained reports than the limit, that's chatter. The station is
+  named, with no line number, and the totals still count those reports as accepted.
+- That judgment waits for every station's searches that could explain a report in the window, since
+  the first searches of a backlog may not have seen the rest of it. It doesn't wait for any that's
+  due over two deadlines after the report was read.
+- It counts the reports that a whole search failed to explain, and ignored ones. It doesn't count
+  one whose search was skipped or cut short, one that became late first, or one whose quake was
+  withdrawn because of another station's chatter.
 - When a station chatters, its reports from during the chatter are struck from their quakes, which
   may withdraw one. Those from before the chatter began stay. A quake that still stands gets one
   new search, with a new deadline, which may revise it again.

@@ -3,7 +3,8 @@
 A worker that groups stations' reports of shaking into earthquakes, for rehearsing a swarm of
 aftershocks. It publishes an early estimate as soon as enough stations agree, and then numbered
 revisions or a withdrawal. Searches run side by side, each with a deadline, and newer reports cancel
-outdated ones. Stations that chatter are ignored until they calm down.
+outdated ones. Stations that chatter are ignored until they calm down. A burst that comes all at once
+is let in as a backlog, and judged again once its searches have run.
 
 ## Running it
 
@@ -88,6 +89,7 @@ one in order. The tasks around it (src/worker.stet) are only tested.
 **Other stations' reports**
 - Reading one station's report never makes another station lose a report or a waiting search, even
   when it's chatter that withdraws a quake. Each still supports a quake, or is kept as unexplained.
+- Judging bursts again costs no report or search at any station but those that it finds to chatter.
 - The end of a search loses no report either, except by settling a quake. Settling leaves at least
   100 quakes open. It makes the settled quake's reports late for good, and no others, unless one of
   its stations already has 16 stretches of late times and has to join two. Which quake is settled,
@@ -96,6 +98,10 @@ one in order. The tasks around it (src/worker.stet) are only tested.
 - A report is accepted just if it isn't late or a repeat, and its station is within its limit in
   every window that includes it. That goes by the unexplained reports that the station remembers,
   and excuses only those that are waiting for a search.
+- A report that's judged again is chatter just if a window that includes it has more than the limit
+  that are ignored or marked as unexplained. Once bursts have been judged, each report that's still
+  to be judged has a search to wait for. Choosing the reports to judge again, and marking those that
+  are unexplained, is only tested.
 - Chatter strikes just its station's reports from between its first and last times. Finding those
   times, and ignoring the other reports between them, is only tested.
 
@@ -131,6 +137,8 @@ one in order. The tasks around it (src/worker.stet) are only tested.
 - That searches stop at their deadlines, that canceled ones stop at once, and that a flood from one
   station doesn't hold up a warning. The built program is timed too, while it's really computing and
   behind a backlog of 20,000 reports, and has to be within a second of the deadline.
+- That a burst is named however fast it comes, and that a backlog which quakes explain isn't, even
+  if those quakes then fall with another station's chatter.
 - That a recording gives the same replay each time.
 - Size: a swarm of 2,000 quakes, both in order and newest first, and overload on a table of 200
   stations and 40,000 locations.

@@ -3,15 +3,19 @@
 import ./catalog { Catalog, Evidence, QuakeId, Update, was_read }
 import ./estimates { Criteria, Estimate, Report }
 import ./millis { Time }
+import ./probation { Probation, Suspect }
 import ./schedule { Job, Schedule, SearchId, carries_on, restarts }
 import ./snapshots { Snapshot }
-import ./stations { Chatter, ChatterLimit, Stations }
+import ./stations { Chatter, ChatterLimit, Reason, Stations }
 import ./travel { Station }
 
 pub data Settings { criteria: Criteria, chatter_limit: ChatterLimit, time_limit: Duration }
 
 // What became of a report.
 pub type Verdict = accepted | late | repeated | began_chatter | more_chatter
+
+// A station whose burst has been judged again and is chatter, and whether that's news.
+pub data Chatterer { station: Station, is_new: Bool }
 
 // Only this module can make or change one, so its snapshot's evidence can be trusted.
 pub type Assignment {
@@ -39,6 +43,7 @@ pub type Associator {
   known: Catalog,
   senders: Stations,
   searches: Schedule,
+  probation: Probation,
   evidence: Evidence = 0,
   outbox: List<Update> = [],
   // Every update that has been taken for output, in order.
@@ -75,6 +80,27 @@ spec fn spares_others(before: Associator, after: Associator, station: Station) -
   }
 }
 
+// Rule 5: only these chatterers have lost a report or a search, and no report has been made late.
+spec fn spares_all_but(before: Associator, after: Associator, chatterers: [Chatterer]) -> Bool {
+  every report: Report {
+    after.known.is_late(report) == before.known.is_late(report)
+      and if before.keeps(report) { after.keeps(report) or names(chatterers, report.station) }
+  }
+    and every job in before.searches.jobs {
+      after.searches.jobs.has(job) or names(chatterers, job.seed.station)
+    }
+}
+
+spec fn names(chatterers: [Chatterer], station: Station) -> Bool {
+  any chatterer in chatterers { chatterer.station == station }
+}
+
+spec fn holds_no_more(before: Catalog, after: Catalog) -> Bool {
+  every report: Report {
+    if after.holds(report) { before.holds(report) }
+  }
+}
+
 // No report is lost or made late, except by settling a quake with 100 others left open.
 spec fn loses_none(before: Associator, after: Associator) -> Bool {
   every report: Report {
@@ -101,6 +127,7 @@ pub fn Associator.new(settings: Settings) -> Associator {
     known: Catalog.new(settings.criteria),
     senders: Stations.new(settings.criteria.times.stations.size, settings.chatter_limit),
     searches: Schedule.new(settings.time_limit),
+    probation: Probation.new(settings.chatter_limit.window + settings.criteria.reach()),
   }
 }
 
@@ -165,9 +192,64 @@ pub fn Associator.hear(edit self, report: Report, now: Duration) -> Verdict {
   @totals.outdated += @searches.cancel_outdated(@known.criteria, report, now)
   @searches.add(report, now)
 
+  // It waits for the searches of the reports that are read before its own deadline.
+  if not unsearched.is_empty() and @senders.needs_excuse(report) {
+    @probation.add(Suspect { report, cutoff: now + 2 * @searches.time_limit })
+  }
+
   // The station may have had to forget a report to make room for this one.
   @totals.skipped += @drop_needless_jobs(report)
   :accepted
+}
+
+// Judges the reports that were let in only because others were waiting, once the searches have run.
+// Call it before each `start_search`, with the same time.
+pub fn Associator.judge_bursts(edit self, now: Duration) -> List<Chatterer> {
+  claim adds_updates(old @outbox, @outbox, @known.input.size)
+  claim spares_all_but(old self, self, result)
+
+  // Rule 6: no deadline moves.
+  claim adds_jobs_for_held(old self, self, now)
+
+  // No report that's due is left unjudged.
+  claim every suspect in @probation.suspects { @probation.waits(suspect, @searches.jobs, now) }
+
+  var chatterers = List<Chatterer>()
+
+  // Chatter's searches are dropped, and other suspects may have been waiting for just those.
+  loop {
+    invariant adds_updates(old @outbox, @outbox, @evidence) and @evidence == old @evidence
+    invariant spares_all_but(old self, self, chatterers) and adds_jobs_for_held(old self, self, now)
+    invariant holds_no_more(old @known, @known)
+
+    due = @probation.take_due(@searches.jobs, now)
+    if due.is_empty() { return chatterers }
+    for report in due {
+      invariant adds_updates(old @outbox, @outbox, @evidence) and @evidence == old @evidence
+      invariant spares_all_but(old self, self, chatterers)
+        and adds_jobs_for_held(old self, self, now)
+      invariant holds_no_more(old @known, @known)
+
+      chatter = @judge_again(report, now) else continue
+      chatterers.push(Chatterer { station: report.station, is_new: chatter.is_new })
+    }
+  }
+}
+
+fn Associator.judge_again(edit self, report: Report, now: Duration) -> Chatter? {
+  claim (result is none) == (old @senders).is_within_limit(report)
+  claim if result is none { identical(self, old self) }
+  claim adds_updates(old @outbox, @outbox, @evidence) and @evidence == old @evidence
+  claim spares_others(old self, self, report.station) and holds_no_more(old @known, @known)
+  claim adds_jobs_for_held(old self, self, now)
+  claim every job in old @searches.jobs {
+    @searches.jobs.has(job) or job.seed.station == report.station
+  }
+
+  chatter = try @senders.judge_again(report)
+  @strike_chatter(report.station, chatter, now)
+  _ = @drop_needless_jobs(report)
+  chatter
 }
 
 // Some of a station's chatter may have fitted quakes by chance before it was noticed. A report from
@@ -177,7 +259,7 @@ pub fn Associator.hear(edit self, report: Report, now: Duration) -> Verdict {
 // one, since one for each of its reports would hold up the warnings of other quakes.
 fn Associator.strike_chatter(edit self, station: Station, chatter: Chatter, now: Duration) {
   claim adds_updates(old @outbox, @outbox, @evidence)
-  claim spares_others(old self, self, station)
+  claim spares_others(old self, self, station) and holds_no_more(old @known, @known)
   claim adds_jobs_for_held(old self, self, now)
   claim every job in old @searches.jobs { @searches.jobs.has(job) }
 
@@ -198,10 +280,7 @@ fn Associator.strike_chatter(edit self, station: Station, chatter: Chatter, now:
     invariant spares_others(old self, self, station)
     invariant adds_jobs_for_held(old self, self, now)
     invariant every job in old @searches.jobs { @searches.jobs.has(job) }
-    invariant every report: Report {
-      if @known.holds(report) { (old @known).holds(report) }
-    }
-
+    invariant holds_no_more(old @known, @known)
     invariant every other: QuakeId {
       if misled[..at].has(other) {
         @known.quakes.get(other)?.estimate.onsets.has(station) != true
@@ -221,7 +300,7 @@ fn Associator.strike_chatter(edit self, station: Station, chatter: Chatter, now:
     @outbox.push(update)
     match update.estimate {
       some(remainder) => @searches.add(@known.criteria.best_fitting(remainder), now)
-      none => @put_back(others, @evidence, now)
+      none => @put_back(others, :orphaned, @evidence, now)
     }
   }
 }
@@ -300,7 +379,12 @@ pub fn Associator.finish_search(
 
   job = @searches.finish(assignment.id) else return
   if not outcome.is_complete { @totals.cut_short += 1 }
-  estimate = outcome.estimate else return
+  estimate = outcome.estimate else {
+    // A seed that became late while it waited has had no real search.
+    if outcome.is_complete and not @known.is_late(job.seed) { @senders.note_unexplained(job.seed) }
+    return
+  }
+
   if not @adopt(job.seed, estimate, assignment.snapshot.evidence, now) {
     @totals.outdated += 1
     @searches.retry(job)
@@ -364,12 +448,18 @@ fn Associator.adopt(
 
   @known.settle_old_quakes()
   @outbox.extend(updates)
-  @put_back(let_go, evidence, now)
+  @put_back(let_go, :unsearched, evidence, now)
   true
 }
 
 // Looks for a new home for each report that an update with this evidence has let go.
-fn Associator.put_back(edit self, let_go: [Report], evidence: Evidence, now: Duration) {
+fn Associator.put_back(
+  edit self,
+  let_go: [Report],
+  reason: Reason,
+  evidence: Evidence,
+  now: Duration,
+) {
   proved require every report in let_go { was_read(report, evidence, @known.input) }
   claim identical(@known, old @known) and @searches.time_limit == old @searches.time_limit
   claim every job in old @searches.jobs { @searches.jobs.has(job) }
@@ -382,7 +472,7 @@ fn Associator.put_back(edit self, let_go: [Report], evidence: Evidence, now: Dur
   }
 
   for report in let_go {
-    @senders.put_back(report, evidence)
+    @senders.put_back(report, evidence, reason)
     @searches.add(report, now)
   }
 }
@@ -396,5 +486,7 @@ pub fn Associator.take_updates(edit self) -> List<Update> {
   replace(edit @outbox, [])
 }
 
-// Returns whether every search has ended and every update has been taken.
-pub fn Associator.is_idle(self) -> Bool { @searches.jobs.is_empty() and @outbox.is_empty() }
+// Returns whether every search has ended, every burst been judged and every update been taken.
+pub fn Associator.is_idle(self) -> Bool {
+  @searches.jobs.is_empty() and @probation.suspects.is_empty() and @outbox.is_empty()
+}

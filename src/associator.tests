@@ -23,12 +23,26 @@ fn Associator.complete(edit self, assignment: Assignment, now: Duration = 0s) {
   @finish_search(assignment, Outcome { estimate: best?.estimate, is_complete: true }, now)
 }
 
+// Runs the searches that are waiting, as one searcher would, and returns the stations it names.
+fn Associator.catch_up(edit self, now: Duration = 0s) -> List<Station> {
+  var named = List<Station>()
+  loop {
+    named.extend(@judge_bursts(now).filter(each => each.is_new).map(each => each.station))
+    assignment = @start_search(now) else return named
+    @complete(assignment, now)
+  }
+}
+
 // Hears each report and runs its searches before the next.
 fn Associator.play(edit self, reports: [Report], now: Duration = 0s) {
   for report in reports {
     _ = @hear(report, now)
-    while @start_search(now) is some(assignment) { @complete(assignment, now) }
+    _ = @catch_up(now)
   }
+}
+
+fn Associator.hear_backlog(edit self, reports: [Report], now: Duration = 0s) {
+  for report in reports { expect @hear(report, now) == :accepted }
 }
 
 fn Associator.start(edit self, now: Duration) -> Assignment {
@@ -82,7 +96,7 @@ test "a stray report doesn't split a quake in two" {
 
 fn Associator.play_backlog(edit self, reports: [Report]) {
   for report in reports { _ = @hear(report, 0s) }
-  while @start_search(0s) is some(assignment) { @complete(assignment) }
+  _ = @catch_up()
 }
 
 test "a stray that's searched first doesn't keep the reports that are waiting to join a quake" {
@@ -152,8 +166,123 @@ test "a backlog of real reports isn't taken for chatter" {
     }
   }
 
-  while associator.start_search(0s) is some(assignment) { associator.complete(assignment) }
+  expect associator.catch_up() == [] and associator.known.quakes.size == 8
+}
+
+// Returns eight quakes in the west at A, B and C, which are all within one window.
+fn dense_quakes() -> List<Report> {
+  List.filled_by(8, n => exact(west, 700 * n, [0, 1, 2])).flat_map(quake => quake.reports())
+}
+
+test "nor is a backlog whose first searches began before the rest was read" (seed: u32) {
+  var rng = random.new(seed), associator = on_the_row(), running = List<Assignment>()
+  var coming = dense_quakes()
+  if rng.chance(0.5) { rng.shuffle(edit coming) } else { coming.sort_by(report => report.station) }
+  for report in coming {
+    associator.hear_backlog([report])
+    if rng.chance(0.7) and associator.start_search(0s) is some(assignment) {
+      running.push(assignment)
+    }
+  }
+
+  while not associator.searches.jobs.is_empty() {
+    expect associator.judge_bursts(0s) == []
+    if rng.chance(0.3) {
+      if associator.start_search(0s) is some(assignment) { running.push(assignment) }
+    } else if not running.is_empty() {
+      associator.complete(running.remove(rng.below(running.size)))
+    }
+  }
+
+  expect associator.catch_up() == [] and associator.known.quakes.size == 8
+}
+
+// Returns reports from C that are 500 ms apart.
+fn burst(first: Time, count: Int) -> List<Report> {
+  from_c(List.filled_by(count, n => Time(first + 500 * n)))
+}
+
+test "a backlog is chatter once searches have left more than the limit unexplained" {
+  (count, is_one_explained) = (each(1..=12), each(true, false))
+  var associator = on_the_row()
+  if is_one_explained { associator.play(exact(west, 0, [0, 1]).reports()) }
+  associator.hear_backlog(burst(4000, count))
+  expect associator.probation.suspects.size == max(count - 3, 0)
+  unexplained = if is_one_explained { count - 1 } else { count }
+  expect associator.catch_up() == if unexplained > 3 { [2] } else { [] }
+  expect associator.senders.loose_reports().size == if unexplained > 3 { 0 } else { unexplained }
+
+  // The first came before the chatter began.
+  expect associator.known.quakes.size == if is_one_explained { 1 } else { 0 }
+  expect associator.totals.chatter == 0 and associator.probation.suspects.is_empty()
+}
+
+test "a report that needed an excuse is judged again even if a quake has taken it" {
+  var associator = on_the_row()
+  others = exact(west, 0, [0, 1]).reports()
+  associator.play(others)
+  associator.hear_backlog(burst(2000, 5))
+  expect associator.catch_up() == [2]
+  expect associator.outline() == ["1.1 west ABC", "1.2 withdrawn"]
+  expect associator.senders.loose_reports() == others
+}
+
+test "a report whose search was skipped or cut short stays excused" {
+  (searched, is_cut_short) = (each(0..=5), each(true, false))
+  var associator = on_the_row()
+  associator.hear_backlog(burst(0, 8))
+  for _ in 0..searched { associator.complete(associator.start(0s)) }
+  while is_cut_short and associator.start_search(0s) is some(assignment) {
+    associator.finish_search(assignment, Outcome { estimate: none, is_complete: false }, 1s)
+  }
+
+  expect associator.catch_up(1s) == if searched > 3 { [2] } else { [] }
+  expect associator.is_idle()
+}
+
+test "a report that became late while it waited stays excused" {
+  var associator = on_the_row()
+  associator.hear_backlog(burst(10_000, 8))
+
+  // The first 17 are settled, and C's two nearest stretches are on either side of the burst.
+  for n in 0..117 {
+    _ = associator.known.adopt(exact(west, 20_000 * n + n * n, [0, 1, 2]), 0, none)
+    associator.known.settle_old_quakes()
+  }
+
+  expect burst(10_000, 8).all(report => associator.known.is_late(report))
+  expect associator.catch_up() == []
+}
+
+test "a burst isn't judged while a search could explain it, but a stream can't put that off" {
+  // The burst's deadline is at 1 s, and the last of these is too far away to explain any of it.
+  (time, read, waits) = each((21_700, 1s, true), (0, 1001ms, false), (21_701, 1s, false))
+  var associator = on_the_row()
+  associator.hear_backlog(burst(0, 4))
+  running = List.filled_by(4, _ => associator.start(0s))
+  associator.hear_backlog([Report { station: 0, time }], read)
+  for assignment in running { associator.complete(assignment, read) }
+  expect associator.judge_bursts(read).is_empty() == waits
+  expect associator.catch_up(read) == if waits { [2] } else { [] }
+}
+
+test "quakes that fall with one station's burst don't make chatterers of their other stations" {
+  var associator = on_the_row()
+  honest = dense_quakes().filter(report => report.station != 2)
+  associator.hear_backlog(from_c([3000, 3200, 3400, 3600]))
+  associator.hear_backlog(dense_quakes().filter(report => report.station == 2))
+  associator.hear_backlog(honest, 500ms)
+  while associator.start_search(500ms) is some(assignment) {
+    associator.complete(assignment, 500ms)
+  }
+
   expect associator.known.quakes.size == 8
+
+  // A and B wait for this one's search, and C doesn't, so their quakes fall before they're judged.
+  strays = List.filled(each(0, 1), Report { station: 5, time: 20_000 })
+  associator.hear_backlog(strays, 1200ms)
+  expect associator.catch_up(1200ms) == [2] and associator.known.quakes.is_empty()
+  expect Set.of(associator.senders.loose_reports()) == Set.of(honest + strays)
 }
 
 test "a report that's waiting for a search doesn't excuse those that have had one" {
@@ -168,7 +297,8 @@ test "a flood is chatter at four times the limit, even before it has been search
   var associator = on_the_row()
   flood = from_c(List.filled_by(13, n => Time(n)))
   expect flood.map(report => associator.hear(report, 0s)).find(:began_chatter) == 12
-  expect associator.is_idle()
+  expect associator.searches.jobs.is_empty()
+  expect associator.catch_up() == [] and associator.is_idle()
 }
 
 test "a flood is caught before it overruns its station's memory, whatever the limit" {
@@ -184,7 +314,8 @@ test "a flood is caught before it overruns its station's memory, whatever the li
   }
 
   expect associator.totals.accepted == if is_searched { limit } else { min(4 * limit, 100) }
-  expect associator.senders.loose_reports() == [] and associator.is_idle()
+  expect associator.senders.loose_reports() == [] and associator.searches.jobs.is_empty()
+  expect associator.catch_up() == [] and associator.is_idle()
 }
 
 test "a report that turns out to be chatter is struck, which revises or withdraws its quake" {
@@ -471,6 +602,8 @@ type Audit {
   owed: Set<Report>,
   due: List<Due> = [],
   running: List<Assignment> = [],
+  // The seeds of the searches that this step's judging of bursts has added for quakes.
+  strike_seeds: List<Report> = [],
 }
 
 fn Audit.hear(edit self, report: Report) {
@@ -512,6 +645,27 @@ fn Audit.hear(edit self, report: Report) {
   }
 }
 
+// Only a station that has sent more than its limit within a window may lose reports.
+fn Audit.judge(edit self) {
+  published = @associator.outbox.size
+  chatterers = @associator.judge_bursts(@now).map(each => each.station)
+
+  // Several stations may be struck from one quake, and each strike that leaves it adds a search.
+  for update in @associator.outbox[published..] {
+    expect update.evidence == @sent.size
+    seed = @associator.known.criteria.best_fitting(update.estimate else continue)
+    @strike_seeds.push(seed)
+    @due.push(Due { seed, deadline: @now + 1s, may_be_held: true })
+  }
+
+  for lost in @owed.difference(@associator.checked_reports()).keys() {
+    near =
+      @sent.count(each => each.station == lost.station and (each.time - lost.time).abs() < 10_000)
+    expect chatterers.has(lost.station) and near > 3
+    @owed.swap_remove(lost)
+  }
+}
+
 // Returns how many jobs with a new deadline this step has added for a report.
 fn Audit.added_jobs(self, before: [Job], seed: Report) -> Int {
   @associator.searches.jobs.count(job => job.seed == seed and job.deadline == @now + 1s)
@@ -540,9 +694,14 @@ fn Audit.finish(edit self, at: Int) {
 fn Audit.end_step(edit self, before: Associator) {
   expect @associator.checked_reports() == @owed
   loose = Set.of(@associator.senders.loose_reports())
-  for seed in loose.difference(Set.of(before.senders.loose_reports())) {
-    expect @added_jobs(before.searches.jobs, seed) == 1
+  freed = loose.difference(Set.of(before.senders.loose_reports()))
+  for seed in freed {
     @due.push(Due { seed, deadline: @now + 1s, may_be_held: false })
+  }
+
+  owed_searches = freed.keys() + replace(edit @strike_seeds, []).filter(seed => @owed.has(seed))
+  for seed in owed_searches {
+    expect @added_jobs(before.searches.jobs, seed) == owed_searches.count(each => each == seed)
   }
 
   // A search may outlast its seed's being taken, if another quake could have taken it too.
@@ -570,6 +729,7 @@ test "with time to spare, no quake is left unannounced, however the searches ove
   var rng = random.new(seed), associator = on_the_row(), running = List<Assignment>()
   var coming = tangle(edit rng).reversed()
   while not coming.is_empty() or not associator.searches.jobs.is_empty() {
+    _ = associator.judge_bursts(0s)
     match rng.below(3) {
       0 => if coming.pop() is some(report) { _ = associator.hear(report, 0s) }
       1 => if associator.start_search(0s) is some(assignment) { running.push(assignment) }
@@ -586,6 +746,14 @@ test "with time to spare, no quake is left unannounced, however the searches ove
 }
 
 test "the rules hold in whatever order reports come and searches end" (seed: u32, is_full: Bool) {
+  run_audit(seed, is_full)
+}
+
+test "the rules hold when two stations are struck from one quake at once" {
+  run_audit(1838821286, false)
+}
+
+fn run_audit(seed: u32, is_full: Bool) {
   var rng = random.new(seed), associator = on_the_row()
 
   // After a long run, stations remember as many reports as they can.
@@ -594,12 +762,15 @@ test "the rules hold in whatever order reports come and searches end" (seed: u32
 
   var audit = Audit { associator, sent: strays, owed: Set.of(strays) }
   var coming = tangle(edit rng).reversed()
-  while not coming.is_empty() or not audit.associator.searches.jobs.is_empty() {
+  while not coming.is_empty()
+      or not audit.associator.searches.jobs.is_empty()
+      or not audit.associator.probation.suspects.is_empty() {
     audit.now += 1ms * rng.below(100)
     before = audit.associator
-    match rng.below(3) {
+    match rng.below(4) {
       0 => if coming.pop() is some(report) { audit.hear(report) }
       1 => audit.start()
+      2 => audit.judge()
       else => if not audit.running.is_empty() { audit.finish(rng.below(audit.running.size)) }
     }
 

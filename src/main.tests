@@ -290,6 +290,14 @@ test "a burst is chatter even if none of it fits a quake" with scenarios {
   })
 }
 
+test "a burst whose searches run out of time isn't chatter" with scenarios {
+  with_tool(() => {
+    burst = List.filled_by(19, n => "D 13.{n.zero_pad(2)}").join(",")
+    result = run_command("watch line.csv --drag 1h", input: reports("A 10, B 12, C 14, {burst}"))
+    expect result.stderr.starts_with("reports: 22 accepted, 0 chatter")
+  })
+}
+
 test "however fast a burst comes, it ends up named or within its limit" (seed: u32) with scenarios {
   var rng = random.new(seed), names: List<Text> = ["A", "B", "C", "D", "E"]
   at = rng.below(5)

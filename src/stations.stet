@@ -15,16 +15,23 @@ pub const max_remembered = 100
 const capacity = max_remembered + max_open
 
 // Reports that are still waiting for a search may yet be explained, as when a link comes back up
-// and delivers a backlog. So some of them are excused, up to this many times the limit.
+// and delivers a backlog. So some of them are excused, up to this many times the limit, and a
+// report that needed that excuse is judged again later.
 const excused_per_limit = 3
 
 pub type ReportLimit = Int where 1 <= it <= max_remembered
 pub type Window = Span where it >= 1
 pub data ChatterLimit { max_reports: ReportLimit, window: Window }
 
+// Why a report supports no quake. Only `unexplained` counts when a burst is judged again.
+pub type Reason =
+  | unsearched   // Its search is still to end, or was skipped or cut short.
+  | unexplained  // A whole search found no quake for it.
+  | orphaned     // Another station's chatter was struck from its quake, which left too few.
+
 // A report is loose if searches may use it, and otherwise it was part of some chatter. `since` is
 // the evidence when it was read, or else that of the update that let it go.
-data Entry { time: Time, is_loose: Bool, since: Evidence }
+data Entry { time: Time, is_loose: Bool, since: Evidence, reason: Reason = :unsearched }
 
 // `entries` has a list for each station, in the order that they came.
 pub type Stations { limit: ChatterLimit, entries: List<List<Entry>> }
@@ -48,6 +55,18 @@ pub spec fn Stations.has_room(self, report: Report, unsearched: [Time]) -> Bool 
     if from <= report.time < from + @limit.window {
       sent_within(searched, from, @limit.window) < @limit.max_reports
         and sent_within(own, from, @limit.window) < min(4 * @limit.max_reports, 100)
+    }
+  }
+}
+
+// No window that includes a report has more than the limit, of those that have been ignored or
+// that a whole search has failed to explain.
+pub spec fn Stations.is_within_limit(self, report: Report) -> Bool {
+  held_against =
+    @entries[report.station].filter(entry => not entry.is_loose or entry.reason is :unexplained)
+  every from: Int {
+    if from <= report.time < from + @limit.window {
+      sent_within(held_against, from, @limit.window) <= @limit.max_reports
     }
   }
 }
@@ -158,7 +177,7 @@ fn window_starts(own: [Entry], time: Time, window: Window) -> List<Time> {
   starts
 }
 
-// Ignores a new report, and the others from `from` until just before `end`.
+// Ignores a report, and the others from `from` until just before `end`.
 fn ignore(edit own: [Entry], report: Report, from: Time, end: Int) -> Chatter {
   var chatter = Chatter { from, to: report.time, is_new: true }
   for edit entry in own {
@@ -171,6 +190,48 @@ fn ignore(edit own: [Entry], report: Report, from: Time, end: Int) -> Chatter {
   chatter
 }
 
+// Returns whether a window that includes this report is over the limit if none are excused.
+pub fn Stations.needs_excuse(self, report: Report) -> Bool {
+  own = @entries[report.station]
+  not @limit.overfull_windows(own, own, report.time).is_empty()
+}
+
+pub fn Stations.note_unexplained(edit self, report: Report) {
+  claim every other: Report { @is_loose(other) == (old self).is_loose(other) }
+
+  for edit entry in @entries[report.station] {
+    if entry.time == report.time and entry.reason is :unsearched { entry.reason = :unexplained }
+  }
+}
+
+// Judges a report that needed an excuse, even if a quake has taken it since. If a window that
+// includes it is over the limit, then the station's reports in that window are ignored.
+pub fn Stations.judge_again(edit self, report: Report) -> Chatter? {
+  claim (result is none) == (old self).is_within_limit(report)
+  claim if result is none { identical(self, old self) }
+
+  // Rule 5: it touches no other station's reports.
+  claim every station in 0..@entries.size {
+    station == report.station or @entries[station] == old @entries[station]
+  }
+
+  limit = @limit
+  edit own = @entries[report.station]
+  counted = own.filter(entry => entry.reason is :unexplained or not entry.is_loose)
+  starts = limit.overfull_windows(own, counted, report.time)
+  first = try starts.first()
+  ignore(edit own, report, first, starts[starts.size - 1] + limit.window)
+}
+
+// Returns the starts, in order, of the windows that include this time and have more of `counted`
+// than the limit.
+fn ChatterLimit.overfull_windows(self, own: [Entry], counted: [Entry], time: Time) -> List<Time> {
+  // Under overload, thousands of reports that were never searched may be judged at once.
+  if counted.size <= @max_reports { return [] }
+  window_starts(own, time, @window)
+    .filter(start => count_in(counted, start, @window) > @max_reports)
+}
+
 // Forgets a report, because a quake has taken it.
 pub fn Stations.remove(edit self, report: Report) {
   claim every other: Report {
@@ -181,10 +242,20 @@ pub fn Stations.remove(edit self, report: Report) {
 }
 
 // Takes back a report that a quake has let go.
-pub fn Stations.put_back(edit self, report: Report, evidence: Evidence) {
+pub fn Stations.put_back(
+  edit self,
+  report: Report,
+  evidence: Evidence,
+  reason: Reason = :unsearched,
+) {
   require @entries[report.station].size < capacity
 
-  @entries[report.station].push(Entry { time: report.time, is_loose: true, since: evidence })
+  @entries[report.station].push(Entry {
+    time: report.time,
+    is_loose: true,
+    since: evidence,
+    reason,
+  })
 }
 
 pub fn Stations.remembers(self, report: Report) -> Bool {

@@ -46,6 +46,24 @@ test "just the reports in an overfull window are chatter, in any order" (ticks: 
   }
 }
 
+test "a report that's judged again takes along just those in an overfull window" (
+  ticks: List<Tick>,
+) {
+  times = Set.of(ticks.map(tick => Time(2500 * tick))).keys()
+  last = times.last() else return
+  var stations = two_stations()
+  for time in times {
+    expect stations.hear(at(time), 0, unsearched: times) is none
+    stations.note_unexplained(at(time))
+  }
+
+  expected = model_chatter(times)
+  chatter = stations.judge_again(at(last))
+  expect chatter?.from == expected.keys().min() and chatter?.to == expected.keys().max()
+  expect stations.loose_reports().map(report => report.time)
+    == times.filter(time => not expected.has(time))
+}
+
 test "a station is ignored for as long as it chatters, and no longer" {
   chatter = List.filled_by(500, n => Time(1000 * n))
   expect loose_after(chatter) == []

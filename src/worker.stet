@@ -47,7 +47,12 @@ shared port Desk = Shared {
   totals,
 }
 
-type Shared { state: Associator, started: MonotonicTime, has_input_ended: Bool = false }
+type Shared {
+  times: Frozen<Table>,
+  state: Associator,
+  started: MonotonicTime,
+  has_input_ended: Bool = false,
+}
 
 fn Shared.now(self) -> Duration { Clock.monotonic() - @started }
 
@@ -62,9 +67,18 @@ fn Shared.end_input(edit self) {
   @has_input_ended = true
 }
 
+// A searcher calls this after each search, so it's also when bursts are judged again.
 fn Shared.start_search(edit self) -> Assignment? {
   progressed.wake_all()
-  @state.start_search(@now())
+  now = @now()
+  for chatterer in @state.judge_bursts(now) {
+    jobs_changed.wake_all()
+    if chatterer.is_new {
+      Log.line("tremor: ignoring {@times.stations[chatterer.station]} while it chatters")
+    }
+  }
+
+  @state.start_search(now)
 }
 
 fn Shared.is_wanted(self, id: SearchId) -> Bool { @state.is_wanted(id) }
@@ -98,7 +112,11 @@ fn Shared.totals(self) -> Totals { @state.totals }
 pub fn run(options: Options, take input: io.Reader) -> Summary {
   times = options.settings.criteria.times
   var reader = input
-  with Desk = Shared { state: Associator.new(options.settings), started: Clock.monotonic() } {
+  with Desk = Shared {
+    times,
+    state: Associator.new(options.settings),
+    started: Clock.monotonic(),
+  } {
     (bad_lines, _) = tasks.all(
       () => read_reports(times, options.pace, edit reader),
       () => tasks.cancel_when(

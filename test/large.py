@@ -7,6 +7,8 @@ import random
 import re
 import resource
 import subprocess
+import threading
+from subprocess import PIPE
 
 PROGRAM = os.environ["PROGRAM"]
 
@@ -99,6 +101,33 @@ def same_replays():
     assert len({(result.stdout, result.stderr) for result in results}) == 1, "the replays differ"
 
 
+def bursts_among_quakes():
+    """Each burst comes in one write, and fits a false quake with three stray reports."""
+    with open("line.csv", "w") as file:
+        file.write("location,A,B,C,D,E\nwest,0,2,4,6,8\neast,8,6,4,2,0\n")
+    quake = [(station, 2 * n) for n, station in enumerate("ABCDE")]
+    burst = [("A", 10), ("B", 12), ("C", 14)] + [("D", 13 + 0.3 * n) for n in range(19)]
+    sent = ""
+    with open("updates", "w+") as output:
+        command = [PROGRAM, "watch", "line.csv", "--deadline", "1m"]
+        with subprocess.Popen(command, stdin=PIPE, stdout=output, stderr=PIPE, text=True) as process:
+            watchdog = threading.Timer(120, process.kill)
+            watchdog.daemon = True
+            watchdog.start()
+            for n in range(150):
+                parts = enumerate([quake, quake, burst], 3 * n)
+                reports = [(s, round(100 * k + t, 3)) for k, part in parts for s, t in part]
+                lines = "".join(json.dumps({"station": s, "time": t}) + "\n" for s, t in reports)
+                print(lines, end="", file=process.stdin, flush=True)
+                sent += lines
+                assert "ignoring D" in process.stderr.readline()
+            process.communicate()
+        output.seek(0)
+        quakes = standing_quakes("line.csv", sent, output.read(), 4, 0.5)
+    assert process.returncode == 0
+    assert sorted(quake["origin"] for quake in quakes) == [100 * n for n in range(450) if n % 3 < 2]
+
+
 def overload():
     # Searching for every report would take many minutes, so this only ends if deadlines are kept.
     write_table("large.csv", station_count=200, side=200)
@@ -111,4 +140,5 @@ def overload():
 
 long_swarm()
 same_replays()
+bursts_among_quakes()
 overload()
