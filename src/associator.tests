@@ -107,6 +107,19 @@ test "a stray that's searched first doesn't keep the reports that are waiting to
   expect associator.known.quakes.map((_, quake) => quake.estimate.onsets.size) == [29]
 }
 
+test "an early stray and a late one don't each take half of a quake's backlog" {
+  times: List<Time> = [
+    95, -71, -79, 95, -85, -41, -54, -50, -77, 19, -96, 25, -85, -28, 77, 55, 3, 86, 48, -27, 65,
+    83,
+  ]
+  real = List.filled_by(times.size, station => Report { station, time: times[station] })
+  var associator = in_a_ring()
+  associator.play_backlog(
+    [Report { station: 29, time: 990 }, Report { station: 28, time: -1025 }] + real
+  )
+  expect associator.known.quakes.map((_, quake) => quake.estimate.onsets.size) == [22]
+}
+
 test "one quake ends up with all of its reports, whatever strays come" (seed: u32) {
   var rng = random.new(seed), associator = in_a_ring()
   real = List.filled_by(rng.between(12, 28), station => {
