@@ -120,6 +120,19 @@ test "an early stray and a late one don't each take half of a quake's backlog" {
   expect associator.known.quakes.map((_, quake) => quake.estimate.onsets.size) == [22]
 }
 
+test "strays that are searched first leave one quake, however they divide its reports" (seed: u32) {
+  var rng = random.new(seed), associator = in_a_ring()
+  real = List.filled_by(rng.between(12, 28), station => {
+    Report { station, time: rng.between(-100, 100) }
+  })
+
+  // Each is in reach of just some of the real reports.
+  late = Report { station: 28, time: rng.between(900, 1100) }
+  early = Report { station: 29, time: rng.between(-1100, -900) }
+  associator.play_backlog([late, early] + real)
+  expect associator.known.quakes.size == 1 and real.all(report => associator.known.holds(report))
+}
+
 test "one quake ends up with all of its reports, whatever strays come" (seed: u32) {
   var rng = random.new(seed), associator = in_a_ring()
   real = List.filled_by(rng.between(12, 28), station => {
