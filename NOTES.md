@@ -49,7 +49,8 @@ SPEC.md is a brief, so these were decided here. The owner may want them otherwis
 - An estimate that takes over half of a quake's reports is that quake's revision, even if it moves
   it. A withdrawn quake's id is never used again.
 - A report that a quake lets go gets a new search, with a new deadline.
-- A report's search ends when a quake takes it, unless it could join another quake too.
+- A report's search ends when a quake takes it, unless it could join another quake too, or a
+  quake at the same location and nearly the same time has none of the same stations.
 - A newer report cancels a search only if the two could share a quake, only once, and only in the
   first half of the search's time. The search then starts again with that report's deadline.
 - A search whose result has been overtaken tries again, if its deadline allows. That includes one

@@ -730,11 +730,16 @@ fn Audit.end_step(edit self, before: Associator) {
     expect @added_jobs(before.searches.jobs, seed) == owed_searches.count(each => each == seed)
   }
 
-  // A search may outlast its seed's being taken, if another quake could have taken it too.
+  // A search may outlast its seed's being taken, if another quake could have taken it too, or is a
+  // twin of the one that did.
   known = @associator.known
   for edit due in @due {
     if loose.has(due.seed) { continue }
     for _, quake in known.quakes {
+      if quake.estimate.has(due.seed) and known.has_twin(quake.estimate, due.seed) {
+        due.may_be_held = true
+      }
+
       var joined = copy quake.estimate
       joined.onsets[due.seed.station] = due.seed.time
       if joined.onsets.size > quake.estimate.onsets.size and known.criteria.accepts(joined) {

@@ -209,6 +209,17 @@ pub fn Catalog.has_place_for(self, report: Report) -> Bool {
   })
 }
 
+// Returns whether an open quake may be the other half of an estimate. It's at the same location and
+// has none of the same stations, and one origin could agree with both it and this report.
+pub fn Catalog.has_twin(self, estimate: Estimate, report: Report) -> Bool {
+  @quakes.any((_, quake) => {
+    quake.estimate.location == estimate.location
+      and @criteria.residual(quake.estimate, report) is some(residual)
+      and residual <= 2 * @criteria.tolerance
+      and not estimate.onsets.any((station, _) => quake.estimate.onsets.has(station))
+  })
+}
+
 // A report supports one of the quakes that adopting an estimate would change.
 pub spec fn Catalog.is_at_stake(
   self,

@@ -100,12 +100,14 @@ pub fn Schedule.drop_where(edit self, is_unwanted: fn(Report) -> Bool) -> Int {
 }
 
 // Removes the jobs whose seeds a quake has taken. One stays if its seed could join another quake
-// instead, since only its search would find that the two are one.
+// instead, or if this quake has a twin, since only its search would find that the two are one.
 pub fn Schedule.drop_explained(edit self, estimate: Estimate, known: Catalog) {
   claim every job in old @jobs { @jobs.has(job) or estimate.has(job.seed) }
   claim every job in @jobs { (old @jobs).has(job) }
 
-  _ = @drop_where(seed => estimate.has(seed) and not known.has_place_for(seed))
+  _ = @drop_where(seed => {
+    estimate.has(seed) and not known.has_place_for(seed) and not known.has_twin(estimate, seed)
+  })
 }
 
 // Removes the jobs whose deadlines passed while they waited, and returns how many there were.
