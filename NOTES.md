@@ -1,30 +1,12 @@
 # Notes
 
 ## Open questions
-SPEC.md is a brief, so these were decided here. The owner may want them otherwise.
+This was decided here. The owner may want it otherwise.
 
-- **How many stations are enough, and what is the tolerance?** Both are options. By default four
-  stations have to be within 0.5 s of the times that one location and one origin predict.
-- **When does a deadline start?** When the report is read, and not when its search starts. An
-  overloaded worker skips searches and says so, since a late warning is of no use.
-- **What is chatter?** Too many reports that support no quake. In a swarm every honest station
-  reports often, so a plain rate limit would silence the network when it's needed most.
-- **How far out of order may reports come?** At most 200 quakes are kept open, so that each report
-  stays cheap. The price is that a long recording that's been shuffled has many reports refused as
-  late. One that runs newest first doesn't.
-- **Should an honest station get back in while a swarm lasts?** Ignored reports can't be explained,
-  so a station that has once been over its limit stays ignored until it reports less often. At two
-  quakes a second, the defaults silence most of the network. The alternative is to let ignored
-  reports join quakes that stand without them, and then not count them.
 - **Is a report that's excused from a burst's second judgment also excused when a new one is read?**
   No. One whose search was skipped or cut short, or whose quake fell with another station's chatter,
   counts against its station's next report, like any that isn't waiting for a search. Excusing it
   there too would let a chatterer send four times the limit whenever the worker is overloaded.
-- **Should a quake that's a coincidence count toward settling a real one?** It does, unless it's
-  withdrawn, since nothing tells them apart. The alternative is to settle by age.
-- **Can the input and standard error be trusted?** A line of any length is read into memory, and the
-  worker stalls if nobody reads standard error. The alternatives are to limit a line's length, and
-  to drop messages.
 
 ## Rules that must always hold
 1. No quake is announced or revised unless enough distinct stations agree within the tolerance.
@@ -39,6 +21,10 @@ SPEC.md is a brief, so these were decided here. The owner may want them otherwis
 8. A settled quake's reports never support another quake, however often they're sent.
 
 ## Other rules
+- How many stations are enough, and the tolerance, are options. By default four stations have to be
+  within 0.5 s of the times that one location and one origin predict.
+- A deadline starts when the report is read, and not when its search starts. An overloaded worker
+  skips searches and says so, since a late warning is of no use.
 - Times are rounded to the millisecond. A report's is within 10^12 s of zero, and a travel time is
   at most a day.
 - The same station and time sent twice is one report. Blank lines and unknown fields are skipped.
@@ -57,8 +43,13 @@ SPEC.md is a brief, so these were decided here. The owner may want them otherwis
   that uses a report which a newer update has let go.
 - Waiting searches go in this order: stations with the fewest searches, then restarts, then the
   newest. A report whose search was skipped still counts in other searches.
+- Chatter is too many reports that support no quake. In a swarm every honest station reports often,
+  so a plain rate limit would silence the network when it's needed most.
 - Chatter is judged by the reports' own times, in whatever order they come. A report that's one too
   many for a window is ignored, with the others in that window, and ignored reports count too.
+- Ignored reports can't be explained, so an ignored station stays so while it reports more often
+  than the limit allows, even of real quakes. At two quakes a second, the defaults silence most of
+  the network. A higher default limit would let slow chatter make false quakes.
 - Reports that are still waiting for a search are excused, up to three times the limit, so a backlog
   isn't chatter. Even with those, a station may have no more than 100 in a window.
 - A report that needed that excuse is judged again, even if a quake has taken it. If a window that
@@ -78,9 +69,14 @@ SPEC.md is a brief, so these were decided here. The owner may want them otherwis
 - The earliest quake is settled once 100 that were announced after it are open, so withdrawn ones
   don't count. If over 200 are still open, as when the newest come first, the first to be announced
   is settled.
+- A quake that's a coincidence counts toward settling a real one, unless it's withdrawn, since
+  nothing tells them apart.
 - A settled quake stands as last published, and just its own reports are refused as late. A station
   remembers 16 stretches of late times, and beyond that the two nearest are joined, which makes the
   times between them late.
+- So a long recording that's been shuffled has many reports refused as late, and one that runs
+  newest first doesn't. That's the price of keeping few quakes open, so that each report is cheap.
+- A line of any length is read into memory, and the worker stalls if nobody reads standard error.
 - Reading pauses while 1,000 updates are waiting for a slow subscriber.
 - At the end of the input, the searches that are left run to their ends. A signal stops the worker
   at once, and nothing is kept from one run to the next.

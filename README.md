@@ -37,7 +37,10 @@ Or work through a recording at full speed:
 
 The defaults suit a dozen stations and a quake every five seconds or so. With more stations or more
 quakes, reports agree by chance more often, so raise `--min-stations` or narrow `--tolerance`.
-With more quakes, raise `--chatter-limit` too, or honest stations may be taken for chatterers.
+
+In a dense swarm, honest stations may be taken for chatterers. An ignored station stays ignored
+while it reports more often than `--chatter-limit` allows, even of real quakes. So set the limit to
+at least the number of quakes that you expect in one `--chatter-window`.
 
 One recording always gives the same replay, so long as no deadline is missed and `--searches` is 1.
 With more, searches end in any order.
@@ -47,6 +50,9 @@ many of its reports come after their neighbors' quakes have been settled, and ar
 
 Bad lines, chattering stations and the closing totals go to standard error. The exit code is 1 if a
 bad line was skipped, 2 for a bad table, option or input stream, and 3 if output was lost.
+
+Standard error has to be read, or the worker stalls once its pipe is full. Lines of input have no
+length limit, and each is read into memory whole.
 
 ## Formats
 
