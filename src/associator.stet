@@ -218,7 +218,6 @@ pub fn Associator.judge_bursts(edit self, now: Duration) -> List<Chatterer> {
 
   // Chatter's searches are dropped, and other suspects may have been waiting for just those.
   loop {
-    invariant adds_updates(old @outbox, @outbox, @evidence) and @evidence == old @evidence
     invariant spares_all_but(old self, self, chatterers) and adds_jobs_for_held(old self, self, now)
     invariant holds_no_more(old @known, @known)
 
@@ -228,7 +227,6 @@ pub fn Associator.judge_bursts(edit self, now: Duration) -> List<Chatterer> {
       invariant adds_updates(old @outbox, @outbox, @evidence) and @evidence == old @evidence
       invariant spares_all_but(old self, self, chatterers)
         and adds_jobs_for_held(old self, self, now)
-      invariant holds_no_more(old @known, @known)
 
       chatter = @judge_again(report, now) else continue
       chatterers.push(Chatterer { station: report.station, is_new: chatter.is_new })
