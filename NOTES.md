@@ -5,8 +5,9 @@ This was decided here. The owner may want it otherwise.
 
 - **Is a report that's excused from a burst's second judgment also excused when a new one is read?**
   No. One whose search was skipped or cut short, or whose quake fell with another station's chatter,
-  counts against its station's next report, like any that isn't waiting for a search. Excusing it
-  there too would let a chatterer send four times the limit whenever the worker is overloaded.
+  counts against its station's next report, like any that isn't waiting for a search. So a station
+  that's left with the limit of those in one window is ignored if it sends another there. Excusing
+  them would let a chatterer send four times the limit whenever the worker is overloaded.
 
 ## Rules that must always hold
 1. No quake is announced or revised unless enough distinct stations agree within the tolerance.
