@@ -1,25 +1,20 @@
 # Notes
 
 ## Open questions
-This was decided here. The owner may want it otherwise.
-
-- **Is a report that's excused from a burst's second judgment also excused when a new one is read?**
-  No. One whose search was skipped or cut short, or whose quake fell with another station's chatter,
-  counts against its station's next report, like any that isn't waiting for a search. So a station
-  that's left with the limit of those in one window is ignored if it sends another there. Excusing
-  them would let a chatterer send four times the limit whenever the worker is overloaded.
+None.
 
 ## Rules that must always hold
-1. No quake is announced or revised unless enough distinct stations agree within the tolerance.
-2. A report supports at most one current quake, after every line of output.
+1. No quake is announced or revised unless enough distinct stations' P reports agree, and every
+   report that it lists is within the tolerance for its wave.
+2. A report supports at most one current quake, as one wave, after every line of output.
 3. A quake's update numbers only rise, and nothing follows its withdrawal.
 4. A slow search never overwrites an estimate that is based on newer evidence.
-5. A chattering station can't crowd out the rest: nobody else loses a report because of it, even
-   when a burst is judged again.
+5. A chattering station can't crowd out the rest: nobody else loses a report of either wave because
+   of it, even when a burst is judged again.
 6. Every search ends by its deadline, which moves once at most, so a stream of reports can't put off
    a warning.
 7. At most 200 quakes are open to revision, in whatever order the reports come.
-8. A settled quake's reports never support another quake, however often they're sent.
+8. A settled quake's reports, of either wave, never support another, however often they're sent.
 
 ## Other rules
 - How many stations are enough, and the tolerance, are options. By default four stations have to be
@@ -29,6 +24,11 @@ This was decided here. The owner may want it otherwise.
 - Times are rounded to the millisecond. A report's is within 10^12 s of zero, and a travel time is
   at most a day.
 - The same station and time sent twice is one report. Blank lines and unknown fields are skipped.
+- A quake holds at most one P and one S report from a station, and the S is the later. A quake's
+  reports means both, and they weigh the same, but only P reports count toward enough stations.
+- If a search uses just one of a station's reports, and it fits as either wave, it's the P, and
+  weighs by how well it fits as that. An S whose P is struck or taken stays an S until a search
+  revises its quake, so it doesn't save a quake that's left with too few P reports.
 - An estimate is adopted only if all the quakes together then explain the reports better. It may
   take reports from other quakes, which are first revised, or withdrawn if too few are left.
 - A report that could be fitted into a quake is left out if that would drag the origin too far from
@@ -37,7 +37,7 @@ This was decided here. The owner may want it otherwise.
   it. A withdrawn quake's id is never used again.
 - A report that a quake lets go gets a new search, with a new deadline.
 - A report's search ends when a quake takes it, unless it could join another quake too, or a
-  quake at the same location and nearly the same time has none of the same stations.
+  quake at the same location and nearly the same time has none of the same stations for either wave.
 - A newer report cancels a search only if the two could share a quake, only once, and only in the
   first half of the search's time. The search then starts again with that report's deadline.
 - A search whose result has been overtaken tries again, if its deadline allows. That includes one
@@ -62,9 +62,15 @@ This was decided here. The owner may want it otherwise.
 - It counts the reports that a whole search failed to explain, and ignored ones. It doesn't count
   one whose search was skipped or cut short, one that became late first, or one whose quake was
   withdrawn because of another station's chatter.
+- Those are excused only from the second judgment. They count against their station's next report,
+  like any that isn't waiting for a search, so a station that's left with the limit of them in one
+  window is ignored if it sends another there. Excusing them would let a chatterer send four times
+  the limit whenever the worker is overloaded.
 - When a station chatters, its reports from during the chatter are struck from their quakes, which
-  may withdraw one. Those from before the chatter began stay. A quake that still stands gets one
-  new search, with a new deadline, which may revise it again.
+  may withdraw one. Each goes by its own time, and a P and an S that both go make one update. A quake
+  that still stands gets one new search, with a new deadline, which may revise it again.
+- If the quake is withdrawn, the chatterer's report from outside the chatter is let go with the
+  rest. It has no excuse at a second judgment, since the chatter was its own station's.
 - Once a station has 100 unexplained reports, each new one that it sends replaces its oldest. One
   that a quake lets go replaces none, and counts as the newest.
 - The earliest quake is settled once 100 that were announced after it are open, so withdrawn ones
