@@ -23,6 +23,7 @@ type Command =
   | swarm(table: cli.File, Rehearsal)  // print the reports of a made-up swarm of quakes
 
 data Tuning {
+  s_table: cli.File?,              // the S wave's travel times
   min_stations: MinStations = 4,   // how many stations have to agree
   tolerance: Interval = 500ms,     // how far a report may be from its predicted time
   deadline: Interval = 1s,         // how long after a report its search has to end
@@ -33,6 +34,7 @@ data Tuning {
 }
 
 data Rehearsal {
+  s_table: cli.File?,             // the S wave's travel times
   quakes: swarm.QuakeCount = 10,  // how many quakes
   gap: Interval = 5s,             // the average time from one quake to the next
   jitter: Jitter = 100ms,         // how far a report may be from the table's time
@@ -42,8 +44,8 @@ data Rehearsal {
 }
 
 Command is cli.Cli
-Tuning is cli.Cli
-Rehearsal is cli.Cli
+Tuning is cli.Cli { s_table as "--s-table TABLE" }
+Rehearsal is cli.Cli { s_table as "--s-table TABLE" }
 
 type Interval = Duration where 1ms <= it <= 24h
 type Jitter = Duration where 0s <= it <= 24h
@@ -52,9 +54,14 @@ type SearcherCount = Int where 1 <= it <= 1024
 // Why the program stopped early.
 data Failure { exit_code: u8, message: Text }
 
-fn load_table(file: cli.File) -> Table {
+fn load_tables(file: cli.File, s_file: cli.File?) -> Table {
+  times = load_table(file, text => travel.parse(text))
+  load_table(s_file else return times, text => times.with_s_times(text))
+}
+
+fn load_table(file: cli.File, parse: fn(Str) -> Table fails travel.BadTable) -> Table {
   text = io.read_text(file.path()) catch e { fail Failure { exit_code: 2, message: "{e}" } }
-  travel.parse(text) catch e {
+  parse(text) catch e {
     fail Failure { exit_code: 2, message: "{file}: {e.message}" }
   }
 }
@@ -149,9 +156,11 @@ fn rehearse(times: Table, rehearsal: Rehearsal) -> u8 {
 
 fn run(command: Command) -> u8 {
   match command {
-    :watch(file, tuning) => associate(worker_options(load_table(file), tuning, :live))
-    :replay(file, tuning) => associate(worker_options(load_table(file), tuning, :recorded))
-    :swarm(file, rehearsal) => rehearse(load_table(file), rehearsal)
+    :watch(file, tuning) =>
+      associate(worker_options(load_tables(file, tuning.s_table), tuning, :live))
+    :replay(file, tuning) =>
+      associate(worker_options(load_tables(file, tuning.s_table), tuning, :recorded))
+    :swarm(file, rehearsal) => rehearse(load_tables(file, rehearsal.s_table), rehearsal)
   }
 }
 

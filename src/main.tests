@@ -20,6 +20,10 @@ const line_table = "location,A,B,C,D,E\nwest,0,2,4,6,8\neast,8,6,4,2,0\n"
 // Only C and D feel both locations.
 const overlap_table = "location,A,B,C,D,E,F,G\nwest,0,2,4,6,,,\neast,,,0,2,4,6,8\n"
 
+// A line of five stations with times for both waves.
+const p_table = "location,A,B,C,D,E\nwest,2,4,6,8,10\neast,10,8,6,4,2\n"
+const s_table = "location,A,B,C,D,E\nwest,3.5,7,10.5,14,17.5\neast,17.5,14,10.5,7,3.5\n"
+
 fn with_tool(scene: fn()) {
   long = long_table()
   files = [
@@ -402,6 +406,27 @@ test "a bad table or option stops the program with 2" with scenarios {
   )
   with_tool(() => {
     expect run_command(arguments) == CommandResult { exit_code: 2, stderr: "tremor: {message}\n" }
+  })
+}
+
+fn with_tables(p_csv: Str, s_csv: Str, scene: fn()) {
+  scenarios.run(
+    main,
+    autostart: false,
+    files: [("p.csv", p_csv.bytes), ("s.csv", s_csv.bytes)],
+    scene,
+  )
+}
+
+test "a bad S table stops each command with 2, before anything else is printed" with scenarios {
+  command = each("watch", "replay", "swarm")
+  (good, bad, message) = each(
+    ("17.5,14", "17.5,7.999", "an S time is less than its P time (location east, station B)"),
+    ("west,3.5,7,10.5,14,17.5\n", "", "location west is missing"),
+  )
+  with_tables(p_table, s_table.replace(good, bad), () => {
+    expect run_command("{command} p.csv --s-table s.csv", input: reports("A 12, B 14, C 16, D 18"))
+      == CommandResult { exit_code: 2, stderr: "tremor: s.csv: {message}\n" }
   })
 }
 

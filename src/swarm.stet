@@ -88,7 +88,7 @@ fn Swarm.begin_quake(edit self, now: Time) -> TrueQuake {
   if @quakes_left > 0 {
     @add_after(now, @plan.mean_gap, :quake)
   } else {
-    @end = origin + @times.longest
+    @end = origin + @times.longest_p
   }
 
   TrueQuake { location, origin }

@@ -1,5 +1,5 @@
 // The table of travel times. It's a CSV file with a row for each candidate location, and a column
-// for each station.
+// for each station. The S wave's times, if there are any, come from a second such file.
 import csv
 import ./millis { Span }
 
@@ -7,20 +7,33 @@ import ./millis { Span }
 pub type Station = Size
 pub type Location = Size
 
+// A quake shakes a station twice, first by its P wave and then by the slower S wave.
+pub type Wave = p | s
+
 pub type Table {
   pub readonly stations: List<Text>,
   pub readonly locations: List<Text>,
-  // The longest travel time in the table.
-  pub readonly longest: Span,
+  // The longest travel time of each wave.
+  pub readonly longest_p: Span,
+  pub readonly longest_s: Span = 0,
   station_by_name: Map<Text, Station>,
   rows: List<List<Span?>>,
+  s_rows: List<List<Span?>> = [],
 }
 
-pub data BadTable { message: Text }
+// `place` names the row or the cell at fault, if the message gives just its line.
+pub data BadTable { message: Text, place: Text? = none }
 
-// Returns none if shaking from this location doesn't reach this station.
-pub fn Table.travel_time(self, location: Location, station: Station) -> Span? {
-  row = try @rows.get(location)
+// Returns none if this wave from this location doesn't reach this station.
+pub fn Table.travel_time(self, location: Location, station: Station, wave: Wave = :p) -> Span? {
+  match wave {
+    :p => cell_at(@rows, location, station)
+    :s => cell_at(@s_rows, location, station)
+  }
+}
+
+fn cell_at(rows: [List<Span?>], location: Location, station: Station) -> Span? {
+  row = try rows.get(location)
   try row.get(station)
 }
 
@@ -34,15 +47,19 @@ pub fn parse(text: Str) -> Table {
 
   var locations = Set<Text>(), rows = List<List<Span?>>(), longest: Span = 0
   while next_row(edit reader) {
+    name = reader.row[0].trim()
     if reader.row.size != stations.size + 1 {
-      fail bad_line(reader, "expected {stations.size + 1} cells, but found {reader.row.size}")
+      problem = "expected {stations.size + 1} cells, but found {reader.row.size}"
+      fail bad_line(reader, problem, place: "location {name}")
     }
 
-    name = reader.row[0].trim()
     if name.is_empty() { fail bad_line(reader, "a location has no name") }
     if not locations.add(name) { fail bad_line(reader, "location {name} is listed twice") }
 
-    row = reader.row[1..].map(cell => parse_cell(reader, cell.trim()))
+    row = List.filled_by(
+      stations.size,
+      at => parse_cell(reader, reader.row[at + 1].trim(), name, stations[at]),
+    )
     for cell in row {
       if cell is some(span) { longest = max(longest, span) }
     }
@@ -51,8 +68,53 @@ pub fn parse(text: Str) -> Table {
   }
 
   if rows.is_empty() { fail BadTable { message: "the table has no locations" } }
-  Table { stations, locations: locations.keys(), longest, station_by_name, rows }
+  Table { stations, locations: locations.keys(), longest_p: longest, station_by_name, rows }
 }
+
+// Adds the S times from a second table, which has the same stations and locations in any order.
+pub fn Table.with_s_times(take self, text: Str) -> Table {
+  second = parse(text) catch e {
+    place = e.place else fail e
+    fail BadTable { message: "{e.message} ({place})" }
+  }
+
+  columns = positions_of("station", @stations, second.stations)
+  var s_rows = List<List<Span?>>()
+  for location, position in positions_of("location", @locations, second.locations) {
+    row = columns.map(column => second.rows[position][column])
+    for station, s_time in row {
+      problem = s_time_problem(@rows[location][station], s_time) else continue
+      fail BadTable { message: "{problem} ({cell_name(@locations[location], @stations[station])})" }
+    }
+
+    s_rows.push(row)
+  }
+
+  Table { ..self, longest_s: second.longest_p, s_rows }
+}
+
+// Returns where each of the first table's names is in the second, which has to have just those.
+fn positions_of(kind: Str, first: [Text], second: [Text]) -> List<Size> {
+  known = Set.of(first)
+  var positions = Map<Text, Size>()
+  for position, name in second {
+    if not known.has(name) {
+      fail BadTable { message: "{kind} {name} isn't in the P table" }
+    }
+
+    positions[name] = position
+  }
+
+  first.map(name => positions.get(name) else fail BadTable { message: "{kind} {name} is missing" })
+}
+
+fn s_time_problem(p_cell: Span?, s_cell: Span?) -> Text? {
+  s_time = try s_cell
+  p_time = p_cell else return "an S time has no P time"
+  if s_time < p_time { "an S time is less than its P time" } else { none }
+}
+
+fn cell_name(location: Str, station: Str) -> Text { "location {location}, station {station}" }
 
 fn next_row(edit reader: csv.Reader) -> Bool {
   reader.next() catch e { fail BadTable { message: "{e}" } }
@@ -74,15 +136,16 @@ fn parse_header(reader: csv.Reader) -> Map<Text, Station> {
   station_by_name
 }
 
-fn parse_cell(reader: csv.Reader, cell: Str) -> Span? {
+fn parse_cell(reader: csv.Reader, cell: Str, location: Str, station: Str) -> Span? {
   if cell.is_empty() { return none }
   if cell.to_float() is some(seconds) and millis.span_from_seconds(seconds) is some(span) {
     return span
   }
 
-  fail bad_line(reader, "{cell} isn't a travel time from 0 to 86400 seconds")
+  problem = "{cell} isn't a travel time from 0 to 86400 seconds"
+  fail bad_line(reader, problem, place: cell_name(location, station))
 }
 
-fn bad_line(reader: csv.Reader, problem: Str) -> BadTable {
-  BadTable { message: "line {reader.line}: {problem}" }
+fn bad_line(reader: csv.Reader, problem: Str, take place: Text? = none) -> BadTable {
+  BadTable { message: "line {reader.line}: {problem}", place }
 }
