@@ -11,6 +11,14 @@ pub const row_table = """
   east,10,8,6,4,2,0
   """
 
+// Its S waves. At a quake's own station, the two are near enough for one report to fit as either.
+pub const row_s_table = """
+  location,A,B,C,D,E,F
+  west,0.05,3.5,7,10.5,14,
+  middle,7,3.5,0,3.5,7,10.5
+  east,,14,10.5,7,3.5,0.15
+  """
+
 pub const west: Location = 0
 pub const middle: Location = 1
 pub const east: Location = 2
@@ -19,6 +27,14 @@ pub const east: Location = 2
 pub fn row_criteria() -> Criteria {
   times = travel.parse(row_table) catch e { panic("the sample table is bad: {e.message}") }
   Criteria { times: Frozen.of(times), min_stations: 3, tolerance: 100 }
+}
+
+pub fn two_wave_criteria() -> Criteria {
+  times = row_criteria().times.with_s_times(row_s_table) catch e {
+    panic("the sample S table is bad: {e.message}")
+  }
+
+  Criteria { ..row_criteria(), times: Frozen.of(times) }
 }
 
 // Returns an estimate whose stations all reported exactly on time.

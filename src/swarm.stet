@@ -2,7 +2,7 @@
 import random
 import ./estimates { Report }
 import ./millis { Span, Time }
-import ./travel { Location, Station, Table }
+import ./travel { Location, Station, Table, Wave }
 
 // Every station misses a few quakes, and now and then reports shaking that isn't one.
 const miss_chance = 0.05
@@ -37,6 +37,10 @@ pub type Swarm {
   pub readonly chatterers: List<Station>,
   rng: random.Rng,
   agenda: Heap<Due> = Heap(),
+  // S reports have their own random numbers and their own agenda, so that they change nothing else.
+  // In one heap, they would change the order of events that are due at the same time.
+  s_rng: random.Rng,
+  s_agenda: Heap<Due> = Heap(),
   quakes_left: Size,
   // The noise stops here. It's known once the last quake has begun.
   end: Int? = none,
@@ -48,7 +52,8 @@ pub fn Swarm.new(times: Table, plan: Plan) -> Swarm {
   var rng = random.new(plan.seed)
   stations = List.filled_by(times.stations.size, station => Station(station))
   chatterers = rng.sample(stations, plan.chatterer_count).sorted()
-  var swarm = Swarm { times, plan, chatterers, rng, quakes_left: plan.quake_count }
+  s_rng = random.stream(plan.seed, 1)
+  var swarm = Swarm { times, plan, chatterers, rng, s_rng, quakes_left: plan.quake_count }
   swarm.add_after(0, plan.mean_gap, :quake)
   for station in stations { swarm.add_noise(station, 0) }
   swarm
@@ -57,7 +62,7 @@ pub fn Swarm.new(times: Table, plan: Plan) -> Swarm {
 // The reports come in order of time, and each quake comes before its reports.
 pub Swarm is Iterator {
   fn next(edit self) -> Event? {
-    while @agenda.pop(is_earlier) is some(due) {
+    while @take_next() is some(due) {
       match due.cause {
         :quake => return :quake(@begin_quake(due.time))
         :shaking(station) => return :report(Report { station, time: due.time })
@@ -73,15 +78,28 @@ pub Swarm is Iterator {
   }
 }
 
+fn Swarm.take_next(edit self) -> Due? {
+  s_due = @s_agenda.peek() else return @agenda.pop(is_earlier)
+  if @agenda.peek() is some(due) and due.time <= s_due.time {
+    @agenda.pop(is_earlier)
+  } else {
+    @s_agenda.pop(is_earlier)
+  }
+}
+
 fn Swarm.begin_quake(edit self, now: Time) -> TrueQuake {
   jitter = @plan.jitter
   origin = now + jitter  // Then even the earliest report isn't in the past.
   location = @rng.below(@times.locations.size)
   for station in 0..@times.stations.size {
-    travel_time = @times.travel_time(location, station) else continue
-    if @rng.chance(miss_chance) { continue }
-    time = origin + travel_time + @rng.between(-jitter, jitter)
-    @agenda.push(Due { time, cause: :shaking(station) }, is_earlier)
+    for wave in Wave.all {
+      edit rng = if wave is :p { @rng } else { @s_rng }
+      edit agenda = if wave is :p { @agenda } else { @s_agenda }
+      travel_time = @times.travel_time(location, station, wave) else continue
+      if rng.chance(miss_chance) { continue }
+      time = origin + travel_time + rng.between(-jitter, jitter)
+      agenda.push(Due { time, cause: :shaking(station) }, is_earlier)
+    }
   }
 
   @quakes_left -= 1
