@@ -94,7 +94,9 @@ pub spec fn was_read(report: Report, evidence: Evidence, input: [Report]) -> Boo
 }
 
 pub spec fn rests_on(estimate: Estimate, evidence: Evidence, input: [Report]) -> Bool {
-  every station, time in estimate.onsets { was_read(Report { station, time }, evidence, input) }
+  every report: Report {
+    if estimate.has(report) { was_read(report, evidence, input) }
+  }
 }
 
 spec fn is_latest(history: [Update], at: Int) -> Bool {
@@ -107,7 +109,9 @@ spec fn have_no_common_report(first: Update, second: Update) -> Bool {
 }
 
 spec fn is_settled(estimate: Estimate, late: Settled) -> Bool {
-  every station, time in estimate.onsets { late.covers(Report { station, time }) }
+  every report: Report {
+    if estimate.has(report) { late.covers(report) }
+  }
 }
 
 spec fn may_follow(earlier: Update, later: Update) -> Bool {
@@ -166,7 +170,7 @@ pub fn Catalog.adopt(
     invariant identical(@late, old @late) and @leaves_bystanders(old self, estimate, revises)
 
     var remainder = copy @quakes[id].estimate
-    remainder.onsets.retain((station, time) => estimate.onsets.get(station) != time)
+    remainder.remove_where(report => estimate.has(report))
     updates.push(@shrink(id, remainder, evidence))
   }
 
@@ -203,9 +207,7 @@ pub fn Catalog.holds(self, report: Report) -> Bool {
 // Returns whether a report agrees with an open quake that has none from its station.
 pub fn Catalog.has_place_for(self, report: Report) -> Bool {
   @quakes.any((_, quake) => {
-    not quake.estimate.onsets.has(report.station)
-      and @criteria.residual(quake.estimate, report) is some(residual)
-      and residual <= @criteria.tolerance
+    not quake.estimate.onsets.has(report.station) and @criteria.fits(quake.estimate, report, :p)
   })
 }
 
@@ -214,7 +216,7 @@ pub fn Catalog.has_place_for(self, report: Report) -> Bool {
 pub fn Catalog.has_twin(self, estimate: Estimate, report: Report) -> Bool {
   @quakes.any((_, quake) => {
     quake.estimate.location == estimate.location
-      and @criteria.residual(quake.estimate, report) is some(residual)
+      and @criteria.residual(quake.estimate, report, :p) is some(residual)
       and residual <= 2 * @criteria.tolerance
       and not estimate.onsets.any((station, _) => quake.estimate.onsets.has(station))
   })
@@ -248,7 +250,7 @@ pub fn Catalog.reports_at_stake(self, estimate: Estimate, revises: QuakeId?) -> 
 }
 
 fn Catalog.has_late(self, estimate: Estimate) -> Bool {
-  estimate.onsets.any((station, time) => @is_late(Report { station, time }))
+  estimate.has_any(report => @is_late(report))
 }
 
 // Returns whether adopting an estimate would change a quake that is based on newer evidence.
@@ -339,9 +341,14 @@ pub spec fn is_settling(before: Catalog, after: Catalog) -> Bool {
     }
     and every report: Report {
       after.is_late(report) == before.is_late(report) or any id, quake in before.quakes {
-        not after.quakes.has(id) and quake.estimate.onsets.has(report.station)
+        not after.quakes.has(id) and count_from(quake.estimate, report.station) > 0
       }
     }
+}
+
+spec fn count_from(estimate: Estimate, station: Station) -> Int {
+  (if estimate.onsets.has(station) { 1 } else { 0 })
+    + (if estimate.s_onsets.has(station) { 1 } else { 0 })
 }
 
 // Forgets a quake, and makes its reports late.
@@ -359,39 +366,31 @@ fn Catalog.settle(edit self, id: QuakeId) {
 
   claim every report: Report {
     @is_late(report) == (old self).is_late(report)
-      or (old @quakes)[id].estimate.onsets.has(report.station)
+      or count_from((old @quakes)[id].estimate, report.station) > 0
   }
 
   // Only its own reports become late, except at a station that has to join two stretches.
   claim every report: Report {
     if @is_late(report) and not (old self).is_late(report) {
-      (old @quakes)[id].estimate.has(report) or (old @late).is_full(report.station)
+      (old @quakes)[id].estimate.has(report)
+        or (old @late).stretch_count(report.station)
+            + count_from((old @quakes)[id].estimate, report.station)
+          > 16
     }
   }
 
-  estimate = @quakes[id].estimate
-  for station, time in estimate.onsets {
-    invariant every other: Station {
-      if _rest.has(other) { @late.is_full(other) == (old @late).is_full(other) }
-    }
-
-    invariant every report: Report {
-      if @late.covers(report) and not (old @late).covers(report) {
-        estimate.has(report) or (old @late).is_full(report.station)
-      }
-    }
-
-    @late.add(Report { station, time })
-  }
-
+  @late.add_all(@quakes[id].estimate.onsets)
+  @late.add_all(@quakes[id].estimate.s_onsets)
   @quakes.swap_remove(id)
 }
 
-// Leaves a quake with just some of its reports, or withdraws it if they're too few.
+// Leaves a quake with just some of its reports, or withdraws it if too few are P reports.
 fn Catalog.shrink(edit self, id: QuakeId, remainder: Estimate, evidence: Evidence) -> Update {
   proved require @quakes.get(id) is some(quake)
     and quake.evidence <= evidence <= @input.size
-    and every station, time in remainder.onsets { quake.estimate.onsets.get(station) == time }
+    and every report: Report {
+      if remainder.has(report) { quake.estimate.has(report) }
+    }
 
   if @criteria.accepts(remainder) {
     @revise(id, remainder, evidence)
@@ -415,8 +414,8 @@ fn Catalog.announce(edit self, estimate: Estimate, evidence: Evidence) -> Update
 fn Catalog.revise(edit self, id: QuakeId, estimate: Estimate, evidence: Evidence) -> Update {
   proved require is_agreed(@criteria, estimate) and rests_on(estimate, evidence, @input)
   proved require @quakes.get(id) is some(quake) and quake.evidence <= evidence
-  proved require every station, time in estimate.onsets {
-    not @is_late(Report { station, time }) or @quakes[id].estimate.onsets.get(station) == time
+  proved require every report: Report {
+    if estimate.has(report) and @is_late(report) { @quakes[id].estimate.has(report) }
   }
 
   proved require every other_id, other in @quakes {

@@ -1,6 +1,6 @@
 import random
 import ./millis { Time }
-import ./samples { east, exact, middle, row_criteria, west }
+import ./samples { east, exact, middle, row_criteria, two_wave_criteria, west }
 
 // Returns a catalog with one quake, at A, B, C and D, based on four reports.
 fn with_one_quake() -> Catalog {
@@ -134,4 +134,33 @@ test "however the clocks jump, only the times among settled quakes are late" (se
     outside = [(own.min() else number * day) - 1, (own.max() else number * day) + 1]
     expect not outside.any(time => catalog.is_late(Report { station: 0, time }))
   }
+}
+
+// Returns a catalog with one quake, which has P reports from A to D, and S reports from B to E.
+fn with_both_waves() -> Catalog {
+  var catalog = Catalog.new(two_wave_criteria())
+  _ = catalog.adopt(exact(west, 0, [0, 1, 2, 3], [1, 2, 3, 4]), 8, none)
+  catalog
+}
+
+test "a quake gives up an S report before another takes it as either wave" {
+  var catalog = with_both_waves()
+  taker = each(exact(west, 3000, [0, 1, 2]), exact(east, -3500, [3, 4, 5], [2]))
+  expect catalog.adopt(taker, 9, none).map(update => update.estimate)
+    == [exact(west, 0, [0, 1, 2, 3], [1, 3, 4]), taker]
+}
+
+test "a quake that's left with too few P reports is withdrawn, whatever its S reports" {
+  var catalog = with_both_waves()
+  expect outline(catalog.adopt(exact(middle, 4000, [2, 3, 4]), 9, none))
+    == "1.2 withdrawn; 2.1 [2, 3, 4]"
+}
+
+test "a settled quake's reports can't be used again as either wave" {
+  var catalog = with_both_waves()
+  catalog.announce_many(100, 60_000)
+  expect [4000, 5000, 7000].map(time => catalog.is_late(Report { station: 2, time }))
+    == [true, false, true]
+  taker = each(exact(west, 3000, [0, 1, 2]), exact(east, -6500, [3, 4, 5], [2]))
+  expect catalog.adopt(taker, 9, none) fails :too_late
 }

@@ -1,6 +1,6 @@
 // What an estimate of a quake is, and what it takes for one to be announced.
 import ./millis { Span, Time }
-import ./travel { Location, Station, Table }
+import ./travel { Location, Station, Table, Wave }
 
 // A station's word that shaking began there at this time. The same word twice is one report.
 pub data Report { station: Station, time: Time }
@@ -9,26 +9,49 @@ pub data Estimate {
   location: Location,
   // When the quake began, at that location.
   origin: Int,
-  // The reports that support it. They're kept by station, so no station can count twice.
+  // The P reports that support it. They're kept by station, so no station can count twice.
   onsets: Map<Station, Time>,
+  // Its S reports, which don't count toward enough stations.
+  s_onsets: Map<Station, Time> = Map(),
 }
 
-pub fn Estimate.has(self, report: Report) -> Bool { @onsets.get(report.station) == report.time }
+pub fn Estimate.has(self, report: Report) -> Bool {
+  @onsets.get(report.station) == report.time or @s_onsets.get(report.station) == report.time
+}
+
+// Returns which wave one of its own reports is.
+pub fn Estimate.wave_of(self, report: Report) -> Wave {
+  if @s_onsets.get(report.station) == report.time { :s } else { :p }
+}
+
+pub fn Estimate.report_count(self) -> Size { @onsets.size + @s_onsets.size }
 
 pub fn Estimate.reports(self) -> List<Report> {
   claim every report: Report { result.has(report) == @has(report) }
 
   @onsets.map((station, time) => Report { station, time })
+    + @s_onsets.map((station, time) => Report { station, time })
+}
+
+pub fn Estimate.has_any(self, matches: fn(Report) -> Bool) -> Bool {
+  @onsets.any((station, time) => matches(Report { station, time }))
+    or @s_onsets.any((station, time) => matches(Report { station, time }))
+}
+
+pub fn Estimate.remove_where(edit self, matches: fn(Report) -> Bool) {
+  @onsets.retain((station, time) => not matches(Report { station, time }))
+  @s_onsets.retain((station, time) => not matches(Report { station, time }))
 }
 
 pub fn Estimate.shares_report(self, other: Estimate) -> Bool {
   claim result == not are_disjoint(self, other)
 
-  @onsets.any((station, time) => other.onsets.get(station) == time)
+  @has_any(report => other.has(report))
 }
 
+// No report is in both, even as different waves.
 pub spec fn are_disjoint(first: Estimate, second: Estimate) -> Bool {
-  every station, time in first.onsets { second.onsets.get(station) != time }
+  every report: Report { not (first.has(report) and second.has(report)) }
 }
 
 // One station would agree with itself at every location.
@@ -37,36 +60,61 @@ pub type Tolerance = Span where it >= 1
 
 pub data Criteria { times: Frozen<Table>, min_stations: MinStations, tolerance: Tolerance }
 
-// Rule 1: enough distinct stations agree with the estimate, each within the tolerance.
+// Rule 1: enough distinct stations' P reports agree with the estimate, and every report is within
+// the tolerance for its wave. Rule 2: a station's S is later than its P, so no report is both.
 pub spec fn is_agreed(criteria: Criteria, estimate: Estimate) -> Bool {
-  estimate.onsets.size >= criteria.min_stations and every station, time in estimate.onsets {
-    criteria.times.travel_time(estimate.location, station) is some(travel_time)
-      and estimate.origin + travel_time - criteria.tolerance <= time
-      and time <= estimate.origin + travel_time + criteria.tolerance
-  }
+  estimate.onsets.size >= criteria.min_stations
+    and every station, time in estimate.onsets { is_on_time(criteria, estimate, station, time, :p) }
+    and every station, time in estimate.s_onsets {
+      is_on_time(criteria, estimate, station, time, :s)
+        and if estimate.onsets.get(station) is some(p_time) { p_time < time }
+    }
+}
+
+spec fn is_on_time(
+  criteria: Criteria,
+  estimate: Estimate,
+  station: Station,
+  time: Time,
+  wave: Wave,
+) -> Bool {
+  criteria.times.travel_time(estimate.location, station, wave) is some(travel_time)
+    and estimate.origin + travel_time - criteria.tolerance <= time
+    and time <= estimate.origin + travel_time + criteria.tolerance
 }
 
 pub fn Criteria.accepts(self, estimate: Estimate) -> Bool {
   claim result == is_agreed(self, estimate)
 
-  estimate.onsets.size >= @min_stations and estimate.onsets.all((station, time) => {
-    @residual(estimate, Report { station, time }) is some(residual) and residual <= @tolerance
-  })
+  estimate.onsets.size >= @min_stations
+    and estimate.onsets.all((station, time) => @fits(estimate, Report { station, time }, :p))
+    and estimate.s_onsets.all((station, time) => {
+      @fits(estimate, Report { station, time }, :s)
+        and not (estimate.onsets.get(station) is some(p_time) and time <= p_time)
+    })
 }
 
-// Returns how far a report is from the time that an estimate predicts for it, or none if the
-// station is out of the location's range.
-pub fn Criteria.residual(self, estimate: Estimate, report: Report) -> Int? {
-  travel_time = try @times.travel_time(estimate.location, report.station)
+pub fn Criteria.fits(self, estimate: Estimate, report: Report, wave: Wave) -> Bool {
+  @residual(estimate, report, wave) is some(residual) and residual <= @tolerance
+}
+
+// Returns how far a report is from the time that an estimate predicts for a wave, or none if that
+// wave doesn't reach the station.
+pub fn Criteria.residual(self, estimate: Estimate, report: Report, wave: Wave) -> Int? {
+  travel_time = try @times.travel_time(estimate.location, report.station, wave)
   (report.time - travel_time - estimate.origin).abs()
+}
+
+// Returns the residual of one of an estimate's own reports.
+pub fn Criteria.own_residual(self, estimate: Estimate, report: Report) -> Int {
+  @residual(estimate, report, estimate.wave_of(report)) else panic("its stations are in range")
 }
 
 // Returns the report that is nearest to the time that its estimate predicts.
 pub fn Criteria.best_fitting(self, estimate: Estimate) -> Report {
   claim estimate.has(result)
 
-  estimate.reports()
-      .min_by(report => @residual(estimate, report) else panic("its stations are in range"))
+  estimate.reports().min_by(report => @own_residual(estimate, report))
     else panic("an estimate has reports")
 }
 

@@ -1,4 +1,4 @@
-import ./samples { exact, row_criteria, west }
+import ./samples { exact, row_criteria, two_wave_criteria, west }
 
 fn is_accepted_with(station: Station, time: Time) -> Bool {
   var estimate = exact(west, 50_000, [0, 1])
@@ -22,4 +22,29 @@ test "estimates share a report only if both its station and its time are the sam
   expect estimate.shares_report(exact(west, 0, [2, 3, 4]))
   expect not estimate.shares_report(exact(west, 0, [3, 4]))
   expect not estimate.shares_report(exact(west, 2000, [0, 1, 2]))
+}
+
+// A, B and C have reported the P wave of a quake in the west at 0 s.
+fn is_accepted_with_s(station: Station, time: Time) -> Bool {
+  var estimate = exact(west, 0, [0, 1, 2])
+  estimate.s_onsets[station] = time
+  two_wave_criteria().accepts(estimate)
+}
+
+test "an S report goes by its own table, and needs no P" {
+  expect is_accepted_with_s(3, 10_400) and is_accepted_with_s(3, 10_600)
+  expect not is_accepted_with_s(3, each(6000, 10_399, 10_601))
+}
+
+test "a station's S is later than its P" {
+  expect is_accepted_with_s(0, 1) and not is_accepted_with_s(0, each(0, -1))
+}
+
+test "S reports don't count toward enough stations" {
+  expect not two_wave_criteria().accepts(exact(west, 0, [0, 1], [0, 1, 2, 3, 4]))
+}
+
+test "estimates share a report even as different waves" {
+  (first, second) = (exact(west, 0, [0, 1, 2], [2]), exact(west, 3000, [0, 1, 2]))
+  expect first.shares_report(second) and second.shares_report(first)
 }

@@ -2,8 +2,8 @@
 import json { Json }
 import ./catalog { Update }
 import ./estimates { Report }
-import ./millis { Seconds, to_seconds }
-import ./travel { Table }
+import ./millis { Seconds, Time, to_seconds }
+import ./travel { Station, Table }
 
 data ReportLine is Json { station: Text, time: F64 }
 
@@ -17,6 +17,7 @@ data UpdateLine is Json {
   location: Text? = none,
   origin: Seconds? = none,
   reports: Map<Text, Seconds>? = none,
+  s_reports: Map<Text, Seconds>? = none,
 }
 
 pub data BadReport { message: Text }
@@ -44,13 +45,17 @@ pub fn format_update(times: Table, update: Update) -> Text {
   }
 
   if update.estimate is some(estimate) {
-    reports = estimate.reports().sorted_by(report => (report.time, report.station))
     line.status = if update.number == 1 { :early } else { :revised }
     line.location = times.locations[estimate.location]
     line.origin = to_seconds(estimate.origin)
-    line.reports =
-      Map.of(reports, report => (times.stations[report.station], to_seconds(report.time)))
+    line.reports = list_onsets(times, estimate.onsets)
+    if not estimate.s_onsets.is_empty() { line.s_reports = list_onsets(times, estimate.s_onsets) }
   }
 
   "{json.encode(line)}\n"
+}
+
+fn list_onsets(times: Table, onsets: Map<Station, Time>) -> Map<Text, Seconds> {
+  in_order = onsets.map((station, time) => (time, station)).sorted()
+  Map.of(in_order, ((time, station)) => (times.stations[station], to_seconds(time)))
 }

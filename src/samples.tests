@@ -2,7 +2,7 @@
 // from one to the next. The locations are at A, at C and at F, and F can't feel a quake at A.
 import ./estimates { Criteria, Estimate }
 import ./millis { Time }
-import ./travel { Location, Station }
+import ./travel { Location, Station, Wave }
 
 pub const row_table = """
   location,A,B,C,D,E,F
@@ -29,21 +29,39 @@ pub fn row_criteria() -> Criteria {
   Criteria { times: Frozen.of(times), min_stations: 3, tolerance: 100 }
 }
 
-pub fn two_wave_criteria() -> Criteria {
-  times = row_criteria().times.with_s_times(row_s_table) catch e {
-    panic("the sample S table is bad: {e.message}")
-  }
+const both_waves = parse_both()
 
-  Criteria { ..row_criteria(), times: Frozen.of(times) }
+fn parse_both() -> travel.Table {
+  travel.parse(row_table).with_s_times(row_s_table) catch e {
+    panic("a sample table is bad: {e.message}")
+  }
+}
+
+pub fn two_wave_criteria() -> Criteria {
+  Criteria { ..row_criteria(), times: Frozen.of(both_waves) }
 }
 
 // Returns an estimate whose stations all reported exactly on time.
-pub fn exact(location: Location, origin: Time, stations: [Station]) -> Estimate {
-  times = row_criteria().times
-  var onsets = Map<Station, Time>()
-  for station in stations {
-    onsets[station] = origin + (times.travel_time(location, station) else panic("out of range"))
-  }
+pub fn exact(
+  location: Location,
+  origin: Time,
+  stations: [Station],
+  s_stations: [Station] = [],
+) -> Estimate {
+  onsets = exact_onsets(location, origin, stations, :p)
+  Estimate { location, origin, onsets, s_onsets: exact_onsets(location, origin, s_stations, :s) }
+}
 
-  Estimate { location, origin, onsets }
+fn exact_onsets(
+  location: Location,
+  origin: Time,
+  stations: [Station],
+  wave: Wave,
+) -> Map<Station, Time> {
+  Map.of(stations, station => {
+    (
+      station,
+      Time(origin + (both_waves.travel_time(location, station, wave) else panic("out of range"))),
+    )
+  })
 }

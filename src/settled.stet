@@ -22,15 +22,17 @@ pub fn Settled.covers(self, report: Report) -> Bool {
   @stretches.get(report.station) is some(own) and is_within(own, report.time)
 }
 
-pub spec fn Settled.is_full(self, station: Station) -> Bool {
-  @stretches.get(station) is some(own) and own.size >= 16
+pub spec fn Settled.stretch_count(self, station: Station) -> Int {
+  if @stretches.get(station) is some(own) { own.size } else { 0 }
 }
+
+spec fn Settled.is_full(self, station: Station) -> Bool { @stretch_count(station) >= 16 }
 
 fn is_within(stretches: [Stretch], time: Time) -> Bool {
   stretches.any(stretch => stretch.from <= time <= stretch.to)
 }
 
-pub fn Settled.add(edit self, added: Report) {
+fn Settled.add(edit self, added: Report) {
   // The report is late, and what was late stays so.
   claim @covers(added)
   claim every report: Report {
@@ -45,14 +47,49 @@ pub fn Settled.add(edit self, added: Report) {
   }
 
   claim every station: Station {
-    station == added.station or @is_full(station) == (old self).is_full(station)
+    station == added.station or @stretch_count(station) == (old self).stretch_count(station)
   }
+
+  claim @stretch_count(added.station) <= (old self).stretch_count(added.station) + 1
 
   time = added.time
   edit own = @stretches.get_or_insert(added.station, [])
   if is_within(own, time) { return }
   own.insert(own.count(stretch => stretch.from < time), Stretch { from: time, to: time })
   if own.size > max_stretches { join_nearest(edit own) }
+}
+
+// Adds one wave's reports.
+pub fn Settled.add_all(edit self, onsets: Map<Station, Time>) {
+  claim every report: Report {
+    if onsets.get(report.station) == report.time or (old self).covers(report) { @covers(report) }
+  }
+
+  claim adds_no_more(old self, self, onsets)
+
+  for station, time in onsets {
+    invariant adds_no_more(old self, self, onsets)
+    invariant every other: Station {
+      if _rest.has(other) { @stretch_count(other) == (old self).stretch_count(other) }
+    }
+
+    @add(Report { station, time })
+  }
+}
+
+// Only these reports have become late, except where one of their stations had to join two
+// stretches. Each has added one stretch at most.
+spec fn adds_no_more(before: Settled, after: Settled, onsets: Map<Station, Time>) -> Bool {
+  every report: Report {
+    if after.covers(report) and not before.covers(report) {
+      onsets.get(report.station) is some(time)
+        and (time == report.time or before.is_full(report.station))
+    }
+  }
+    and every station: Station {
+      after.stretch_count(station)
+        <= before.stretch_count(station) + (if onsets.has(station) { 1 } else { 0 })
+    }
 }
 
 fn join_nearest(edit stretches: List<Stretch>) {

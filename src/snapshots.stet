@@ -36,7 +36,7 @@ pub fn quake_cost(criteria: Criteria) -> Int {
 }
 
 fn worth_in(criteria: Criteria, estimate: Estimate, report: Report) -> Int {
-  worth(criteria, criteria.residual(estimate, report) else panic("its stations are in range"))
+  worth(criteria, criteria.own_residual(estimate, report))
 }
 
 pub fn score(criteria: Criteria, estimate: Estimate) -> Int {
