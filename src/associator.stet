@@ -261,16 +261,29 @@ fn Associator.strike_chatter(edit self, station: Station, chatter: Chatter, now:
   claim adds_jobs_for_held(old self, self, now)
   claim every job in old @searches.jobs { @searches.jobs.has(job) }
 
-  // The station's reports from during the chatter are struck, and no others.
+  // The station's reports from during the chatter are struck. It keeps any other, which only leaves
+  // a quake that has been withdrawn because the station's other wave was struck.
   claim every time: Time {
     report = Report { station, time }
-    @known.holds(report)
-      == ((old @known).holds(report) and not (chatter.from <= time <= chatter.to))
+    if chatter.from <= time <= chatter.to {
+      not @known.holds(report) and @senders.is_loose(report) == (old @senders).is_loose(report)
+    } else {
+      @keeps(report) == (old self).keeps(report)
+    }
+  }
+
+  claim every id, quake in old @known.quakes {
+    if not quake.estimate.has_between(station, chatter.from, chatter.to) {
+      identical(@known.quakes.get(id), quake)
+    } else if @known.quakes.get(id) is some(after) {
+      is_remainder(quake.estimate, after.estimate, station, chatter)
+    } else {
+      true
+    }
   }
 
   misled = @known.quakes.filter_map((id, quake) => {
-    time = try quake.estimate.onsets.get(station)
-    if chatter.from <= time <= chatter.to { id } else { none }
+    if quake.estimate.has_between(station, chatter.from, chatter.to) { id } else { none }
   })
 
   for at, id in misled {
@@ -281,14 +294,17 @@ fn Associator.strike_chatter(edit self, station: Station, chatter: Chatter, now:
     invariant holds_no_more(old @known, @known)
     invariant every other: QuakeId {
       if misled[..at].has(other) {
-        @known.quakes.get(other)?.estimate.onsets.has(station) != true
+        if @known.quakes.get(other) is some(after) {
+          is_remainder((old @known.quakes)[other].estimate, after.estimate, station, chatter)
+        }
       } else {
         identical(@known.quakes.get(other), (old @known.quakes).get(other))
       }
     }
 
-    others = @known.quakes[id].estimate.reports().filter(report => report.station != station)
-    update = @known.strike(id, station, @evidence)
+    reports = @known.quakes[id].estimate.reports()
+    struck = reports.filter(report => is_struck(report, station, chatter))
+    update = @known.strike(id, struck, @evidence)
     prove if update.estimate is some(remainder) {
       every report: Report {
         if remainder.has(report) { (old @known).holds(report) }
@@ -298,8 +314,30 @@ fn Associator.strike_chatter(edit self, station: Station, chatter: Chatter, now:
     @outbox.push(update)
     match update.estimate {
       some(remainder) => @searches.add(@known.criteria.best_fitting(remainder), now)
-      none => @put_back(others, :orphaned, @evidence, now)
+      none => {
+        others = reports.filter(report => report.station != station)
+        spared = reports.filter(report => report.station == station and not struck.has(report))
+        @put_back(others, :orphaned, @evidence, now)
+        @put_back(spared, :unsearched, @evidence, now)
+      }
     }
+  }
+}
+
+fn is_struck(report: Report, station: Station, chatter: Chatter) -> Bool {
+  report.station == station and chatter.from <= report.time <= chatter.to
+}
+
+spec fn is_remainder(
+  before: Estimate,
+  after: Estimate,
+  station: Station,
+  chatter: Chatter,
+) -> Bool {
+  every report: Report {
+    after.has(report)
+      == (before.has(report)
+        and (report.station != station or not (chatter.from <= report.time <= chatter.to)))
   }
 }
 

@@ -1,12 +1,12 @@
 import random
 import ./listener
 import ./messages
-import ./samples { east, exact, middle, row_criteria, row_table, west }
+import ./samples { east, exact, middle, row_criteria, row_table, two_wave_criteria, west }
 import ./search
 
-fn on_the_row() -> Associator {
+fn on_the_row(has_s_times: Bool = false) -> Associator {
   Associator.new(Settings {
-    criteria: row_criteria(),
+    criteria: if has_s_times { two_wave_criteria() } else { row_criteria() },
     chatter_limit: ChatterLimit { max_reports: 3, window: 10_000 },
     time_limit: 1s,
   })
@@ -543,6 +543,50 @@ test "striking chatter costs other stations nothing, even if their memories are 
   expect associator.known.quakes.is_empty()
   expect Set.of(associator.senders.loose_reports()) == Set.of(misled + strays_of(0) + strays_of(1))
   expect Set.of(associator.searches.jobs.map(job => job.seed)) == Set.of(misled)
+}
+
+fn Associator.hear_chatter(edit self, from: Time, to: Time) {
+  flood = from_c(List.filled_by(12, n => Time(from + n)) + [to])
+  expect flood.map(report => @hear(report, 0s)).last() == :began_chatter
+}
+
+test "nor does it cost them their S reports" {
+  var associator = on_the_row(has_s_times: true), misled = List<Report>()
+  for n in reverse 0..200 {
+    estimate = exact(west, 2 * n, [0, 1, 2], [1, 3])
+    _ = associator.known.adopt(estimate, 0, none)
+    misled.extend(estimate.reports().filter(report => report.station != 2))
+  }
+
+  associator.play(strays_of(1))
+  associator.hear_chatter(3000, 9000)
+  expect Set.of(associator.senders.loose_reports()) == Set.of(misled + strays_of(1))
+  expect Set.of(associator.searches.jobs.map(job => job.seed)) == Set.of(misled)
+}
+
+// C's P is at 4 s, and its S at 7 s.
+test "chatter strikes each wave by its own time, in one update" {
+  (from, to, left) = each(
+    (3000, 6999, exact(west, 0, [0, 1, 3], [1, 2])),
+    (4001, 8000, exact(west, 0, [0, 1, 2, 3], [1])),
+    (3000, 8000, exact(west, 0, [0, 1, 3], [1])),
+  )
+  var associator = on_the_row(has_s_times: true)
+  _ = associator.known.adopt(exact(west, 0, [0, 1, 2, 3], [1, 2]), 0, none)
+  associator.hear_chatter(from, to)
+  expect associator.outbox.map(update => update.estimate) == [left]
+  expect associator.searches.jobs.size == 1
+}
+
+test "a quake that falls with a chatterer's P lets its S go with the rest" {
+  var associator = on_the_row(has_s_times: true)
+  _ = associator.known.adopt(exact(west, 0, [0, 1, 2], [1, 2, 3, 4]), 0, none)
+  associator.hear_chatter(3000, 6999)
+  expect associator.outline() == ["1.2 withdrawn"]
+
+  let_go = Set.of(exact(west, 0, [0, 1], [1, 2, 3, 4]).reports())
+  expect Set.of(associator.senders.loose_reports()) == let_go
+  expect Set.of(associator.searches.jobs.map(job => job.seed)) == let_go
 }
 
 // Returns the reports of each quake that stands, and how well it explains them.

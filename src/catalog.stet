@@ -269,16 +269,21 @@ fn Catalog.find_rival(self, estimate: Estimate, except: QuakeId?) -> QuakeId? {
   none
 }
 
-// Takes a station's report away from a quake.
-pub fn Catalog.strike(edit self, id: QuakeId, station: Station, evidence: Evidence) -> Update {
+// Takes some reports away from a quake.
+pub fn Catalog.strike(edit self, id: QuakeId, struck: [Report], evidence: Evidence) -> Update {
   require @quakes.get(id) is some(quake) and quake.evidence <= evidence
   proved require evidence <= @input.size
   claim identical(@history, old @history + [result])
   claim result.quake == id and result.evidence == evidence
-  claim if result.estimate is some(estimate) { not estimate.onsets.has(station) }
+  claim if result.estimate is some(estimate) {
+    every report: Report {
+      estimate.has(report) == ((old @quakes)[id].estimate.has(report) and not struck.has(report))
+    }
+  }
+
   claim identical(@late, old @late) and @quakes.size <= (old @quakes).size
   claim every report: Report {
-    if report.station != station and (old self).holds(report) {
+    if not struck.has(report) and (old self).holds(report) {
       @holds(report) or (result.estimate is none and (old @quakes)[id].estimate.has(report))
     }
   }
@@ -294,7 +299,7 @@ pub fn Catalog.strike(edit self, id: QuakeId, station: Station, evidence: Eviden
   claim identical(@quakes.get(id)?.estimate, result.estimate)
 
   var remainder = copy @quakes[id].estimate
-  remainder.onsets.retain((other, _) => other != station)
+  remainder.remove_where(report => struck.has(report))
   @shrink(id, remainder, evidence)
 }
 

@@ -38,6 +38,11 @@ pub fn Estimate.has_any(self, matches: fn(Report) -> Bool) -> Bool {
     or @s_onsets.any((station, time) => matches(Report { station, time }))
 }
 
+pub fn Estimate.has_between(self, station: Station, from: Time, to: Time) -> Bool {
+  (@onsets.get(station) is some(p_time) and from <= p_time <= to)
+    or (@s_onsets.get(station) is some(s_time) and from <= s_time <= to)
+}
+
 pub fn Estimate.remove_where(edit self, matches: fn(Report) -> Bool) {
   @onsets.retain((station, time) => not matches(Report { station, time }))
   @s_onsets.retain((station, time) => not matches(Report { station, time }))

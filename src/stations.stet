@@ -11,8 +11,8 @@ import ./millis { Span, Time }
 pub const max_remembered = 100
 
 // A report that a quake lets go replaces none, since another station's chatter may be the cause. So
-// there's also room for one from each open quake.
-const capacity = max_remembered + max_open
+// there's also room for a P and an S from each open quake.
+const capacity = max_remembered + 2 * max_open
 
 // Reports that are still waiting for a search may yet be explained, as when a link comes back up
 // and delivers a backlog. So some of them are excused, up to this many times the limit, and a
