@@ -7,10 +7,12 @@
 import ./catalog { Catalog, Evidence, QuakeId }
 import ./estimates { Criteria, Estimate, Report }
 
-// A report, with the quake that holds it and what it adds to that quake's score.
-pub data Clue { report: Report, holder: QuakeId? = none, worth: Int = 0 }
+// A report, with the quake that holds it, what it adds to that quake's score, and whether it's one
+// of that quake's P reports.
+pub data Clue { report: Report, holder: QuakeId? = none, worth: Int = 0, is_p: Bool = false }
 
-pub data Holder { report_count: Size, score: Int }
+// `report_count` is of both waves.
+pub data Holder { report_count: Size, p_count: Size, score: Int }
 
 pub data Snapshot {
   criteria: Criteria,
@@ -53,10 +55,16 @@ pub fn Snapshot.new(known: Catalog, loose: [Report], seed: Report, evidence: Evi
 
     // A quake's reports are all within reach of its origin.
     if (estimate.origin - seed.time).abs() > 2 * criteria.reach() { continue }
-    holders[id] = Holder { report_count: estimate.onsets.size, score: score(criteria, estimate) }
+    holders[id] = Holder {
+      report_count: estimate.report_count(),
+      p_count: estimate.onsets.size,
+      score: score(criteria, estimate),
+    }
+
     for report in estimate.reports() {
       if criteria.may_share_quake(seed, report) {
-        clues.push(Clue { report, holder: id, worth: worth_in(criteria, estimate, report) })
+        is_p = estimate.wave_of(report) is :p
+        clues.push(Clue { report, holder: id, worth: worth_in(criteria, estimate, report), is_p })
       }
     }
   }
@@ -82,7 +90,7 @@ pub fn Snapshot.is_worth_searching(self) -> Bool {
 // Returns none if one of the estimate's reports is no longer to be had.
 pub fn Snapshot.appraise(self, estimate: Estimate) -> Appraisal? {
   group = estimate.reports().filter_map(report => @find_clue(report))
-  if group.size != estimate.onsets.size { return none }
+  if group.size != estimate.report_count() { return none }
   @appraise_group(group, score(@criteria, estimate))
 }
 
@@ -129,7 +137,7 @@ pub fn Snapshot.gain_limit(self, clues: [Clue]) -> Int {
 }
 
 // What some clues make up of one quake.
-pub data Share { quake: QuakeId, report_count: Size, worth: Int }
+pub data Share { quake: QuakeId, report_count: Size, p_count: Size, worth: Int }
 
 // Each quake that holds any of the clues has one share, which counts them.
 pub spec fn are_shares(found: [Share], clues: [Clue]) -> Bool {
@@ -152,11 +160,13 @@ pub fn shares(clues: [Clue]) -> List<Share> {
     invariant are_shares(found, clues[..at])
 
     quake = clue.holder else continue
+    p_count = if clue.is_p { 1 } else { 0 }
     if edit found.first_where(share => share.quake == quake) is some(share) {
       share.report_count += 1
+      share.p_count += p_count
       share.worth += clue.worth
     } else {
-      found.push(Share { quake, report_count: 1, worth: clue.worth })
+      found.push(Share { quake, report_count: 1, p_count, worth: clue.worth })
     }
   }
 
@@ -168,5 +178,5 @@ pub fn Snapshot.is_majority(self, share: Share) -> Bool {
 }
 
 fn Snapshot.leaves_too_few(self, share: Share) -> Bool {
-  @holders[share.quake].report_count - share.report_count < @criteria.min_stations
+  @holders[share.quake].p_count - share.p_count < @criteria.min_stations
 }
