@@ -1,6 +1,7 @@
+import random
 import ./catalog { Catalog }
 import ./estimates { Criteria, Report }
-import ./samples { east, exact, middle, row_criteria, west }
+import ./samples { east, exact, middle, row_criteria, two_wave_criteria, west }
 import ./millis
 
 fn search_beside(quakes: [Estimate], loose: [Report], seed: Report) -> Estimate? {
@@ -134,9 +135,106 @@ test "the origin is the best to the millisecond" (
   }
 }
 
+// A station's travel times from the one location, and the times of its reports.
+data Post { p_time: Int, s_time: Int?, times: List<millis.Time> }
+
+// Tries every use of a station's reports that the rules allow, and that has the seed if there is
+// one. Returns how many P reports each has, and what it's worth.
+fn Post.model_uses(self, origin: Int, tolerance: Int, seed: Int?) -> List<(Int, Int)> {
+  var uses: List<(Int, Int)> = if seed is none { [(0, 0)] } else { [] }
+  for first in @times {
+    p_error = (first - origin - @p_time).abs()
+    if p_error <= tolerance and (seed else first) == first {
+      uses.push((1, 4 * tolerance - p_error))
+    }
+
+    for second in @times {
+      s_error = (second - origin - (@s_time else continue)).abs()
+      if s_error > tolerance or not (seed is none or seed == first or seed == second) { continue }
+      if first == second and p_error > tolerance { uses.push((0, 4 * tolerance - s_error)) }
+      if first < second and p_error <= tolerance {
+        uses.push((1, 8 * tolerance - p_error - s_error))
+      }
+    }
+  }
+
+  uses
+}
+
+// Tries every origin with every mix of those, and returns the best score with two P reports or
+// more.
+fn model_two_wave_score(posts: [Post], tolerance: Int, seed: Report) -> Int? {
+  var scores = List<Int>()
+  for origin in seed.time - 30..=seed.time + tolerance {
+    var mixes: List<(Int, Int)> = [(0, 0)]
+    for station, post in posts {
+      uses =
+        post.model_uses(origin, tolerance, if station == seed.station { seed.time } else { none })
+      mixes = mixes.flat_map(mix => uses.map(use => (mix.0 + use.0, mix.1 + use.1)))
+    }
+
+    scores.extend(mixes.filter(mix => mix.0 >= 2).map(mix => mix.1 - (6 * tolerance - 1)))
+  }
+
+  scores.max()
+}
+
+test "a search makes the best use of both waves, however close they are" (draw: u32) {
+  compare_with_two_wave_model(draw)
+}
+
+test "a lone report that fits as either wave is the P, even where the seed changes its wave" {
+  compare_with_two_wave_model(3606926975)
+}
+
+fn compare_with_two_wave_model(draw: u32) {
+  var rng = random.new(draw)
+  tolerance = rng.between(1, 6)
+  posts = List.filled_by(3, _ => {
+    p_time = rng.below(4)
+    s_time: Int? = if rng.chance(0.9) { p_time + rng.below(3 * tolerance) } else { none }
+    times = rng.sample(List.filled_by(5 * tolerance, n => millis.Time(n)), rng.below(5))
+    Post { p_time, s_time, times }
+  })
+
+  p_row = posts.map(post => "{millis.to_seconds(post.p_time)}").join(",")
+  s_row = posts.map(post => post.s_time.map(time => "{millis.to_seconds(time)}") else "").join(",")
+  times = travel.parse("location,A,B,C\nhere,{p_row}").with_s_times("location,A,B,C\nhere,{s_row}")
+  criteria = Criteria { times: Frozen.of(times), min_stations: 2, tolerance }
+  loose = [0, 1, 2].flat_map(station => posts[station].times.map(time => Report { station, time }))
+  for seed in loose {
+    found = run_pass(Snapshot.new(Catalog.new(criteria), loose, seed, 0), 0)
+    expect found?.gain == model_two_wave_score(posts, tolerance, seed)
+    estimate = found?.estimate else continue
+    expect criteria.accepts(estimate) and estimate.has(seed)
+    expect found?.gain == snapshots.score(criteria, estimate)
+    for station, time in estimate.s_onsets {
+      expect estimate.onsets.has(station)
+        or (time - estimate.origin - posts[station].p_time).abs() > tolerance
+    }
+  }
+}
+
 test "passing over hopeless locations loses nothing" (drawn: List<Drawn>) {
-  var known = Catalog.new(row_criteria())
-  reports = reports_of(drawn)
+  check_shortcuts(row_criteria(), reports_of(drawn))
+}
+
+test "nor does it with S reports" (drawn: List<Drawn>, drawn_s: List<Drawn>, seed: u8) {
+  criteria = two_wave_criteria()
+  s_reports = drawn_s.filter_map(each => Report {
+    station: each.station,
+    time: 10_000
+      + (try criteria.times.travel_time(each.place, each.station, :s))
+      + 50 * each.offset,
+  })
+
+  var rng = random.new(seed), reports = Set.of(reports_of(drawn) + s_reports).keys()
+  rng.shuffle(edit reports)
+  check_shortcuts(criteria, reports)
+}
+
+fn check_shortcuts(criteria: Criteria, reports: [Report]) {
+  var known = Catalog.new(criteria)
   for at, seed in reports {
     loose = reports[..at + 1].filter(
       report => not known.quakes.any((_, quake) => quake.estimate.has(report))
@@ -144,10 +242,13 @@ test "passing over hopeless locations loses nothing" (drawn: List<Drawn>) {
     snapshot = Snapshot.new(known, loose, seed, 0)
     var best: Finding? = none
     for location in 0..3 {
-      clues = clues_at(snapshot, location)
-      found = search_location(snapshot, location, clues)
-      expect found.map(finding => finding.gain <= snapshot.gain_limit(clues)) != false
-      best = better(best, found)
+      for wave in Wave.all {
+        guess = guess_at(snapshot, location, wave) else continue
+        clues = clues_for(snapshot, guess)
+        found = try_guess(snapshot, guess, clues)
+        expect found.map(finding => finding.gain <= snapshot.gain_limit(clues)) != false
+        best = better(best, found)
+      }
     }
 
     expect run_pass(snapshot, 0) == best
