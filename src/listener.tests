@@ -12,6 +12,7 @@ pub data Heard is Json {
   location: Text = "",
   origin: Seconds = 0,
   reports: Map<Text, Seconds> = Map(),
+  s_reports: Map<Text, Seconds> = Map(),
 }
 
 data Sent is Json { station: Text, time: Seconds }
@@ -23,8 +24,10 @@ pub fn check_output(
   tolerance: Seconds,
   input: Str,
   output: Str,
+  s_table_csv: Str = "location",
 ) -> List<Heard> {
   travel_times = read_table(table_csv)
+  s_travel_times = read_table(s_table_csv)
   sent = read_input(table_csv, input)
   var latest = Map<Int, Heard>(), supported = Map<(Text, Seconds), Int>()
   for line in output.lines() {
@@ -33,17 +36,28 @@ pub fn check_output(
       expect heard.update == before.update + 1 and heard.evidence >= before.evidence
       expect before.status != "withdrawn" and heard.status != "early"
       for station, time in before.reports { supported.swap_remove((station, time)) }
+      for station, time in before.s_reports { supported.swap_remove((station, time)) }
     } else {
       expect heard.update == 1 and heard.status == "early"
     }
 
     expect heard.status == "withdrawn" or heard.reports.size >= min_stations
     expect 1 <= heard.evidence <= sent.size
-    for station, time in heard.reports {
+    listed = heard.reports.map(
+      (station, time) => (station, time, travel_times[(heard.location, station)])
+    )
+      + heard.s_reports.map(
+        (station, time) => (station, time, s_travel_times[(heard.location, station)])
+      )
+    for (station, time, travel_time) in listed {
       expect sent[..heard.evidence].has(Sent { station, time })
-      expect (time - heard.origin - travel_times[(heard.location, station)]).abs() <= tolerance
+      expect (time - heard.origin - travel_time).abs() <= tolerance
       expect not supported.has((station, time))
       supported[(station, time)] = heard.quake
+    }
+
+    for station, time in heard.s_reports {
+      if heard.reports.get(station) is some(p_time) { expect p_time < time }
     }
 
     latest[heard.quake] = heard

@@ -430,6 +430,134 @@ test "a bad S table stops each command with 2, before anything else is printed" 
   })
 }
 
+const replay_both = "replay p.csv --s-table s.csv"
+
+// Turns "A 0, B 2.5" into an update's list of reports.
+fn listed(outline: Str) -> Text {
+  fields = outline.split(',').map(report => {
+    words = report.words().list()
+    "\"{words[0]}\":{listener.Seconds.read(words[1]) else panic("it's a time")}"
+  })
+
+  "\{{fields.join(",")}}"
+}
+
+// Turns "QUAKE UPDATE EVIDENCE LOCATION ORIGIN" and outlines of both waves into a line of output.
+fn update_line(head: Str, p_outline: Str, s_outline: Str = "") -> Text {
+  [quake, update, evidence, location, origin] = head.words().list() else panic("it has five words")
+  status = if update == "1" { "early" } else { "revised" }
+  last = if s_outline.is_empty() { "" } else { ",\"s_reports\":{listed(s_outline)}" }
+  "\{\"quake\":{quake},\"update\":{update},\"status\":\"{status}\",\"evidence\":{evidence},"
+    + "\"location\":\"{location}\",\"origin\":{origin},\"reports\":{listed(p_outline)}{last}}"
+}
+
+// The P reports of a quake in the west at 10 s.
+const four_p = "A 12, B 14, C 16, D 18"
+
+test "S reports revise their own quake, though they'd fit another as P reports" with scenarios {
+  with_tables(
+    "{p_table}far,4.5,8,11.5,15,18.5",
+    "{s_table}far,7.875,14,20.125,26.25,32.375",
+    () => {
+      sent = "A 12, A 13.5, B 14, C 16, B 17, D 18, E 20, C 20.5, D 24, E 27.5, D 24"
+      result = run_command(replay_both, input: reports(sent))
+      expect result.exit_code == 0 and result.stderr.contains("1 repeated")
+      expect result.stdout.lines() == [
+        update_line("1 1 6 west 10.000", four_p, "A 13.5, B 17"),
+        update_line("1 2 7 west 10.000", "{four_p}, E 20", "A 13.5, B 17"),
+        update_line("1 3 8 west 10.000", "{four_p}, E 20", "A 13.5, B 17, C 20.5"),
+        update_line("1 4 9 west 10.000", "{four_p}, E 20", "A 13.5, B 17, C 20.5, D 24"),
+        update_line("1 5 10 west 10.000", "{four_p}, E 20", "A 13.5, B 17, C 20.5, D 24, E 27.5"),
+      ]
+    },
+  )
+}
+
+test "S reports don't make up for too few P reports" with scenarios {
+  with_tables(p_table, s_table, () => {
+    sent = "A 12, A 13.5, B 14, C 16, B 17, C 20.5, D 24, E 27.5"
+    result = run_command(replay_both, input: reports(sent))
+    expect result.exit_code == 0 and result.stdout == "" and result.stderr.contains("8 accepted")
+  })
+}
+
+test "an aftershock takes a quake's S report as its own P" with scenarios {
+  with_tables(p_table, s_table, () => {
+    aftershock = "E 22.3, D 24.3, C 26.3, B 28.3"
+    expect run_command(replay_both, input: reports("{four_p}, {aftershock}")).stdout.lines() == [
+      update_line("1 1 4 west 10.000", four_p),
+      update_line("1 2 6 west 10.000", four_p, "D 24.3"),
+      update_line("1 3 8 west 10.000", four_p),
+      update_line("2 1 8 east 20.300", aftershock),
+    ]
+  })
+}
+
+test "an S report can move a quake" with scenarios {
+  with_tables("{p_table}deep,6,8,10,12,14", "{s_table}deep,10.5,14,17.5,21,24.5", () => {
+    expect run_command(replay_both, input: reports("{four_p}, B 20")).stdout.lines()
+      == [update_line("1 1 4 west 10.000", four_p), update_line("1 2 5 deep 6.000", four_p, "B 20")]
+  })
+}
+
+test "chatter strikes one station's S, and then another's P" with scenarios {
+  with_tables(p_table, s_table, () => {
+    sent = "A 12, A 13.5, B 14, C 16, D 18, D 21, D 22, D 24, D 26, D 27, D 28, D 29, "
+      + "A 7, A 8, A 9, A 10, A 10.9, A 12.7"
+    result = run_command(replay_both, input: reports(sent))
+    expect result.exit_code == 0 and result.stderr.contains("ignoring D")
+    expect result.stdout.lines() == [
+      update_line("1 1 5 west 10.000", four_p, "A 13.5"),
+      update_line("1 2 8 west 10.000", four_p, "A 13.5, D 24"),
+      update_line("1 3 12 west 10.000", four_p, "A 13.5"),
+      `{"quake":1,"update":4,"status":"withdrawn","evidence":18}`,
+    ]
+  })
+}
+
+test "a report that fits as either wave is the P until an earlier one comes" with scenarios {
+  close = "location,E,D,C,B,A\neast,3.5,7,10.5,14,17.5\nwest,17.5,14,,7,0.7\n"
+  with_tables(p_table.replace("west,2", "west,0.4"), close, () => {
+    sent = "A 10.7, B 14, C 16, D 18, A 10.4, C 20.5, E 27.5"
+    expect run_command(replay_both, input: reports(sent)).stdout.lines() == [
+      update_line("1 1 4 west 10.000", "A 10.7, B 14, C 16, D 18"),
+      update_line("1 2 5 west 10.000", "A 10.4, B 14, C 16, D 18", "A 10.7"),
+      update_line("1 3 7 west 10.000", "A 10.4, B 14, C 16, D 18", "A 10.7, E 27.5"),
+    ]
+  })
+}
+
+test "a settled quake's S report is late" with scenarios {
+  with_tables(p_table, s_table, () => {
+    var sent = "A 12, A 13.5, B 14, C 16, D 18"
+    var expected: List<Text> = [update_line("1 1 5 west 10.000", four_p, "A 13.5")]
+    for n in 1..=100 {
+      quake = "A {n}12, B {n}14, C {n}16, D {n}18"
+      sent.add(", {quake}")
+      expected.push(update_line("{n + 1} 1 {5 + 4 * n} west {n}10.000", quake))
+    }
+
+    result = run_command(replay_both, input: reports("{sent}, A 13.5"))
+    expect result.stdout == expected.join("\n") + "\n"
+      and result.stderr.contains("0 repeated, 1 late")
+  })
+}
+
+test "searches that run at once give two quakes their own S reports, in any order" with scenarios {
+  with_tables(p_table, s_table, () => {
+    sent = reports(
+      "A 12, E 13, A 13.5, B 14, E 14.5, D 15, C 16, B 17, C 17, D 18, B 19, E 20, C 20.5, A 21, "
+        + "C 21.5, D 24, B 25, E 27.5, A 28.5"
+    )
+    command = "watch p.csv --s-table s.csv --tolerance 100ms --deadline 1h"
+    result = simulate(only: [], () => run_command(command, input: sent))
+    quakes = listener.check_output(p_table, 4, 0.1, sent, result.stdout, s_table)
+    expect quakes.map(quake => "{quake.location} {quake.origin}").sorted()
+      == ["east 11.000", "west 10.000"]
+    expect quakes.sum(quake => quake.reports.size + quake.s_reports.size) == 19
+  })
+}
+
 test "the worker stops with 3 when its subscriber goes away" with scenarios {
   with_tool(() => {
     process = start_command(watch_row)
