@@ -1,7 +1,9 @@
 import random
 import ./listener
 import ./messages
-import ./samples { east, exact, middle, row_criteria, row_table, two_wave_criteria, west }
+import ./samples {
+  east, exact, middle, row_criteria, row_s_table, row_table, two_wave_criteria, west,
+}
 import ./search
 
 fn on_the_row(has_s_times: Bool = false) -> Associator {
@@ -545,6 +547,25 @@ test "striking chatter costs other stations nothing, even if their memories are 
   expect Set.of(associator.searches.jobs.map(job => job.seed)) == Set.of(misled)
 }
 
+test "S reports that support quakes aren't chatter" {
+  quakes = List.filled_by(12, n => exact(middle, 2500 * n + 40 * n * n, [1, 2, 3], [1]))
+  reports = quakes.flat_map(quake => quake.reports()).sorted_by(report => report.time)
+  has_s_times = each(true, false)
+  var associator = on_the_row(has_s_times)
+  associator.play(reports)
+  expect (associator.totals.chatter == 0) == has_s_times
+  expect (associator.known.quakes.map((_, quake) => quake.estimate) == quakes) == has_s_times
+}
+
+test "a lone quake ends up with both waves, in any order and at any pace" (seed: u32) {
+  var rng = random.new(seed), associator = on_the_row(has_s_times: true)
+  quake = exact(rng.below(3), 0, [0, 1, 2, 3, 4], [1, 3, 4])
+  var coming = quake.reports()
+  rng.shuffle(edit coming)
+  for backlog in coming.chunks(rng.between(1, 8)) { associator.play_backlog(backlog) }
+  expect associator.known.quakes.map((_, each) => each.estimate) == [quake]
+}
+
 fn Associator.hear_chatter(edit self, from: Time, to: Time) {
   flood = from_c(List.filled_by(12, n => Time(from + n)) + [to])
   expect flood.map(report => @hear(report, 0s)).last() == :began_chatter
@@ -620,10 +641,11 @@ test "once chatter has been struck, a quake is as good as if there had been none
 }
 
 // Returns the reports of quakes that overlap a great deal, with some noise, roughly in order.
-fn tangle(edit rng: random.Rng) -> List<Report> {
+fn tangle(edit rng: random.Rng, has_s_times: Bool) -> List<Report> {
   var reports = List<Report>()
+  s_stations: List<Station> = if has_s_times { [1, 2, 3, 4] } else { [] }
   for _ in 0..8 {
-    for report in exact(rng.below(3), 2000 * rng.below(15), [0, 1, 2, 3, 4]).reports() {
+    for report in exact(rng.below(3), 2000 * rng.below(15), [0, 1, 2, 3, 4], s_stations).reports() {
       if rng.chance(0.8) {
         reports.push(Report { ..report, time: report.time + 50 * rng.between(-2, 2) })
       }
@@ -759,6 +781,19 @@ fn Audit.finish(edit self, at: Int) {
   )
 }
 
+// Returns an estimate with one more report, as each wave. Its station's other report is the other.
+fn ways_to_add(estimate: Estimate, report: Report) -> List<Estimate> {
+  var as_p = estimate, as_s = estimate
+  for other in estimate.reports().filter(each => each.station == report.station) {
+    as_p.s_onsets[other.station] = other.time
+    as_s.onsets[other.station] = other.time
+  }
+
+  as_p.onsets[report.station] = report.time
+  as_s.s_onsets[report.station] = report.time
+  [as_p, as_s].filter(joined => joined.report_count() > estimate.report_count())
+}
+
 // Checks that no report has been lost, that each one that has just become loose gets a search, and
 // that every search is due.
 fn Audit.end_step(edit self, before: Associator) {
@@ -784,9 +819,7 @@ fn Audit.end_step(edit self, before: Associator) {
         due.may_be_held = true
       }
 
-      var joined = copy quake.estimate
-      joined.onsets[due.seed.station] = due.seed.time
-      if joined.onsets.size > quake.estimate.onsets.size and known.criteria.accepts(joined) {
+      if ways_to_add(quake.estimate, due.seed).any(joined => known.criteria.accepts(joined)) {
         due.may_be_held = true
       }
     }
@@ -801,8 +834,9 @@ fn Audit.end_step(edit self, before: Associator) {
 }
 
 test "with time to spare, no quake is left unannounced, however the searches overlap" (seed: u32) {
-  var rng = random.new(seed), associator = on_the_row(), running = List<Assignment>()
-  var coming = tangle(edit rng).reversed()
+  has_s_times = each(false, true)
+  var rng = random.new(seed), associator = on_the_row(has_s_times), running = List<Assignment>()
+  var coming = tangle(edit rng, has_s_times).reversed()
   while not coming.is_empty() or not associator.searches.jobs.is_empty() {
     _ = associator.judge_bursts(0s)
     match rng.below(3) {
@@ -824,19 +858,23 @@ test "the rules hold in whatever order reports come and searches end" (seed: u32
   run_audit(seed, is_full)
 }
 
+test "and they hold with S reports" (seed: u32, is_full: Bool) {
+  run_audit(seed, is_full, has_s_times: true)
+}
+
 test "the rules hold when two stations are struck from one quake at once" {
   run_audit(1838821286, false)
 }
 
-fn run_audit(seed: u32, is_full: Bool) {
-  var rng = random.new(seed), associator = on_the_row()
+fn run_audit(seed: u32, is_full: Bool, has_s_times: Bool = false) {
+  var rng = random.new(seed), associator = on_the_row(has_s_times)
 
   // After a long run, stations remember as many reports as they can.
   strays = if is_full { [0, 2, 4].flat_map(station => strays_of(Station(station))) } else { [] }
   associator.play(strays)
 
   var audit = Audit { associator, sent: strays, owed: Set.of(strays) }
-  var coming = tangle(edit rng).reversed()
+  var coming = tangle(edit rng, has_s_times).reversed()
   while not coming.is_empty()
       or not audit.associator.searches.jobs.is_empty()
       or not audit.associator.probation.suspects.is_empty() {
@@ -855,6 +893,7 @@ fn run_audit(seed: u32, is_full: Bool) {
   times = row_criteria().times
   input = audit.sent.map(report => messages.format_report(times, report))
   output = audit.associator.take_updates().map(update => messages.format_update(times, update))
-  standing = listener.check_output(row_table, 3, 0.1, input.join(""), output.join(""))
+  s_table = if has_s_times { row_s_table } else { "location" }
+  standing = listener.check_output(row_table, 3, 0.1, input.join(""), output.join(""), s_table)
   expect standing.size == audit.associator.known.quakes.size
 }

@@ -204,21 +204,22 @@ pub fn Catalog.holds(self, report: Report) -> Bool {
   @quakes.any((_, quake) => quake.estimate.has(report))
 }
 
-// Returns whether a report agrees with an open quake that has none from its station.
+// Returns whether an open quake could take a report without giving one up.
 pub fn Catalog.has_place_for(self, report: Report) -> Bool {
-  @quakes.any((_, quake) => {
-    not quake.estimate.onsets.has(report.station) and @criteria.fits(quake.estimate, report, :p)
-  })
+  @quakes.any((_, quake) => @criteria.could_add(quake.estimate, report))
 }
 
 // Returns whether an open quake may be the other half of an estimate. It's at the same location and
-// has none of the same stations, and one origin could agree with both it and this report.
+// has none of the same stations for either wave, and one origin could agree with both it and this
+// report of the estimate's.
 pub fn Catalog.has_twin(self, estimate: Estimate, report: Report) -> Bool {
+  wave = estimate.wave_of(report)
   @quakes.any((_, quake) => {
     quake.estimate.location == estimate.location
-      and @criteria.residual(quake.estimate, report, :p) is some(residual)
+      and @criteria.residual(quake.estimate, report, wave) is some(residual)
       and residual <= 2 * @criteria.tolerance
       and not estimate.onsets.any((station, _) => quake.estimate.onsets.has(station))
+      and not estimate.s_onsets.any((station, _) => quake.estimate.s_onsets.has(station))
   })
 }
 

@@ -156,6 +156,14 @@ test "a quake that's left with too few P reports is withdrawn, whatever its S re
     == "1.2 withdrawn; 2.1 [2, 3, 4]"
 }
 
+test "a twin may have the same stations, but not for the same wave" {
+  var catalog = Catalog.new(two_wave_criteria())
+  _ = catalog.adopt(exact(middle, 0, [0, 1, 2], [3]), 4, none)
+  seed = Report { station: 0, time: 7150 }
+  expect catalog.has_twin(exact(middle, 150, [3, 4, 5], [0]), seed)
+  expect not catalog.has_twin(exact(middle, 150, [3, 4, 5], [0, 3]), seed)
+}
+
 test "a settled quake's reports can't be used again as either wave" {
   var catalog = with_both_waves()
   catalog.announce_many(100, 60_000)

@@ -99,7 +99,20 @@ pub fn Criteria.accepts(self, estimate: Estimate) -> Bool {
     })
 }
 
-pub fn Criteria.fits(self, estimate: Estimate, report: Report, wave: Wave) -> Bool {
+// Returns whether an estimate has room for a report. One that it has from the same station may have
+// to change its wave.
+pub fn Criteria.could_add(self, estimate: Estimate, report: Report) -> Bool {
+  station = report.station
+  match (estimate.onsets.get(station), estimate.s_onsets.get(station)) {
+    (none, none) => @fits(estimate, report, :p) or @fits(estimate, report, :s)
+    (some(held), none) | (none, some(held)) => held != report.time
+      and @fits(estimate, Report { station, time: max(held, report.time) }, :s)
+      and @fits(estimate, Report { station, time: min(held, report.time) }, :p)
+    (some(_), some(_)) => false
+  }
+}
+
+fn Criteria.fits(self, estimate: Estimate, report: Report, wave: Wave) -> Bool {
   @residual(estimate, report, wave) is some(residual) and residual <= @tolerance
 }
 

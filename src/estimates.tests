@@ -48,3 +48,20 @@ test "estimates share a report even as different waves" {
   (first, second) = (exact(west, 0, [0, 1, 2], [2]), exact(west, 3000, [0, 1, 2]))
   expect first.shares_report(second) and second.shares_report(first)
 }
+
+// A's S is due just 50 ms after its P.
+fn could_add(station: Station, time: Time) -> Bool {
+  two_wave_criteria().could_add(exact(west, 0, [0, 1, 2], [2, 3]), Report { station, time })
+}
+
+test could_add {
+  0, -10    => true
+  0, 0      => false
+  0, 10     => true
+  1, 2010   => false
+  1, 3500   => true
+  2, 7010   => false
+  3, 6000   => true
+  3, 10_510 => false
+  4, 14_000 => true
+}
