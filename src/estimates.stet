@@ -15,13 +15,18 @@ pub data Estimate {
   s_onsets: Map<Station, Time> = Map(),
 }
 
-pub fn Estimate.has(self, report: Report) -> Bool {
-  @onsets.get(report.station) == report.time or @s_onsets.get(report.station) == report.time
+pub inline fn Estimate.has(self, report: Report) -> Bool {
+  @onsets.get(report.station) == report.time or @s_onset(report.station) == report.time
+}
+
+// Every report is looked up in every open quake, and with no S table this saves the call.
+inline fn Estimate.s_onset(self, station: Station) -> Time? {
+  if @s_onsets.is_empty() { none } else { @s_onsets.get(station) }
 }
 
 // Returns which wave one of its own reports is.
 pub fn Estimate.wave_of(self, report: Report) -> Wave {
-  if @s_onsets.get(report.station) == report.time { :s } else { :p }
+  if @s_onset(report.station) == report.time { :s } else { :p }
 }
 
 pub fn Estimate.report_count(self) -> Size { @onsets.size + @s_onsets.size }
@@ -33,14 +38,14 @@ pub fn Estimate.reports(self) -> List<Report> {
     + @s_onsets.map((station, time) => Report { station, time })
 }
 
-pub fn Estimate.has_any(self, matches: fn(Report) -> Bool) -> Bool {
+pub inline fn Estimate.has_any(self, matches: fn(Report) -> Bool) -> Bool {
   @onsets.any((station, time) => matches(Report { station, time }))
     or @s_onsets.any((station, time) => matches(Report { station, time }))
 }
 
 pub fn Estimate.has_between(self, station: Station, from: Time, to: Time) -> Bool {
   (@onsets.get(station) is some(p_time) and from <= p_time <= to)
-    or (@s_onsets.get(station) is some(s_time) and from <= s_time <= to)
+    or (@s_onset(station) is some(s_time) and from <= s_time <= to)
 }
 
 pub fn Estimate.remove_where(edit self, matches: fn(Report) -> Bool) {
@@ -103,7 +108,7 @@ pub fn Criteria.accepts(self, estimate: Estimate) -> Bool {
 // to change its wave.
 pub fn Criteria.could_add(self, estimate: Estimate, report: Report) -> Bool {
   station = report.station
-  match (estimate.onsets.get(station), estimate.s_onsets.get(station)) {
+  match (estimate.onsets.get(station), estimate.s_onset(station)) {
     (none, none) => @fits(estimate, report, :p) or @fits(estimate, report, :s)
     (some(held), none) | (none, some(held)) => held != report.time
       and @fits(estimate, Report { station, time: max(held, report.time) }, :s)

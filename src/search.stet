@@ -51,7 +51,7 @@ fn guess_at(snapshot: Snapshot, location: Location, wave: Wave) -> Guess? {
 }
 
 // Returns the first and last times at which a station could report a wave, and agree with the seed.
-fn window(snapshot: Snapshot, guess: Guess, station: Station, wave: Wave) -> (Int, Int)? {
+inline fn window(snapshot: Snapshot, guess: Guess, station: Station, wave: Wave) -> (Int, Int)? {
   seed = snapshot.seed
   travel_time = try snapshot.criteria.times.travel_time(guess.location, station, wave)
   first = guess.origin + travel_time - 2 * snapshot.criteria.tolerance
@@ -64,22 +64,31 @@ fn window(snapshot: Snapshot, guess: Guess, station: Station, wave: Wave) -> (In
 }
 
 // Returns the seed, and the other reports that could agree with it as either wave. They're listed
-// once each, by station, in order of time.
+// once each, by station, in order of time. There are none if too few stations could have a P.
 fn clues_for(snapshot: Snapshot, guess: Guess) -> List<Clue> {
-  var clues = List<Clue>()
+  var clues = List<Clue>(), possible: Int = snapshot.clues.size
+  clues.reserve(snapshot.clues.size)
   for station, own in snapshot.clues {
-    var at = 0
-    for wave in Wave.all {
-      (first, last) = window(snapshot, guess, station, wave) else continue
-      at += own[at..].partition_point(each => each.report.time < first)
-      while at < own.size and own[at].report.time <= last {
-        clues.push(own[at])
-        at += 1
-      }
-    }
+    before = clues.size
+    passed = add_within(edit clues, own, window(snapshot, guess, station, :p))
+    if clues.size == before { possible -= 1 }
+    if possible < snapshot.criteria.min_stations { return [] }
+    _ = add_within(edit clues, own[passed..], window(snapshot, guess, station, :s))
   }
 
   clues
+}
+
+// Adds those of a station's clues that are within some times, and returns how many it has passed.
+inline fn add_within(edit clues: List<Clue>, own: [Clue], times: (Int, Int)?) -> Size {
+  (first, last) = times else return 0
+  var at = own.partition_point(each => each.report.time < first)
+  while at < own.size and own[at].report.time <= last {
+    clues.push(own[at])
+    at += 1
+  }
+
+  at
 }
 
 // They're listed by wave, and then as the clues are.
@@ -150,6 +159,7 @@ fn Candidate.competes_with(self, other: Candidate) -> Bool {
 // The candidates have to be listed by wave, then by station, in order of time.
 fn turfs_of(candidates: [Candidate], tolerance: Int) -> List<Turf> {
   var turfs = List<Turf>()
+  turfs.reserve(candidates.size)
   for owner in candidates {
     var from = owner.origin - tolerance
     if edit turfs.last() is some(last) and last.owner.competes_with(owner) {
@@ -215,6 +225,7 @@ data Change { at: Int, stations: Int = 0, worth: Int = 0, slope: Int }
 // stations agree with. Their worth is a straight line from each change to the next.
 fn best_origin(criteria: Criteria, turfs: [Turf], seed_origin: Int) -> Int? {
   var changes = List<Change>()
+  changes.reserve(3 * turfs.size)
   for turf in turfs {
     // A turf that has been divided may have lost the origin that fits its owner exactly.
     peak = min(max(turf.owner.origin, turf.from), turf.end)
