@@ -261,17 +261,14 @@ fn Associator.strike_chatter(edit self, station: Station, chatter: Chatter, now:
   claim adds_jobs_for_held(old self, self, now)
   claim every job in old @searches.jobs { @searches.jobs.has(job) }
 
-  // The station's reports from during the chatter are struck. It keeps any other, which only leaves
-  // a quake that has been withdrawn because the station's other wave was struck.
+  // The station's reports from during the chatter are struck, and it keeps its others.
   claim every time: Time {
-    report = Report { station, time }
-    if chatter.from <= time <= chatter.to {
-      not @known.holds(report) and @senders.is_loose(report) == (old @senders).is_loose(report)
-    } else {
-      @keeps(report) == (old self).keeps(report)
-    }
+    if chatter.from <= time <= chatter.to { not @known.holds(Report { station, time }) }
   }
 
+  claim spares_other_times(old self, self, station, chatter)
+
+  // Only a quake that had one of those changes. If it stands, it has lost just those.
   claim every id, quake in old @known.quakes {
     if not quake.estimate.has_between(station, chatter.from, chatter.to) {
       identical(@known.quakes.get(id), quake)
@@ -292,6 +289,7 @@ fn Associator.strike_chatter(edit self, station: Station, chatter: Chatter, now:
     invariant adds_jobs_for_held(old self, self, now)
     invariant every job in old @searches.jobs { @searches.jobs.has(job) }
     invariant holds_no_more(old @known, @known)
+    invariant spares_other_times(old self, self, station, chatter)
     invariant every other: QuakeId {
       if misled[..at].has(other) {
         if @known.quakes.get(other) is some(after) {
@@ -302,30 +300,70 @@ fn Associator.strike_chatter(edit self, station: Station, chatter: Chatter, now:
       }
     }
 
-    reports = @known.quakes[id].estimate.reports()
-    struck = reports.filter(report => is_struck(report, station, chatter))
-    update = @known.strike(id, struck, @evidence)
-    prove if update.estimate is some(remainder) {
-      every report: Report {
-        if remainder.has(report) { (old @known).holds(report) }
-      }
-    }
+    @strike_from(id, station, chatter, now)
+  }
+}
 
-    @outbox.push(update)
-    match update.estimate {
-      some(remainder) => @searches.add(@known.criteria.best_fitting(remainder), now)
-      none => {
-        others = reports.filter(report => report.station != station)
-        spared = reports.filter(report => report.station == station and not struck.has(report))
-        @put_back(others, :orphaned, @evidence, now)
-        @put_back(spared, :unsearched, @evidence, now)
-      }
+fn Associator.strike_from(
+  edit self,
+  id: QuakeId,
+  station: Station,
+  chatter: Chatter,
+  now: Duration,
+) {
+  require @known.quakes.has(id)
+  claim adds_updates(old @outbox, @outbox, @evidence) and @evidence == old @evidence
+  claim spares_others(old self, self, station) and holds_no_more(old @known, @known)
+  claim spares_other_times(old self, self, station, chatter)
+  claim adds_jobs_for_held(old self, self, now)
+  claim every job in old @searches.jobs { @searches.jobs.has(job) }
+  claim every other: QuakeId {
+    other == id or identical(@known.quakes.get(other), (old @known.quakes).get(other))
+  }
+
+  claim if @known.quakes.get(id) is some(after) {
+    is_remainder((old @known.quakes)[id].estimate, after.estimate, station, chatter)
+  }
+
+  reports = @known.quakes[id].estimate.reports()
+  prove every report in reports {
+    @known.holds(report) and was_read(report, @evidence, @known.input)
+  }
+
+  own = reports.filter(report => report.station == station)
+  struck = own.filter(report => chatter.from <= report.time <= chatter.to)
+  update = @known.strike(id, struck, @evidence)
+  prove if update.estimate is some(remainder) {
+    every report: Report {
+      if remainder.has(report) { (old @known).holds(report) }
+    }
+  }
+
+  @outbox.push(update)
+  match update.estimate {
+    some(remainder) => @searches.add(@known.criteria.best_fitting(remainder), now)
+    none => {
+      @put_back(reports.filter(report => report.station != station), :orphaned, @evidence, now)
+      @put_back(own.filter(report => not struck.has(report)), :unsearched, @evidence, now)
     }
   }
 }
 
-fn is_struck(report: Report, station: Station, chatter: Chatter) -> Bool {
-  report.station == station and chatter.from <= report.time <= chatter.to
+// A chatterer keeps its reports from outside the chatter, and none from inside it is let go.
+spec fn spares_other_times(
+  before: Associator,
+  after: Associator,
+  station: Station,
+  chatter: Chatter,
+) -> Bool {
+  every time: Time {
+    report = Report { station, time }
+    if chatter.from <= time <= chatter.to {
+      after.senders.is_loose(report) == before.senders.is_loose(report)
+    } else {
+      after.keeps(report) == before.keeps(report)
+    }
+  }
 }
 
 spec fn is_remainder(
@@ -447,6 +485,7 @@ fn Associator.adopt(
   // The catalog keeps a search from the reports that newer quakes hold, and this keeps it from the
   // loose ones that have been read or let go since it began.
   at_stake = @known.reports_at_stake(estimate, appraisal.revises)
+  prove every report in at_stake { @known.holds(report) }
   reports = estimate.reports()
   if not reports.all(report => at_stake.has(report) or @senders.had_by(report, evidence)) {
     return false
@@ -468,14 +507,12 @@ fn Associator.adopt(
     if estimate.has(report) { @known.holds(report) }
   }
 
-  for report in reports {
-    invariant every each: Report {
-      if (old @senders).is_loose(each) { @senders.is_loose(each) or estimate.has(each) }
-    }
+  prove every report in at_stake { was_read(report, evidence, @known.input) }
 
-    @senders.remove(report)
-  }
-
+  prove identical(@known.input, old @known.input)
+  prove @senders.were_read(old @known.input)
+  @senders.remove_all(reports, @known.input)
+  prove @senders.were_read(old @known.input)
   @searches.drop_explained(estimate, @known)
   let_go = at_stake.filter(report => not estimate.has(report) and not @known.holds(report))
   prove every report: Report {
@@ -483,6 +520,7 @@ fn Associator.adopt(
   }
 
   @known.settle_old_quakes()
+  prove identical(@known.input, old @known.input) and @senders.were_read(@known.input)
   @outbox.extend(updates)
   @put_back(let_go, :unsearched, evidence, now)
   true

@@ -50,6 +50,13 @@ pub type Catalog {
     }
   }
 
+  // Rule 2: nor does an update list one report as both waves.
+  claim every update in @history {
+    if update.estimate is some(estimate) {
+      every station, time in estimate.s_onsets { estimate.onsets.get(station) != time }
+    }
+  }
+
   // Rules 3 and 4: a quake's numbers rise, its evidence never gets older, and a withdrawal is
   // final.
   claim every i in 0..@history.size {
@@ -298,6 +305,11 @@ pub fn Catalog.strike(edit self, id: QuakeId, struck: [Report], evidence: Eviden
   }
 
   claim identical(@quakes.get(id)?.estimate, result.estimate)
+
+  // Losing just S reports never takes back a warning.
+  claim if result.estimate is none {
+    any station, time in (old @quakes)[id].estimate.onsets { struck.has(Report { station, time }) }
+  }
 
   var remainder = copy @quakes[id].estimate
   remainder.remove_where(report => struck.has(report))

@@ -44,6 +44,8 @@ pub inline fn Estimate.has_any(self, matches: fn(Report) -> Bool) -> Bool {
 }
 
 pub fn Estimate.has_between(self, station: Station, from: Time, to: Time) -> Bool {
+  claim result == any time: Time { from <= time <= to and @has(Report { station, time }) }
+
   (@onsets.get(station) is some(p_time) and from <= p_time <= to)
     or (@s_onset(station) is some(s_time) and from <= s_time <= to)
 }

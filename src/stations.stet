@@ -241,6 +241,17 @@ pub fn Stations.remove(edit self, report: Report) {
   @entries[report.station].retain(entry => entry.time != report.time)
 }
 
+// `input` is every report that has been read, which only the proofs need.
+pub fn Stations.remove_all(edit self, taken: [Report], input: ProofOnly<List<Report>>) {
+  proved require @were_read(input)
+  claim @were_read(input)
+  claim every report: Report {
+    if (old self).is_loose(report) { @is_loose(report) or taken.has(report) }
+  }
+
+  for report in taken { @remove(report) }
+}
+
 // Takes back a report that a quake has let go.
 pub fn Stations.put_back(
   edit self,
