@@ -68,7 +68,6 @@ pub fn Settled.add_all(edit self, onsets: Map<Station, Time>) {
   claim adds_no_more(old self, self, onsets)
 
   for station, time in onsets {
-    invariant adds_no_more(old self, self, onsets)
     invariant every other: Station {
       if _rest.has(other) { @stretch_count(other) == (old self).stretch_count(other) }
     }

@@ -156,9 +156,7 @@ pub fn shares(clues: [Clue]) -> List<Share> {
   claim are_shares(result, clues)
 
   var found = List<Share>()
-  for at, clue in clues {
-    invariant are_shares(found, clues[..at])
-
+  for clue in clues {
     quake = clue.holder else continue
     p_count = if clue.is_p { 1 } else { 0 }
     if edit found.first_where(share => share.quake == quake) is some(share) {
