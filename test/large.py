@@ -6,14 +6,16 @@ import os
 import random
 import re
 import resource
+import shutil
 import subprocess
 import threading
 from subprocess import PIPE
 
 PROGRAM = os.environ["PROGRAM"]
+EXAMPLES = os.path.join(os.path.dirname(__file__), "..", "examples")
 
 
-def write_table(path, station_count, side):
+def write_table(path, station_count, side, speed=6):
     """Writes a table for a square grid of locations, 8 km below a 100 km square of stations."""
     rng = random.Random(1)
     stations = [(rng.uniform(0, 100), rng.uniform(0, 100), 0) for _ in range(station_count)]
@@ -21,7 +23,7 @@ def write_table(path, station_count, side):
         print("location", *(f"S{n}" for n in range(station_count)), sep=",", file=file)
         for n in range(side * side):
             place = (n // side * 100 / side, n % side * 100 / side, 8)
-            seconds = (f"{math.dist(place, station) / 6:.3f}" for station in stations)
+            seconds = (f"{math.dist(place, station) / speed:.3f}" for station in stations)
             print(f"L{n}", *seconds, sep=",", file=file)
 
 
@@ -34,11 +36,17 @@ def millis(seconds):
     return round(float(seconds) * 1000)
 
 
-def standing_quakes(table, sent, output, min_stations, tolerance):
-    """Checks the rules after every update, and returns the quakes that stand at the end."""
-    with open(table) as file:
+def read_table(path):
+    """Returns a function that gives a location's travel times by station."""
+    with open(path) as file:
         columns = next(file).strip().split(",")
         rows = {row.partition(",")[0]: row for row in file}
+    return lambda location: dict(zip(columns, rows[location].split(",")))
+
+
+def standing_quakes(table, sent, output, min_stations, tolerance, s_table=None):
+    """Checks the rules after every update, and returns the quakes that stand at the end."""
+    tables = {"reports": read_table(table), "s_reports": s_table and read_table(s_table)}
     reports_sent = [json.loads(line) for line in sent.splitlines()]
     first_read = {}
     for count, report in enumerate(reports_sent, 1):
@@ -52,19 +60,33 @@ def standing_quakes(table, sent, output, min_stations, tolerance):
         assert update["update"] > before["update"], f"its number didn't rise: {line}"
         assert update["evidence"] >= before["evidence"], f"its evidence is older: {line}"
         assert update["evidence"] <= len(reports_sent), f"more evidence than was sent: {line}"
-        supported -= set(before["reports"].items())
+        supported -= {report for wave in tables for report in before.get(wave, {}).items()}
         if update["status"] != "withdrawn":
-            reports = set(update["reports"].items())
-            assert len(reports) >= min_stations, f"too few stations: {line}"
-            assert not reports & supported, f"a report supports two quakes: {line}"
-            travel_times = dict(zip(columns, rows[update["location"]].split(",")))
+            assert len(update["reports"]) >= min_stations, f"too few stations: {line}"
+        for wave in tables.keys() & update.keys():
+            reports = set(update[wave].items())
+            assert not reports & supported, f"a report is used twice: {line}"
+            travel_times = tables[wave](update["location"])
             for station, time in reports:
                 assert first_read.get((station, time), math.inf) <= update["evidence"], f"not yet read: {line}"
                 residual = millis(time) - millis(update["origin"]) - millis(travel_times[station])
                 assert abs(residual) <= millis(tolerance), f"{station} doesn't agree: {line}"
             supported |= reports
+        for station, time in update.get("s_reports", {}).items():
+            assert update["reports"].get(station, -math.inf) < time, f"an S isn't after its P: {line}"
         latest[update["quake"]] = update
     return [update for update in latest.values() if update["status"] != "withdrawn"]
+
+
+def read_truth(made):
+    return re.findall(r"quake at (\w+), origin ([\d.]+)", made.stderr)
+
+
+def count_located(quakes, truth):
+    return sum(
+        any(quake["location"] == location and abs(quake["origin"] - float(origin)) < 0.2 for quake in quakes)
+        for location, origin in truth
+    )
 
 
 def replay(sent, truth):
@@ -73,10 +95,7 @@ def replay(sent, truth):
     output = run("replay small.csv --min-stations 5 --tolerance 200ms --deadline 1m", sent).stdout
     spent = resource.getrusage(resource.RUSAGE_CHILDREN).ru_utime - before
     quakes = standing_quakes("small.csv", sent, output, 5, 0.2)
-    located = sum(
-        any(quake["location"] == location and abs(quake["origin"] - float(origin)) < 0.2 for quake in quakes)
-        for location, origin in truth
-    )
+    located = count_located(quakes, truth)
     print(f"located {located} of {len(truth)} quakes in {spent:.1f} s, and {len(quakes)} stand")
     assert len(truth) == 2000 and located >= 1980 and len(quakes) <= 2020
     return spent
@@ -85,12 +104,24 @@ def replay(sent, truth):
 def long_swarm():
     write_table("small.csv", station_count=16, side=8)
     made = run("swarm small.csv --quakes 2000 --chatterers 2")
-    truth = re.findall(r"quake at (\w+), origin ([\d.]+)", made.stderr)
+    truth = read_truth(made)
     in_order = replay(made.stdout, truth)
 
     # Quakes that were never settled would make every report slower than the last.
     newest_first = replay("".join(reversed(made.stdout.splitlines(keepends=True))), truth)
     assert newest_first < 2.5 * in_order
+
+
+def valley_with_s_waves(seed):
+    for name in ["valley.csv", "valley-s.csv"]:
+        shutil.copyfile(os.path.join(EXAMPLES, name), name)
+    tables = "valley.csv --s-table valley-s.csv"
+    made = run(f"swarm {tables} --quakes 300 --gap 30s --chatterers 0 --seed {seed}")
+    output = run(f"replay {tables} --deadline 1m", made.stdout).stdout
+    quakes = standing_quakes("valley.csv", made.stdout, output, 4, 0.5, "valley-s.csv")
+    located = count_located(quakes, read_truth(made))
+    print(f"located {located} of 300 quakes with S waves, and {len(quakes)} stand")
+    assert located >= 295 and len(quakes) - located <= 30
 
 
 def same_replays():
@@ -131,14 +162,19 @@ def bursts_among_quakes():
 def overload():
     # Searching for every report would take many minutes, so this only ends if deadlines are kept.
     write_table("large.csv", station_count=200, side=200)
-    made = run("swarm large.csv --quakes 50")
-    result = run("watch large.csv --min-stations 12 --tolerance 200ms", made.stdout)
-    print(result.stderr, end="")
-    standing_quakes("large.csv", made.stdout, result.stdout, 12, 0.2)
-    assert re.search(r"[1-9]\d* skipped", result.stderr)
+    write_table("large-s.csv", station_count=200, side=200, speed=3.5)
+    for s_table in [None, "large-s.csv"]:
+        tables = f"large.csv --s-table {s_table}" if s_table else "large.csv"
+        made = run(f"swarm {tables} --quakes 50")
+        result = run(f"watch {tables} --min-stations 12 --tolerance 200ms", made.stdout)
+        print(result.stderr, end="")
+        standing_quakes("large.csv", made.stdout, result.stdout, 12, 0.2, s_table)
+        assert re.search(r"[1-9]\d* skipped", result.stderr)
 
 
 long_swarm()
+for seed in range(1, 6):
+    valley_with_s_waves(seed)
 same_replays()
 bursts_among_quakes()
 overload()
