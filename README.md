@@ -18,17 +18,29 @@ Or work through a recording at full speed:
 
     ./tremor swarm examples/valley.csv --quakes 100 | ./tremor replay examples/valley.csv
 
+A quake shakes a station twice, by its P wave and then by the slower S wave. If stations report
+both, give each command the S times too, or the S reports are taken for new quakes. The valley's are
+1.73 times its P times:
+
+    ./tremor swarm examples/valley.csv --s-table examples/valley-s.csv \
+        --quakes 300 --gap 30s --chatterers 0 |
+      ./tremor replay examples/valley.csv --s-table examples/valley-s.csv
+
+That locates all 300 quakes, and leaves 7 false ones. Over 200 seeds, the average was 13 false ones
+and the most was 30.
+
 | Command | What it does |
 |-|-|
 | `watch TABLE` | Takes reports from standard input as they come. If they come faster than it can search, it skips searches rather than be late. |
 | `replay TABLE` | The same, but each report waits for the searches before it. Use it for a file. |
-| `swarm TABLE` | Prints the reports of made-up quakes, with jitter, misses, false alarms and chatter. The truth goes to standard error. `swarm --help` lists its options. |
+| `swarm TABLE` | Prints the reports of made-up quakes, with jitter, misses, false alarms and chatter. The truth goes to standard error. `--s-table` adds S reports, and changes nothing else that a seed prints. `swarm --help` lists its options. |
 
 `watch` and `replay` take these options:
 
 | Option | Default | Meaning |
 |-|-|-|
-| `--min-stations` | 4 | How many distinct stations have to agree |
+| `--s-table` | none | A table of the S wave's travel times |
+| `--min-stations` | 4 | How many distinct stations' P reports have to agree |
 | `--tolerance` | 500ms | How far a report may be from the time that the estimate predicts |
 | `--deadline` | 1s | How long after a report is read its search has to end. It then offers its best so far. If a newer report cancels it, it starts again with that one's deadline |
 | `--searches` | 4 for `watch`, 1 for `replay` | How many searches run at once |
@@ -37,22 +49,39 @@ Or work through a recording at full speed:
 
 The defaults suit a dozen stations and a quake every five seconds or so. With more stations or more
 quakes, reports agree by chance more often, so raise `--min-stations` or narrow `--tolerance`.
+S reports have the same effect. At a quake every five seconds, 300 in the valley left about 50 false
+ones, or 8 with `--tolerance 200ms`.
 
 In a dense swarm, honest stations may be taken for chatterers. An ignored station stays ignored
 while it reports more often than `--chatter-limit` allows, even of real quakes. So set the limit to
-at least the number of quakes that you expect in one `--chatter-window`.
+at least the number of quakes that you expect in one `--chatter-window`, or twice that with S waves.
 
 One recording always gives the same replay, so long as no deadline is missed and `--searches` is 1.
 With more, searches end in any order.
 
 A long recording should be roughly in order of time, either forward or backward. If it's shuffled,
 many of its reports come after their neighbors' quakes have been settled, and are refused as late.
+With S waves, forward is better, since S reports that come before their P reports make more false
+quakes.
 
 Bad lines, chattering stations and the closing totals go to standard error. The exit code is 1 if a
 bad line was skipped, 2 for a bad table, option or input stream, and 3 if output was lost.
 
 Standard error has to be read, or the worker stalls once its pipe is full. Lines of input have no
 length limit, and each is read into memory whole.
+
+## S waves
+
+Reports don't say which wave they are. A quake may hold one P and one S report from each station,
+or an S without its P, and if it holds both the S is the later. If a search uses just one of a
+station's reports, and it fits as either wave, it's the P.
+
+Only P reports count toward `--min-stations`, so a warning never waits for S reports, and they can't
+keep a quake from being withdrawn. Otherwise the two weigh the same. S reports can move a quake, and
+another quake may take a report as either wave.
+
+Times alone can't always settle which wave a report is. **A small aftershock may be missed because
+one of its P reports fits an earlier quake's S.**
 
 ## Formats
 
@@ -61,6 +90,9 @@ The table is CSV, in seconds. An empty cell means that the station can't feel th
     location,A,B,C,D
     west,0,2,4,6
     east,6,4,2,0
+
+An S table has the same form, with the same stations and locations in any order. An empty cell means
+that no S report is expected. Any other needs a P time, and can't be less than it.
 
 A report is a line of JSON. Its time is in seconds from any zero that the stations share.
 
@@ -72,6 +104,9 @@ reports had been read when its search began.
     {"quake":1,"update":1,"status":"early","evidence":4,"location":"east","origin":10.000,"reports":{"D":10.000,"C":12.000,"B":14.000,"A":16.000}}
     {"quake":1,"update":2,"status":"withdrawn","evidence":9}
 
+`reports` lists just the P reports. Any S reports follow in a last field of the same form, as in
+`"s_reports":{"C":13.460}`. Gaining or losing one is a revision.
+
 ## What's proved
 
 The proofs are about the associator (src/associator.stet), which holds all of the worker's state.
@@ -80,9 +115,11 @@ been read as a report, and stop where updates are taken from the associator, whi
 one in order. The tasks around it (src/worker.stet) are only tested.
 
 **Updates**
-- Each estimate has enough distinct stations, all within the tolerance. Every proposal is checked
-  for this. That the search only proposes such estimates is tested.
-- No report supports two quakes, going by each quake's latest update.
+- Each estimate has enough distinct stations' P reports. Every report is within the tolerance for
+  its wave, and a station's S is later than its P. Every proposal is checked for this. That the
+  search only proposes such estimates is tested.
+- No report supports two quakes, or one quake as both waves, going by each quake's latest update.
+  That includes settled quakes.
 - A quake's update numbers only rise, and nothing follows its withdrawal.
 - A quake's `evidence` never goes down, so an older search can't overwrite a newer estimate.
 - A search's updates have the number of reports that had been read when it began. One that strikes
@@ -92,13 +129,13 @@ one in order. The tasks around it (src/worker.stet) are only tested.
 - A group of reports is appraised as a quake's revision only if it takes over half of that quake's
   reports, and as a new quake only if there's no such quake. That it's published so is only tested.
 
-**Other stations' reports**
+**Other stations' reports, of either wave**
 - Reading one station's report never makes another station lose a report or a waiting search, even
   when it's chatter that withdraws a quake. Each still supports a quake, or is kept as unexplained.
 - Judging bursts again costs no report or search at any station but those that it finds to chatter.
 - The end of a search loses no report either, except by settling a quake. Settling leaves at least
   100 quakes open. It makes the settled quake's reports late for good, and no others, unless one of
-  its stations already has 16 stretches of late times and has to join two. Which quake is settled,
+  its stations would go past 16 stretches of late times and has to join two. Which quake is settled,
   and which times a join makes late, is only tested. A chance quake that's never withdrawn counts
   toward the 100 like any other.
 - A report is accepted just if it isn't late or a repeat, and its station is within its limit in
@@ -108,8 +145,10 @@ one in order. The tasks around it (src/worker.stet) are only tested.
   that are ignored or marked as unexplained. Once bursts have been judged, each report that's still
   to be judged has a search to wait for. Choosing the reports to judge again, and marking those that
   are unexplained, is only tested.
-- Chatter strikes just its station's reports from between its first and last times. Finding those
-  times, and ignoring the other reports between them, is only tested.
+- Chatter strikes just its station's reports from between its first and last times, each by its own
+  time. If that withdraws a quake, the station's report from outside those times is kept as
+  unexplained. Striking just S reports never withdraws one. Finding those times, and ignoring the
+  other reports between them, is only tested.
 
 **Deadlines**
 - A search is only started before its deadline, and one is started if any is waiting in time.
@@ -123,16 +162,18 @@ one in order. The tasks around it (src/worker.stet) are only tested.
 **Size**
 - At most 200 quakes are open to revision.
 - A station's own reports never take it past 100 that are remembered. With those that quakes let go,
-  it has at most 300, which is checked at run time.
+  it has at most 500, which is checked at run time.
 
 ## What's only tested
 
-- Reading the table and the reports, and printing the updates. An independent listener checks the
+- Reading the tables and the reports, and printing the updates. An independent listener checks the
   printed lines against the input, with searches ending in random orders. That test also accounts
   for every report, deadline and cancel after each step, with chatter and with full memories.
 - That real quakes are found and overlapping ones kept apart. The search is compared with a slow
   model, and whole rehearsals with their truth. Grouping is a heuristic, so an early estimate may be
   a coincidence, and now and then one is never withdrawn.
+- Which wave a search takes a report for, against a slow model. And that `--s-table` only adds to
+  what `swarm` prints.
 - That a quake is announced at all, however the searches overlap, if they have time. The proofs
   would allow a worker that never published anything.
 - That stray reports don't split a lone quake, and that it's as good once chatter has been struck
@@ -147,4 +188,4 @@ one in order. The tasks around it (src/worker.stet) are only tested.
   if those quakes then fall with another station's chatter.
 - That a recording gives the same replay each time.
 - Size: a swarm of 2,000 quakes, both in order and newest first, and overload on a table of 200
-  stations and 40,000 locations.
+  stations and 40,000 locations, with and without an S table.

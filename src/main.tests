@@ -493,6 +493,18 @@ test "an aftershock takes a quake's S report as its own P" with scenarios {
   })
 }
 
+test "a small aftershock is missed if one of its P reports fits better as an earlier quake's S"
+    with scenarios {
+  with_tables(p_table, s_table, () => {
+    sent = reports("{four_p}, E 22.3, D 24, C 26.3, B 28.3")
+    expect run_command("replay p.csv", input: sent).stdout.contains("east")
+    expect run_command(replay_both, input: sent).stdout.lines() == [
+      update_line("1 1 4 west 10.000", four_p),
+      update_line("1 2 6 west 10.000", four_p, "D 24"),
+    ]
+  })
+}
+
 test "an S report can move a quake" with scenarios {
   with_tables("{p_table}deep,6,8,10,12,14", "{s_table}deep,10.5,14,17.5,21,24.5", () => {
     expect run_command(replay_both, input: reports("{four_p}, B 20")).stdout.lines()
