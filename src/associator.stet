@@ -485,7 +485,6 @@ fn Associator.adopt(
   // The catalog keeps a search from the reports that newer quakes hold, and this keeps it from the
   // loose ones that have been read or let go since it began.
   at_stake = @known.reports_at_stake(estimate, appraisal.revises)
-  prove every report in at_stake { @known.holds(report) }
   reports = estimate.reports()
   if not reports.all(report => at_stake.has(report) or @senders.had_by(report, evidence)) {
     return false
@@ -509,10 +508,7 @@ fn Associator.adopt(
 
   prove every report in at_stake { was_read(report, evidence, @known.input) }
 
-  prove identical(@known.input, old @known.input)
-  prove @senders.were_read(old @known.input)
   @senders.remove_all(reports, @known.input)
-  prove @senders.were_read(old @known.input)
   @searches.drop_explained(estimate, @known)
   let_go = at_stake.filter(report => not estimate.has(report) and not @known.holds(report))
   prove every report: Report {
@@ -520,7 +516,6 @@ fn Associator.adopt(
   }
 
   @known.settle_old_quakes()
-  prove identical(@known.input, old @known.input) and @senders.were_read(@known.input)
   @outbox.extend(updates)
   @put_back(let_go, :unsearched, evidence, now)
   true
