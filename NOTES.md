@@ -1,12 +1,17 @@
 # Notes
 
 ## Open questions
-None.
+- Should `--min-shift` leave out a revision that gives up a report which its quake's last printed
+  update lists? The ticket would, but another quake may then be printed with that report, which
+  breaks rule 2. So today it's printed. That holds even if no quake ever takes the report, since one
+  may do so much later, and a line can't be printed late. In the README's rehearsal with S waves,
+  at 100ms, that makes 578 lines and not 532, and without it a report is in two quakes 30 times.
 
 ## Rules that must always hold
 1. No quake is announced or revised unless enough distinct stations' P reports agree, and every
    report that it lists is within the tolerance for its wave.
-2. A report supports at most one current quake, as one wave, after every line of output.
+2. A report supports at most one current quake, as one wave, after every line of output. With
+   `--min-shift`, that goes by the lines that are printed.
 3. A quake's update numbers only rise, and nothing follows its withdrawal.
 4. A slow search never overwrites an estimate that is based on newer evidence.
 5. A chattering station can't crowd out the rest: nobody else loses a report of either wave because
@@ -15,6 +20,10 @@ None.
    a warning.
 7. At most 200 quakes are open to revision, in whatever order the reports come.
 8. A settled quake's reports, of either wave, never support another, however often they're sent.
+9. A replay with `--min-shift` prints only lines that it prints without it, in the same order.
+10. No early estimate or withdrawal is left out.
+11. A standing quake's last printed update has its current location, and an origin less than
+    `--min-shift` from its current one.
 
 ## Other rules
 - How many stations are enough, and the tolerance, are options. By default four stations have to be
@@ -84,6 +93,9 @@ None.
 - So a long recording that's been shuffled has many reports refused as late, and one that runs
   newest first doesn't. That's the price of keeping few quakes open, so that each report is cheap.
 - A line of any length is read into memory, and the worker stalls if nobody reads standard error.
-- Reading pauses while 1,000 updates are waiting for a slow subscriber.
+- Reading pauses while 1,000 updates are waiting for a slow subscriber. That counts any that
+  `--min-shift` will leave out.
+- `--min-shift` isn't rounded, so 1.5ms leaves out a move of 1 ms.
+- A report that only changes its wave hasn't been given up, so that revision may be left out.
 - At the end of the input, the searches that are left run to their ends. A signal stops the worker
   at once, and nothing is kept from one run to the next.
