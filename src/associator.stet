@@ -5,11 +5,17 @@ import ./estimates { Criteria, Estimate, Report }
 import ./millis { Time }
 import ./probation { Probation, Suspect }
 import ./schedule { Job, Schedule, SearchId, carries_on, restarts }
+import ./sieve { MinShift, Sieve }
 import ./snapshots { Snapshot }
 import ./stations { Chatter, ChatterLimit, Reason, Stations }
 import ./travel { Station }
 
-pub data Settings { criteria: Criteria, chatter_limit: ChatterLimit, time_limit: Duration }
+pub data Settings {
+  criteria: Criteria,
+  chatter_limit: ChatterLimit,
+  time_limit: Duration,
+  min_shift: MinShift? = none,
+}
 
 // What became of a report.
 pub type Verdict = accepted | late | repeated | began_chatter | more_chatter
@@ -46,6 +52,7 @@ pub type Associator {
   probation: Probation,
   evidence: Evidence = 0,
   outbox: List<Update> = [],
+  sieve: Sieve?,
   // Every update that has been taken for output, in order.
   taken: ProofOnly<List<Update>> = proof_only([]),
   pub readonly totals: Totals = Totals {},
@@ -128,6 +135,7 @@ pub fn Associator.new(settings: Settings) -> Associator {
     senders: Stations.new(settings.criteria.times.stations.size, settings.chatter_limit),
     searches: Schedule.new(settings.time_limit),
     probation: Probation.new(settings.chatter_limit.window + settings.criteria.reach()),
+    sieve: settings.min_shift.map(shift => Sieve.new(shift)),
   }
 }
 
@@ -548,11 +556,14 @@ fn Associator.put_back(
 
 pub fn Associator.update_count(self) -> Size { @outbox.size }
 
+// Takes every update that's waiting, and returns those to print.
 pub fn Associator.take_updates(edit self) -> List<Update> {
-  claim identical(@taken, old @taken + result) and identical(@taken, @known.history)
+  claim identical(@taken, @known.history)
+  claim if old @sieve is none { identical(@taken, old @taken + result) }
 
   @taken = proof_only(@taken + @outbox)
-  replace(edit @outbox, [])
+  updates = replace(edit @outbox, [])
+  if edit @sieve is some(sieve) { sieve.sift(updates, @known.quakes) } else { updates }
 }
 
 // Returns whether every search has ended, every burst been judged and every update been taken.

@@ -30,6 +30,7 @@ data Tuning {
   searches: SearcherCount?,        // how many searches run at once: 4 by default, or 1 in a replay
   chatter_limit: ReportLimit = 5,  // how many unexplained reports a station may send in the window
   chatter_window: Interval = 10s,  // the window for that limit
+  min_shift: Interval?,            // leave out revisions that move a quake's origin by less
   drag: Duration = 0s,             // slow each search by this much for every 256 locations
 }
 
@@ -100,6 +101,7 @@ fn worker_options(take times: Table, tuning: Tuning, pace: worker.Pace) -> worke
         window: tuning.chatter_window.ms(),
       },
       time_limit: tuning.deadline,
+      min_shift: tuning.min_shift,
     },
     searcher_count: tuning.searches else default_searches(pace),
     drag: tuning.drag,

@@ -2,7 +2,7 @@
 import ./catalog { Quake, QuakeId, Update }
 import ./estimates { Estimate }
 
-pub type MinShift = Duration where 1ms <= it <= 24h
+pub type MinShift = Duration where it > 0s
 
 pub type Sieve {
   pub readonly min_shift: MinShift,

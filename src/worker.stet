@@ -93,9 +93,10 @@ fn Shared.finish_search(edit self, assignment: Assignment, outcome: Outcome) {
 
 // Returns none if there are none yet, and an empty list if there will be no more.
 fn Shared.take_updates(edit self) -> List<Update>? {
+  // The reader may be waiting for these to go, even if they're all left out.
+  if @state.update_count() > 0 { progressed.wake_all() }
   updates = @state.take_updates()
   if updates.is_empty() and not (@has_input_ended and @state.is_idle()) { return none }
-  progressed.wake_all()
   updates
 }
 
