@@ -6,11 +6,12 @@ import ./samples {
 }
 import ./search
 
-fn on_the_row(has_s_times: Bool = false) -> Associator {
+fn on_the_row(has_s_times: Bool = false, min_shift: MinShift? = none) -> Associator {
   Associator.new(Settings {
     criteria: if has_s_times { two_wave_criteria() } else { row_criteria() },
     chatter_limit: ChatterLimit { max_reports: 3, window: 10_000 },
     time_limit: 1s,
+    min_shift,
   })
 }
 
@@ -896,4 +897,44 @@ fn run_audit(seed: u32, is_full: Bool, has_s_times: Bool = false) {
   s_table = if has_s_times { row_s_table } else { "location" }
   standing = listener.check_output(row_table, 3, 0.1, input.join(""), output.join(""), s_table)
   expect standing.size == audit.associator.known.quakes.size
+}
+
+// Returns what's printed when searches end, and updates are taken, in an order that the seed sets.
+fn print_at_random(reports: [Report], seed: u32, min_shift: MinShift?) -> Text {
+  var rng = random.new(seed), associator = on_the_row(true, min_shift)
+  var coming = reports.reversed(), running = List<Assignment>(), printed = List<Update>()
+  while not coming.is_empty() or not associator.is_idle() {
+    _ = associator.judge_bursts(0s)
+    match rng.below(7) {
+      0 => if coming.pop() is some(report) { _ = associator.hear(report, 0s) }
+      1 | 2 => if associator.start_search(0s) is some(assignment) { running.push(assignment) }
+      3 => printed += associator.take_updates()
+      else => if not running.is_empty() {
+        associator.complete(running.remove(rng.below(running.size)))
+      }
+    }
+  }
+
+  times = associator.known.criteria.times
+  printed.map(update => messages.format_update(times, update)).join("")
+}
+
+test "a shift leaves out what a slow model does, and the rules hold of the rest" (seed: u32) {
+  var rng = random.new(seed)
+  reports = tangle(edit rng, true)
+  times = row_criteria().times
+  input = reports.map(report => messages.format_report(times, report)).join("")
+  whole = print_at_random(reports, seed, none)
+  current = listener.check_output(row_table, 3, 0.1, input, whole, row_s_table)
+
+  for milliseconds in [1, rng.between(2, 60), 86_400_000] {
+    shift = listener.Seconds.units(milliseconds)
+    output = print_at_random(reports, seed, 1ms * milliseconds)
+    expect output == listener.leave_out_small_moves(whole, shift)
+
+    shown = listener.check_output(row_table, 3, 0.1, input, output, row_s_table, may_skip: true)
+    expect shown.map(last => (last.quake, last.location))
+      == current.map(quake => (quake.quake, quake.location))
+    for at, last in shown { expect (last.origin - current[at].origin).abs() < shift }
+  }
 }

@@ -25,6 +25,7 @@ pub fn check_output(
   input: Str,
   output: Str,
   s_table_csv: Str = "location",
+  may_skip: Bool = false,
 ) -> List<Heard> {
   travel_times = read_table(table_csv)
   s_travel_times = read_table(s_table_csv)
@@ -33,7 +34,8 @@ pub fn check_output(
   for line in output.lines() {
     heard = json.decode<Heard>(line)
     if latest.get(heard.quake) is some(before) {
-      expect heard.update == before.update + 1 and heard.evidence >= before.evidence
+      expect if may_skip { heard.update > before.update } else { heard.update == before.update + 1 }
+      expect heard.evidence >= before.evidence
       expect before.status != "withdrawn" and heard.status != "early"
       for station, time in before.reports { supported.swap_remove((station, time)) }
       for station, time in before.s_reports { supported.swap_remove((station, time)) }
@@ -64,6 +66,33 @@ pub fn check_output(
   }
 
   latest.values().filter(heard => heard.status != "withdrawn")
+}
+
+// A slow model of `--min-shift`, which turns the output without it into the output with it.
+pub fn leave_out_small_moves(output: Str, shift: Seconds) -> Text {
+  var printed = List<Heard>(), kept = ""
+  for line in output.lines() {
+    heard = json.decode<Heard>(line)
+    if heard.status == "revised"
+        and printed.last_where(each => each.quake == heard.quake) is some(last)
+        and heard.location == last.location
+        and last.origin - shift < heard.origin < last.origin + shift
+        and both_waves(heard).has_all(both_waves(last)) {
+      continue
+    }
+
+    printed.push(heard)
+    kept.add("{line}\n")
+  }
+
+  kept
+}
+
+fn both_waves(heard: Heard) -> Set<Sent> {
+  Set.of(
+    heard.reports.map((station, time) => Sent { station, time })
+      + heard.s_reports.map((station, time) => Sent { station, time })
+  )
 }
 
 // Returns the reports in the order that they were sent. A line that isn't one is no evidence.

@@ -78,6 +78,22 @@ def standing_quakes(table, sent, output, min_stations, tolerance, s_table=None):
     return [update for update in latest.values() if update["status"] != "withdrawn"]
 
 
+def leave_out_small_moves(output, shift):
+    """Turns the output without --min-shift into the output with it."""
+    printed, kept = {}, ""
+    for line in output.splitlines(keepends=True):
+        update = json.loads(line)
+        reports = {*update.get("reports", {}).items(), *update.get("s_reports", {}).items()}
+        if update["status"] == "revised":
+            last, last_reports = printed[update["quake"]]
+            moved = abs(millis(update["origin"]) - millis(last["origin"]))
+            if update["location"] == last["location"] and moved < millis(shift) and last_reports <= reports:
+                continue
+        printed[update["quake"]] = update, reports
+        kept += line
+    return kept
+
+
 def read_truth(made):
     return re.findall(r"quake at (\w+), origin ([\d.]+)", made.stderr)
 
@@ -117,11 +133,22 @@ def valley_with_s_waves(seed):
         shutil.copyfile(os.path.join(EXAMPLES, name), name)
     tables = "valley.csv --s-table valley-s.csv"
     made = run(f"swarm {tables} --quakes 300 --gap 30s --chatterers 0 --seed {seed}")
-    output = run(f"replay {tables} --deadline 1m", made.stdout).stdout
+    whole = run(f"replay {tables} --deadline 1m", made.stdout)
+    output = whole.stdout
     quakes = standing_quakes("valley.csv", made.stdout, output, 4, 0.5, "valley-s.csv")
     located = count_located(quakes, read_truth(made))
     print(f"located {located} of 300 quakes with S waves, and {len(quakes)} stand")
     assert located >= 295 and len(quakes) - located <= 30
+
+    sifted = run(f"replay {tables} --deadline 1m --min-shift 100ms", made.stdout)
+    assert (sifted.stdout, sifted.stderr) == (leave_out_small_moves(output, 0.1), whole.stderr)
+    shown = standing_quakes("valley.csv", made.stdout, sifted.stdout, 4, 0.5, "valley-s.csv")
+    for last, current in zip(shown, quakes, strict=True):
+        assert (last["quake"], last["location"]) == (current["quake"], current["location"])
+        assert abs(millis(last["origin"]) - millis(current["origin"])) < 100
+    count, whole_count = sifted.stdout.count("\n"), output.count("\n")
+    print(f"--min-shift 100ms prints {count} of its {whole_count} updates")
+    assert count < whole_count / 8
 
 
 def same_replays():
