@@ -1,6 +1,8 @@
 // All of the worker's state, and how it changes when a report comes or a search ends. It never
 // waits and reads no clock, so a test can try searches that end in any order.
-import ./catalog { Catalog, Evidence, QuakeId, Update, was_read }
+import ./catalog {
+  Catalog, Evidence, QuakeId, Update, history_shares_no_report, shares_no_report, was_read,
+}
 import ./estimates { Criteria, Estimate, Report }
 import ./millis { Time }
 import ./probation { Probation, Suspect }
@@ -59,6 +61,9 @@ pub type Associator {
 }
   // What's taken for output is the catalog's history, whole and in order, so it keeps rules 1 to 4.
   claim identical(@known.history, @taken + @outbox)
+
+  // A sieve is given all of it, so what it returns keeps rules 9 to 11.
+  claim if @sieve is some(sieve) { identical(sieve.given, @taken) }
 
   // Rule 4: the evidence is the number of reports that have been read.
   claim @evidence == @known.input.size
@@ -559,8 +564,14 @@ pub fn Associator.update_count(self) -> Size { @outbox.size }
 // Takes every update that's waiting, and returns those to print.
 pub fn Associator.take_updates(edit self) -> List<Update> {
   claim identical(@taken, @known.history)
-  claim if old @sieve is none { identical(@taken, old @taken + result) }
+  claim match (old @sieve, @sieve) {
+    (none, none) => identical(@taken, old @taken + result)
+    (some(before), some(after)) =>
+      identical(after.printed, before.printed + result) and shares_no_report(after.printed)
+    else => false
+  }
 
+  proof history_shares_no_report(@known)
   @taken = proof_only(@taken + @outbox)
   updates = replace(edit @outbox, [])
   if edit @sieve is some(sieve) { sieve.sift(updates, @known.quakes) } else { updates }

@@ -127,6 +127,38 @@ spec fn may_follow(earlier: Update, later: Update) -> Bool {
     and earlier.estimate is not none
 }
 
+// It's none for a quake that hasn't been announced, or has been withdrawn.
+pub spec fn last_estimate(updates: [Update], id: QuakeId) -> Estimate? {
+  updates.last_where(update => update.quake == id)?.estimate
+}
+
+// Rule 2: someone who has read just these updates has no report in two quakes.
+pub spec fn shares_no_report(updates: [Update]) -> Bool {
+  every id: QuakeId {
+    every other: QuakeId {
+      if id != other
+          and last_estimate(updates, id) is some(first)
+          and last_estimate(updates, other) is some(second) {
+        are_disjoint(first, second)
+      }
+    }
+  }
+}
+
+pub proof fn history_shares_no_report(catalog: Catalog) {
+  claim shares_no_report(catalog.history)
+
+  history = catalog.history
+  prove every id: QuakeId {
+    if last_estimate(history, id) is some(estimate) {
+      history.find_last_where(update => update.quake == id) is some(at)
+        and is_latest(history, at)
+        and history[at].quake == id
+        and identical(history[at].estimate, estimate)
+    }
+  }
+}
+
 pub fn Catalog.new(criteria: Criteria) -> Catalog { Catalog { criteria } }
 
 // This only tells the proofs what has been read, and does nothing when it runs.
