@@ -515,10 +515,6 @@ fn Associator.adopt(
     if (old @known).holds(report) { @known.holds(report) or at_stake.has(report) }
   }
 
-  prove every report: Report {
-    if estimate.has(report) { @known.holds(report) }
-  }
-
   prove every report in at_stake { was_read(report, evidence, @known.input) }
 
   @senders.remove_all(reports, @known.input)

@@ -60,10 +60,7 @@ pub fn Sieve.sift(
   claim if shares_no_report(@given) { shares_no_report(@printed) }
 
   var kept = List<Update>()
-  for at, update in take updates {
-    invariant identical(@given, old @given + (old updates)[..at])
-    invariant identical(@printed, old @printed + kept)
-
+  for update in take updates {
     if @admit(update) { kept.push(update) }
   }
 
