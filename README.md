@@ -45,6 +45,7 @@ and the most was 30.
 | `--deadline` | 1s | How long after a report is read its search has to end. It then offers its best so far. If a newer report cancels it, it starts again with that one's deadline |
 | `--searches` | 4 for `watch`, 1 for `replay` | How many searches run at once |
 | `--chatter-limit`, `--chatter-window` | 5, 10s | How many reports that support no quake a station may send, and in how long |
+| `--min-shift` | none | Leaves out revisions that move a quake's origin by less than this, from 1ms to 24h. See [Fewer revisions](#fewer-revisions) |
 | `--drag` | 0s | Slows each search by this much for every 256 locations, to rehearse a slow machine |
 
 The defaults suit a dozen stations and a quake every five seconds or so. With more stations or more
@@ -83,6 +84,23 @@ another quake may take a report as either wave.
 Times alone can't always settle which wave a report is. **A small aftershock may be missed because
 one of its P reports fits an earlier quake's S.**
 
+## Fewer revisions
+
+Most revisions add a report and hardly move the quake. With `--min-shift`, a revision is left out if
+all of these hold, going by its quake's last printed update:
+- It has the same location.
+- Its origin differs by less than the shift, in either direction. So small moves add up until they
+  show, and a move of exactly the shift is printed.
+- It still has every report that was listed, as either wave. A revision that gives one up is printed
+  even if nothing moves, so that a subscriber never has one report in two quakes.
+
+With `--min-shift 100ms`, the rehearsal with S waves above prints 578 updates in place of 5,935.
+
+Early estimates and withdrawals are always printed. A printed line is just what it would be without
+the option, and comes as soon, so a quake's `update` numbers may skip. Nothing makes up for a
+revision that was left out, even at the end of the input, so a quake may have more reports than its
+last line lists. Grouping, standard error and the exit code don't change.
+
 ## Formats
 
 The table is CSV, in seconds. An empty cell means that the station can't feel that location.
@@ -112,7 +130,7 @@ reports had been read when its search began.
 The proofs are about the associator (src/associator.stet), which holds all of the worker's state.
 They hold whatever the searches propose, and in whatever order they end. They begin once a line has
 been read as a report, and stop where updates are taken from the associator, which gives out every
-one in order. The tasks around it (src/worker.stet) are only tested.
+one in order unless `--min-shift` is set. The tasks around it (src/worker.stet) are only tested.
 
 **Updates**
 - Each estimate has enough distinct stations' P reports. Every report is within the tolerance for
@@ -128,6 +146,17 @@ one in order. The tasks around it (src/worker.stet) are only tested.
   checked for this too.
 - A group of reports is appraised as a quake's revision only if it takes over half of that quake's
   reports, and as a new quake only if there's no such quake. That it's published so is only tested.
+
+**With `--min-shift`**
+- The updates that are given out are some of those that were made, unchanged and in the same order.
+- No early estimate or withdrawal is left out.
+- A standing quake's last update to be given out has its current location, and an origin less than
+  the shift from its current one. The quake still has every report that it lists. That includes
+  settled quakes.
+- Each time updates have been taken, no report supports two quakes, going by the last that was given
+  out for each. That this also holds between lines that are taken together is tested.
+- Every revision that may be left out is, so long as its quake's last printed update is remembered.
+  That just the open quakes' are remembered is only tested.
 
 **Other stations' reports, of either wave**
 - Reading one station's report never makes another station lose a report or a waiting search, even
@@ -187,5 +216,7 @@ one in order. The tasks around it (src/worker.stet) are only tested.
 - That a burst is named however fast it comes, and that a backlog which quakes explain isn't, even
   if those quakes then fall with another station's chatter.
 - That a recording gives the same replay each time.
+- That `--min-shift` changes neither the grouping nor standard error, and holds up no line. Its
+  output is compared with what a slow model makes of the output without it.
 - Size: a swarm of 2,000 quakes, both in order and newest first, and overload on a table of 200
   stations and 40,000 locations, with and without an S table.
