@@ -129,61 +129,71 @@ reports had been read when its search began.
 
 The proofs are about the associator (src/associator.stet), which holds all of the worker's state.
 They hold whatever the searches propose, and in whatever order they end. They begin once a line has
-been read as a report, and stop where updates are taken from the associator, which gives out every
-one in order unless `--min-shift` is set. The tasks around it (src/worker.stet) are only tested.
+been read as a report, and stop where updates are handed over to be printed. Every update is handed
+over, in order, unless `--min-shift` is set.
+
+These gaps apply throughout, and are only tested:
+- That the rules are given your options and your tables' times, and the tasks that read, search and
+  print (src/worker.stet).
+- That each accepted report gets a search, that a quake is announced, and that it's withdrawn only
+  when too few P reports are left.
+- That no report is in two quakes partway through lines that are printed together. It's proved
+  after the last of them.
 
 **Updates**
 - Each estimate has enough distinct stations' P reports. Every report is within the tolerance for
-  its wave, and a station's S is later than its P. Every proposal is checked for this. That the
-  search only proposes such estimates is tested.
+  its wave, and a station's S is later than its P. Every proposal is checked for this, and one that
+  failed would stop the worker. That the search never makes one is tested.
 - No report supports two quakes, or one quake as both waves, going by each quake's latest update.
-  That includes settled quakes.
+  That includes settled quakes, which are old ones that can no longer change.
 - A quake's update numbers only rise, and nothing follows its withdrawal.
 - A quake's `evidence` never goes down, so an older search can't overwrite a newer estimate.
-- A search's updates have the number of reports that had been read when it began. One that strikes
-  chatter has the number read so far.
-- An estimate's reports were all among the first `evidence` that were read. Every proposal is
-  checked for this too.
-- A group of reports is appraised as a quake's revision only if it takes over half of that quake's
-  reports, and as a new quake only if there's no such quake. That it's published so is only tested.
+- `evidence` is how many reports had been read when the update's search began, or when its chatter
+  was struck. An estimate lists only reports from among those. Every proposal is checked for this.
+- An estimate is a quake's revision if it takes over half of that quake's reports, and otherwise
+  it's a new quake. Making that choice is proved. Counting the quake's reports for it, and
+  publishing the estimate as chosen, is only tested.
 
 **With `--min-shift`**
-- The updates that are given out are some of those that were made, unchanged and in the same order.
+- Updates are only left out, and never changed, repeated or put in another order.
 - No early estimate or withdrawal is left out.
-- A standing quake's last update to be given out has its current location, and an origin less than
-  the shift from its current one. The quake still has every report that it lists. That includes
-  settled quakes.
-- Each time updates have been taken, no report supports two quakes, going by the last that was given
-  out for each. That this also holds between lines that are taken together is tested.
+- A standing quake's last printed update has its current location, and an origin less than the shift
+  from its current one. The quake still has every report that it lists. That includes settled
+  quakes.
+- No report supports two quakes, going by each one's last printed update.
 - Every revision that may be left out is, so long as its quake's last printed update is remembered.
-  That just the open quakes' are remembered is only tested.
+  That it's remembered while the quake is open, and then forgotten, is only tested.
 
-**Other stations' reports, of either wave**
-- Reading one station's report never makes another station lose a report or a waiting search, even
-  when it's chatter that withdraws a quake. Each still supports a quake, or is kept as unexplained.
-- Judging bursts again costs no report or search at any station but those that it finds to chatter.
-- The end of a search loses no report either, except by settling a quake. Settling leaves at least
-  100 quakes open. It makes the settled quake's reports late for good, and no others, unless one of
-  its stations would go past 16 stretches of late times and has to join two. Which quake is settled,
-  and which times a join makes late, is only tested. A chance quake that's never withdrawn counts
-  toward the 100 like any other.
-- A report is accepted just if it isn't late or a repeat, and its station is within its limit in
-  every window that includes it. That goes by the unexplained reports that the station remembers,
-  and excuses only those that are waiting for a search.
-- A report that's judged again is chatter just if a window that includes it has more than the limit
-  that are ignored or marked as unexplained. Once bursts have been judged, each report that's still
-  to be judged has a search to wait for. Choosing the reports to judge again, and marking those that
-  are unexplained, is only tested.
-- Chatter strikes just its station's reports from between its first and last times, each by its own
-  time. If that withdraws a quake, the station's report from outside those times is kept as
-  unexplained. Striking just S reports never withdraws one. Finding those times, and ignoring the
-  other reports between them, is only tested.
+**Chatter and lost reports, of either wave**
+- One station's reports never make another station lose a report or a waiting search, even when its
+  chatter withdraws a quake. That quake's other reports are kept, but they then count toward their
+  own stations' chatter limits.
+- A report is accepted unless it's late, it's a repeat, or its station is at its limit in a window
+  that includes it. Reports that are waiting for a search are excused, until the window holds four
+  times the limit or 100.
+- Repeats and limits go by the reports that open quakes hold and that the station remembers. Which
+  of its own reports a station remembers is only tested. **One that it has forgotten counts as new
+  if it's sent again, even if it was struck as chatter.**
+- When a burst is judged again, a report is chatter exactly if a window that includes it has more
+  than the limit that were ignored, or that a whole search failed to explain. No other station loses
+  a report or a search, and the judgment is only put off while there's a search to wait for. Picking
+  the reports to judge again, and noting which ones a search failed to explain, is only tested.
+- Chatter strikes just its own station's reports, from between its first and last times. If that
+  withdraws a quake, the station's report from outside those times is kept. Striking just S reports
+  never withdraws one. Finding those times, and ignoring the other reports between them, is only
+  tested.
+- The end of a search loses no report, except by settling a quake. Settling leaves at least 100
+  quakes open, though some may be coincidences. Which quake is settled is only tested.
+- A settled quake's reports are late for good. Other times at a station only become late once it has
+  over 16 settled reports. **Any long run gets there, and then new reports from between settled ones
+  are refused too.** That newer reports aren't refused is only tested.
 
 **Deadlines**
-- A search is only started before its deadline, and one is started if any is waiting in time.
-- A search that a report cancels starts again with that report's deadline, which is at most half of
-  `--deadline` later than its own was. Nothing else moves a deadline, not even a retry. Only a new
-  report, or one that a quake held, gets a new one.
+- A search is only started before its deadline. A searcher that asks for work gets some, if any is
+  waiting in time.
+- A search that a report cancels waits to start again with that report's deadline, which is at most
+  half of `--deadline` later than its own was. Nothing else moves a deadline, not even a retry. Only
+  a new report, or one that a quake held, gets a new one.
 - New reports cancel a search at most once. They only end it for good if they're from its own
   station, and have made that station give up the report that it's for.
 - Stopping a running search at its deadline is only tested.
