@@ -1,12 +1,5 @@
 # Notes
 
-## Open questions
-- Should `--min-shift` leave out a revision that gives up a report which its quake's last printed
-  update lists? The ticket would, but another quake may then be printed with that report, which
-  breaks rule 2. So today it's printed. That holds even if no quake ever takes the report, since one
-  may do so much later, and a line can't be printed late. In the README's rehearsal with S waves,
-  at 100ms, that makes 578 lines and not 532, and without it a report is in two quakes 30 times.
-
 ## Rules that must always hold
 1. No quake is announced or revised unless enough distinct stations' P reports agree, and every
    report that it lists is within the tolerance for its wave.
@@ -23,7 +16,8 @@
 9. A replay with `--min-shift` prints only lines that it prints without it, in the same order.
 10. No early estimate or withdrawal is left out.
 11. A standing quake's last printed update has its current location, and an origin less than
-    `--min-shift` from its current one.
+    `--min-shift` from its current one. A revision that gives up a report which that update lists is
+    always printed, even if no other quake ever takes the report.
 
 ## Other rules
 - How many stations are enough, and the tolerance, are options. By default four stations have to be
