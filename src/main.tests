@@ -17,6 +17,9 @@ fn long_table() -> Text {
 // Five stations in a line, for the default options.
 const line_table = "location,A,B,C,D,E\nwest,0,2,4,6,8\neast,8,6,4,2,0\n"
 
+// The same line, and a station that feels just a location of its own.
+const island_table = "location,A,B,C,D,E,X\nwest,0,2,4,6,8,\neast,8,6,4,2,0,\nisland,,,,,,0\n"
+
 // Only C and D feel both locations.
 const overlap_table = "location,A,B,C,D,E,F,G\nwest,0,2,4,6,,,\neast,,,0,2,4,6,8\n"
 
@@ -29,6 +32,7 @@ fn with_tool(scene: fn()) {
   files = [
     ("row.csv", row_table.bytes),
     ("line.csv", line_table.bytes),
+    ("island.csv", island_table.bytes),
     ("overlap.csv", overlap_table.bytes),
     ("long.csv", long.bytes),
     ("bad.csv", "location,A,B\nx,1,soon\n".bytes),
@@ -385,6 +389,61 @@ test "settled quakes' reports stay late on both sides of a clock's jump" with sc
     quakes = standing_on_line(sent, result.stdout)
     expect quakes.size == 122 and quakes.has("west 2000.000 ABCD")
     expect result.stderr.contains(" 12 late")
+  })
+}
+
+// Returns the outline of one station's reports, which are this many seconds apart.
+fn series(station: Str, first: Int, count: Int, gap: Int) -> Text {
+  List.filled_by(count, n => "{station} {first + gap * n}").join(",")
+}
+
+test "reports that stations give up to make room are counted" with scenarios {
+  with_tool(() => {
+    logs = [("A", 10), ("B", 12), ("C", 14), ("D", 16)].map(
+      ((station, first)) => series(station, first, 102, 60)
+    )
+    result = run_command("replay island.csv", input: reports(logs.join(",")))
+    located = List.filled_by(100, n => {
+      origin = 130 + 60 * n
+      update_line("{n + 1} 1 {309 + n} west {origin}.000", west_quakes(origin))
+    })
+
+    expect result.exit_code == 0 and result.stdout == located.join("\n") + "\n"
+    expect result.stderr.lines() == [
+      "tremor: line 101: forgetting old reports from A",
+      "tremor: line 203: forgetting old reports from B",
+      "tremor: line 305: forgetting old reports from C",
+      "reports: 408 accepted, 0 chatter, 0 repeated, 0 late, 0 bad, 6 forgotten",
+      "searches: 0 outdated, 0 cut short, 0 skipped",
+    ]
+  })
+}
+
+test "a running worker announces a station's first forgotten report" with scenarios {
+  with_tool(() => {
+    process = start_command("watch island.csv")
+    send(process, series("A", 10, 100, 60), 1s)
+    expect process.stderr() == ""
+    for report in ["A 6010", "A 6070"] {
+      send(process, report, 1ms)
+      expect process.stderr() == "tremor: line 101: forgetting old reports from A\n"
+    }
+
+    _ = finish(process)
+    expect process.stdout() == ""
+  })
+}
+
+test "a running worker announces each station's first late report" with scenarios {
+  with_tool(() => {
+    process = start_command("watch island.csv")
+    for n in 0..=100 { send(process, west_quakes(10 + 60 * n), 1s) }
+    process.type_text("\n")
+    send(process, "A 10, A 10, B 12", 1ms)
+    expect process.stderr().lines() == [
+      "tremor: line 406: refusing late reports from A",
+      "tremor: line 408: refusing late reports from B",
+    ]
   })
 }
 
