@@ -18,6 +18,7 @@
 11. A standing quake's last printed update has its current location, and an origin less than
     `--min-shift` from its current one. A revision that gives up a report which that update lists is
     always printed, even if no other quake ever takes the report.
+12. A report that a station gives up to make room is counted as forgotten, unless it was ignored.
 
 ## Other rules
 - How many stations are enough, and the tolerance, are options. By default four stations have to be

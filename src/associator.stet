@@ -40,6 +40,8 @@ pub data Totals {
   late: Int = 0,
   repeated: Int = 0,
   chatter: Int = 0,
+  // Accepted reports that their stations gave up to make room, while searches could still use them.
+  forgotten: Int = 0,
   // Searches that newer evidence stopped, or whose results it had overtaken.
   outdated: Int = 0,
   // Searches that ran out of time, or never got a turn.
@@ -149,6 +151,13 @@ pub fn Associator.hear(edit self, report: Report, now: Duration) -> Verdict {
   claim adds_updates(old @outbox, @outbox, @known.input.size)
   claim spares_others(old self, self, report.station)
   claim if result is :accepted { @senders.is_loose(report) }
+
+  // Rule 12: a report is only lost if it's counted as forgotten, or its station is chattering.
+  claim every other: Report {
+    if (old self).keeps(other) and not @keeps(other) {
+      @totals.forgotten == old @totals.forgotten + 1 or result is :began_chatter | :more_chatter
+    }
+  }
 
   // Rule 5: a report is accepted just if it's in time, it's new, and its station is within its
   // limit.

@@ -703,6 +703,7 @@ fn Audit.hear(edit self, report: Report) {
   wanted = @running.filter(each => @associator.is_wanted(each.id))
   published = @associator.outbox.size
   jobs_before = @associator.searches.jobs
+  forgotten_before = @associator.totals.forgotten
   verdict = @associator.hear(report, @now)
   @sent.push(report)
   if verdict is :accepted { expect @owed.add(report) }
@@ -725,6 +726,7 @@ fn Audit.hear(edit self, report: Report) {
   }
 
   expect lost.size <= 1 and lost.all(each => strays_of(report.station).has(each))
+  expect @associator.totals.forgotten == forgotten_before + lost.size
 
   for assignment in wanted {
     seed = assignment.snapshot.seed
