@@ -65,8 +65,24 @@ many of its reports come after their neighbors' quakes have been settled, and ar
 With S waves, forward is better, since S reports that come before their P reports make more false
 quakes.
 
-Bad lines, chattering stations and the closing totals go to standard error. The exit code is 1 if a
-bad line was skipped, 2 for a bad table, option or input stream, and 3 if output was lost.
+**Sort joined logs by time.** A station remembers just 100 reports that support no quake, and then
+forgets its oldest to make room. So if one station's log follows another's, quakes are lost.
+
+**Give each rehearsal a fresh worker.** Every rehearsal starts at zero, and a worker that has been
+through one refuses much of the next as late or as chatter.
+
+Bad lines, chattering stations and the closing totals go to standard error. So does each station's
+first forgotten report and its first late one, at once, with the line that was being read:
+
+    tremor: line 101: forgetting old reports from A
+    tremor: line 405: refusing late reports from E
+    reports: 408 accepted, 0 chatter, 0 repeated, 4 late, 0 bad, 6 forgotten
+
+A forgotten report still counts as accepted, and one that was ignored as chatter isn't counted as
+forgotten. In a long run, stations also forget their old false alarms.
+
+The exit code is 1 if a bad line was skipped, 2 for a bad table, option or input stream, and 3 if
+output was lost.
 
 Standard error has to be read, or the worker stalls once its pipe is full. Lines of input have no
 length limit, and each is read into memory whole.
@@ -174,6 +190,8 @@ These gaps apply throughout, and are only tested:
 - Repeats and limits go by the reports that open quakes hold and that the station remembers. Which
   of its own reports a station remembers is only tested. **One that it has forgotten counts as new
   if it's sent again, even if it was struck as chatter.**
+- A report that a new one pushes out is counted as forgotten. If the new one is chatter, that's only
+  tested, and so is announcing a station's first.
 - When a burst is judged again, a report is chatter exactly if a window that includes it has more
   than the limit that were ignored, or that a whole search failed to explain. No other station loses
   a report or a search, and the judgment is only put off while there's a search to wait for. Picking

@@ -203,7 +203,9 @@ pub fn Associator.hear(edit self, report: Report, now: Duration) -> Verdict {
   }
 
   unsearched = @searches.unsearched(report.station)
-  if @senders.hear(report, @evidence, unsearched) is some(chatter) {
+  heard = @senders.hear(report, @evidence, unsearched)
+  if heard.forgotten is not none { @totals.forgotten += 1 }
+  if heard.chatter is some(chatter) {
     @totals.chatter += 1
     @strike_chatter(report.station, chatter, now)
     _ = @drop_needless_jobs(report)

@@ -117,7 +117,7 @@ fn associate(options: worker.Options) -> u8 {
   }
 
   Log.line(
-    "reports: {totals.accepted} accepted, {totals.chatter} chatter, {totals.repeated} repeated, {totals.late} late, {bad_lines} bad"
+    "reports: {totals.accepted} accepted, {totals.chatter} chatter, {totals.repeated} repeated, {totals.late} late, {bad_lines} bad, {totals.forgotten} forgotten"
   )
   Log.line(
     "searches: {totals.outdated} outdated, {totals.cut_short} cut short, {totals.skipped} skipped"

@@ -272,7 +272,7 @@ test "chatter is reported once, and the other stations are still heard" with sce
     expect standing(sent, result.stdout) == ["west 0.000 ABD"]
     expect result.stderr.lines()[..2] == [
       "tremor: line 7: ignoring C while it chatters",
-      "reports: 8 accepted, 195 chatter, 0 repeated, 0 late, 0 bad",
+      "reports: 8 accepted, 195 chatter, 0 repeated, 0 late, 0 bad, 0 forgotten",
     ]
   })
 }
@@ -285,7 +285,7 @@ test "watch names a station whose burst came all at once, and no quake stands" w
     expect standing_on_line(sent, result.stdout) == []
     expect result.stderr.lines()[..2] == [
       "tremor: ignoring D while it chatters",
-      "reports: 22 accepted, 0 chatter, 0 repeated, 0 late, 0 bad",
+      "reports: 22 accepted, 0 chatter, 0 repeated, 0 late, 0 bad, 0 forgotten",
     ]
   })
 }

@@ -79,21 +79,37 @@ spec fn sent_within(own: [Entry], from: Int, window: Window) -> Int {
 // The times that a station's chatter covers, and whether it has only now been noticed.
 pub data Chatter { from: Time, to: Time, is_new: Bool }
 
+// The chatter that a new report is part of, and the loose report that was given up to make room.
+pub data Heard { chatter: Chatter?, forgotten: Report? }
+
 pub fn Stations.new(count: Size, limit: ChatterLimit) -> Stations {
   Stations { limit, entries: List.filled(count, []) }
 }
 
-// Keeps a new report, and returns none if it's loose. If it's one too many for a window, then it
-// and the station's other reports in that window are ignored.
+// Keeps a new report, which is loose unless it's chatter. If it's one too many for a window, then
+// it and the station's other reports in that window are ignored.
 pub fn Stations.hear(
   edit self,
   report: Report,
   evidence: Evidence,
   unsearched: [Time] = [],
-) -> Chatter? {
-  claim (result is none) == (old self).has_room(report, unsearched)
-  claim if result is none { @is_loose(report) }
+) -> Heard {
+  claim (result.chatter is none) == (old self).has_room(report, unsearched)
+  claim if result.chatter is none { @is_loose(report) }
   claim @entries[report.station].size <= max(100, old @entries[report.station].size)
+
+  // Rule 12: a loose report stays so, unless it's the one that's forgotten or is part of the
+  // chatter.
+  claim every other: Report {
+    if (old self).is_loose(other) and not @is_loose(other) {
+      other == result.forgotten
+        or (result.chatter is some(found) and found.from <= other.time <= found.to)
+    }
+  }
+
+  claim if result.forgotten is some(other) {
+    (old self).is_loose(other) and old @entries[report.station].size >= 100
+  }
 
   // Rule 5: nothing that it sends touches another station's reports.
   claim every station in 0..@entries.size {
@@ -121,9 +137,14 @@ pub fn Stations.hear(
     chatter = ignore(edit own, report, first, last + limit.window)
   }
 
-  if own.size >= max_remembered { own.remove(0) }
+  var forgotten: Report? = none
+  if own.size >= max_remembered {
+    oldest = own.remove(0)
+    if oldest.is_loose { forgotten = Report { ..report, time: oldest.time } }
+  }
+
   own.push(Entry { time: report.time, is_loose: chatter is none, since: evidence })
-  chatter
+  Heard { chatter, forgotten }
 }
 
 // Returns whether the window that starts at `from` has no room for another of a station's reports.

@@ -37,7 +37,7 @@ test "just the reports in an overfull window are chatter, in any order" (ticks: 
   var stations = two_stations(), ignored = Set<Time>()
   for count in 1..=times.size {
     expected = model_chatter(times[..count])
-    chatter = stations.hear(at(times[count - 1]), 0)
+    chatter = stations.hear(at(times[count - 1]), 0).chatter
     expect chatter?.from == expected.keys().min() and chatter?.to == expected.keys().max()
 
     ignored.add_all(expected)
@@ -53,7 +53,7 @@ test "a report that's judged again takes along just those in an overfull window"
   last = times.last() else return
   var stations = two_stations()
   for time in times {
-    expect stations.hear(at(time), 0, unsearched: times) is none
+    expect stations.hear(at(time), 0, unsearched: times).chatter is none
     stations.note_unexplained(at(time))
   }
 
@@ -73,16 +73,16 @@ test "a station is ignored for as long as it chatters, and no longer" {
 test "chatter is new once, and doesn't silence another station" {
   var stations = two_stations()
   other = Report { station: 1, time: 1 }
-  for report in [at(0), other, at(2)] { expect stations.hear(report, 0) is none }
-  expect stations.hear(at(1), 0) == Chatter { from: 0, to: 2, is_new: true }
-  expect stations.hear(at(3), 0) == Chatter { from: 0, to: 3, is_new: false }
+  for report in [at(0), other, at(2)] { expect stations.hear(report, 0).chatter is none }
+  expect stations.hear(at(1), 0).chatter == Chatter { from: 0, to: 2, is_new: true }
+  expect stations.hear(at(3), 0).chatter == Chatter { from: 0, to: 3, is_new: false }
   expect stations.loose_reports() == [other]
 }
 
 test "reports that quakes take don't count" {
   var stations = two_stations()
   for time in 0..50 {
-    expect stations.hear(at(time), 0) is none
+    expect stations.hear(at(time), 0).chatter is none
     stations.remove(at(time))
   }
 
@@ -99,6 +99,14 @@ test "times far in the future neither hide chatter nor silence a station" {
 test "only a station's latest reports are remembered" {
   times = List.filled_by(150, n => Time(60_000 * n))
   expect loose_after(times) == times[50..]
+}
+
+test "the report that makes room is forgotten unless it's ignored, even by the one that's new" {
+  (last, is_loose) = each(([-60_000, -120_000], true), ([60_001, 60_002], true), ([1, 2], false))
+  var stations = two_stations()
+  times = List.filled_by(99, n => 60_000 * n) + last
+  for time in times[..100] { expect stations.hear(at(time), 0).forgotten is none }
+  expect stations.hear(at(times[100]), 0).forgotten == if is_loose { some(at(0)) } else { none }
 }
 
 test "a report that's put back pushes out none, and a new one pushes out just one" {

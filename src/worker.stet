@@ -10,7 +10,7 @@ import ./estimates { Report }
 import ./messages
 import ./schedule { SearchId }
 import ./search
-import ./travel { Table }
+import ./travel { Station, Table }
 
 // The reader waits while this many updates are unprinted, so a stuck subscriber can't fill memory.
 const max_unprinted = 1000
@@ -56,10 +56,13 @@ type Shared {
 
 fn Shared.now(self) -> Duration { Clock.monotonic() - @started }
 
-fn Shared.hear(edit self, report: Report) -> Verdict {
+// Also returns whether the report's station forgot another to make room for it.
+fn Shared.hear(edit self, report: Report) -> (Verdict, Bool) {
   jobs_changed.wake_all()
   progressed.wake_all()
-  @state.hear(report, @now())
+  forgotten = @state.totals.forgotten
+  verdict = @state.hear(report, @now())
+  (verdict, @state.totals.forgotten > forgotten)
 }
 
 fn Shared.end_input(edit self) {
@@ -132,6 +135,9 @@ pub fn run(options: Options, take input: io.Reader) -> Summary {
 // Returns how many lines weren't reports.
 fn read_reports(times: Table, pace: Pace, edit input: io.Reader) -> Int {
   var line_number = 0, bad_lines = 0
+
+  // A running worker prints no totals, so each station's first loss of each kind is announced.
+  var forgetful = Set<Station>(), late = Set<Station>()
   while input.read_line() is some(line) {
     line_number += 1
 
@@ -146,10 +152,18 @@ fn read_reports(times: Table, pace: Pace, edit input: io.Reader) -> Int {
       continue
     }
 
-    if Desk.hear(report) is :began_chatter {
-      Log.line(
-        "tremor: line {line_number}: ignoring {times.stations[report.station]} while it chatters"
-      )
+    (verdict, has_forgotten) = Desk.hear(report)
+    name = times.stations[report.station]
+    if verdict is :began_chatter {
+      Log.line("tremor: line {line_number}: ignoring {name} while it chatters")
+    }
+
+    if verdict is :late and late.add(report.station) {
+      Log.line("tremor: line {line_number}: refusing late reports from {name}")
+    }
+
+    if has_forgotten and forgetful.add(report.station) {
+      Log.line("tremor: line {line_number}: forgetting old reports from {name}")
     }
   }
 

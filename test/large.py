@@ -165,7 +165,7 @@ def bursts_among_quakes():
         file.write("location,A,B,C,D,E\nwest,0,2,4,6,8\neast,8,6,4,2,0\n")
     quake = [(station, 2 * n) for n, station in enumerate("ABCDE")]
     burst = [("A", 10), ("B", 12), ("C", 14)] + [("D", 13 + 0.3 * n) for n in range(19)]
-    sent = ""
+    sent, forgetful = "", []
     with open("updates", "w+") as output:
         command = [PROGRAM, "watch", "line.csv", "--deadline", "1m"]
         with subprocess.Popen(command, stdin=PIPE, stdout=output, stderr=PIPE, text=True) as process:
@@ -178,11 +178,14 @@ def bursts_among_quakes():
                 lines = "".join(json.dumps({"station": s, "time": t}) + "\n" for s, t in reports)
                 print(lines, end="", file=process.stdin, flush=True)
                 sent += lines
-                assert "ignoring D" in process.stderr.readline()
+                while "forgetting" in (complaint := process.stderr.readline()):
+                    forgetful.append(complaint.split()[-1])
+                assert "ignoring D" in complaint
             process.communicate()
         output.seek(0)
         quakes = standing_quakes("line.csv", sent, output.read(), 4, 0.5)
     assert process.returncode == 0
+    assert sorted(forgetful) == ["A", "B", "C"], "their strays pile up, and all that D gives up was ignored"
     assert sorted(quake["origin"] for quake in quakes) == [100 * n for n in range(450) if n % 3 < 2]
 
 
