@@ -371,6 +371,11 @@ fn west_quakes(first_origin: Int, count: Int = 1) -> Text {
     .join(",")
 }
 
+// Returns the line that announces one of those.
+fn west_warning(quake: Int, evidence: Int, origin: Int) -> Text {
+  update_line("{quake} 1 {evidence} west {origin}.000", west_quakes(origin)) + "\n"
+}
+
 test "stations are heard again once their clocks are put right" with scenarios {
   with_tool(() => {
     sent = "{west_quakes(1_000_000, 101)}, {west_quakes(10)}"
@@ -403,12 +408,8 @@ test "reports that stations give up to make room are counted" with scenarios {
       ((station, first)) => series(station, first, 102, 60)
     )
     result = run_command("replay island.csv", input: reports(logs.join(",")))
-    located = List.filled_by(100, n => {
-      origin = 130 + 60 * n
-      update_line("{n + 1} 1 {309 + n} west {origin}.000", west_quakes(origin))
-    })
-
-    expect result.exit_code == 0 and result.stdout == located.join("\n") + "\n"
+    located = List.filled_by(100, n => west_warning(n + 1, 309 + n, 130 + 60 * n))
+    expect result.exit_code == 0 and result.stdout == located.join("")
     expect result.stderr.lines() == [
       "tremor: line 101: forgetting old reports from A",
       "tremor: line 203: forgetting old reports from B",
@@ -611,6 +612,36 @@ test "a settled quake's S report is late" with scenarios {
     result = run_command(replay_both, input: reports("{sent}, A 13.5"))
     expect result.stdout == expected.join("\n") + "\n"
       and result.stderr.contains("0 repeated, 1 late")
+  })
+}
+
+const eight_p_table = "location,A,B,C,D,E,F,G,H\nwest,0,2,4,6,8,10,12,14\n"
+const eight_s_table = "location,A,B,C,D,E,F,G,H\nwest,3,5.5,9,12.5,16,19.5,23,\n"
+
+// Replays a backlog after enough quakes at A to D to settle the first, which is at 10 s. Their
+// warnings are left out of the result.
+fn replay_backlog(command: Str, backlog: Str) -> CommandResult {
+  result = run_command(command, input: reports("{west_quakes(10, 101)}, {backlog}"))
+  warnings = List.filled_by(101, n => west_warning(n + 1, 4 * n + 4, 10 + 60 * n)).join("")
+  expect result.exit_code == 0 and result.stdout.starts_with(warnings)
+  CommandResult { ..result, stdout: result.stdout.trim_prefix(warnings) }
+}
+
+test "other stations' backlog is late for a settled quake, and revises an open one" with scenarios {
+  with_tables(eight_p_table, "", () => {
+    result = replay_backlog("replay p.csv", "E 18, F 20, G 22, H 24, E 78")
+    expect result.stdout.lines() == [update_line("2 2 409 west 70.000", "{west_quakes(70)}, E 78")]
+    expect result.stderr.starts_with("tremor: line 405: refusing late reports from E\n")
+  })
+}
+
+test "it's late just within the tolerance of either wave" with scenarios {
+  with_tables(eight_p_table, eight_s_table, () => {
+    edges = "E 18.5, F 19.5, G 33.5, E 18.501, F 19.499, G 33.501"
+    another = "E 48, F 50, G 52, H 54"
+    result = replay_backlog(replay_both, "{edges}, {another}")
+    expect result.stdout.lines() == [update_line("102 1 414 west 40.000", another)]
+    expect result.stderr.contains("411 accepted, 0 chatter, 0 repeated, 3 late, 0 bad, 0 forgotten")
   })
 }
 

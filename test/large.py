@@ -128,9 +128,29 @@ def long_swarm():
     assert newest_first < 2.5 * in_order
 
 
-def valley_with_s_waves(seed):
+def copy_valley():
     for name in ["valley.csv", "valley-s.csv"]:
         shutil.copyfile(os.path.join(EXAMPLES, name), name)
+
+
+def valley_with_an_outage():
+    """Four stations' reports from 100 s on are delivered at 1,000 s, when many quakes are settled."""
+    made = run("swarm valley.csv --quakes 300 --chatterers 0")
+
+    def delivery_time(line):
+        report = json.loads(line)
+        is_held = report["station"] in ["ALDER", "BIRCH", "CEDAR", "ELM"] and 100 <= report["time"] < 1000
+        return 1000 if is_held else report["time"]
+
+    sent = "".join(sorted(made.stdout.splitlines(keepends=True), key=delivery_time))
+    quakes = standing_quakes("valley.csv", sent, run("replay valley.csv --deadline 1m", sent).stdout, 4, 0.5)
+    truth = read_truth(made)
+    twice = sum(sum(count_located([quake], [real]) for quake in quakes) > 1 for real in truth)
+    print(f"located {count_located(quakes, truth)} of 300 quakes after an outage, and {twice} stand twice")
+    assert twice == 0
+
+
+def valley_with_s_waves(seed):
     tables = "valley.csv --s-table valley-s.csv"
     made = run(f"swarm {tables} --quakes 300 --gap 30s --chatterers 0 --seed {seed}")
     whole = run(f"replay {tables} --deadline 1m", made.stdout)
@@ -203,6 +223,8 @@ def overload():
 
 
 long_swarm()
+copy_valley()
+valley_with_an_outage()
 for seed in range(1, 6):
     valley_with_s_waves(seed)
 same_replays()
