@@ -19,6 +19,8 @@
     `--min-shift` from its current one. A revision that gives up a report which that update lists is
     always printed, even if no other quake ever takes the report.
 12. A report that a station gives up to make room is counted as forgotten, unless it was ignored.
+13. A newly read report is late, and raises no warning, if it's within the tolerance, ends included,
+    of a time that one of the last 10,000 settled quakes predicts for its station, as either wave.
 
 ## Other rules
 - How many stations are enough, and the tolerance, are options. By default four stations have to be

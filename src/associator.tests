@@ -5,6 +5,7 @@ import ./samples {
   east, exact, middle, row_criteria, row_s_table, row_table, two_wave_criteria, west,
 }
 import ./search
+import ./travel { Wave }
 
 fn on_the_row(has_s_times: Bool = false, min_shift: MinShift? = none) -> Associator {
   Associator.new(Settings {
@@ -496,6 +497,55 @@ test "a settled quake isn't announced again when its reports are sent again" {
 
   associator.play(exact(west, 0, [0, 1, 2]).reports())
   expect associator.outline() == [] and associator.totals.late == 3
+}
+
+// Returns the report that an estimate predicts for each station and wave.
+fn Associator.predictions(self, estimate: Estimate) -> List<Report> {
+  var predicted = List<Report>()
+  for station in 0..6 {
+    for wave in Wave.all {
+      travel_time =
+        @known.criteria.times.travel_time(estimate.location, station, wave) else continue
+      predicted.push(Report { station, time: estimate.origin + travel_time })
+    }
+  }
+
+  predicted
+}
+
+test "a report is late just if it fits a settled quake or a late stretch, and gets no search" (
+  seed: u32,
+  is_backward: Bool,
+) {
+  set_time_limit(120s)
+  var rng = random.new(seed), associator = on_the_row(has_s_times: true)
+  var announced = List<Estimate>()
+  for n in 0..rng.between(1, 30) + (if is_backward { 200 } else { 100 }) {
+    // They overlap, but never share a report.
+    origin = (if is_backward { -4001 } else { 4001 }) * n + 1000 * rng.below(20)
+    estimate = exact(rng.below(3), origin, rng.sample([0, 1, 2, 3, 4], 3).map(at => Station(at)))
+    _ = associator.known.adopt(estimate, 0, none)
+    associator.known.settle_old_quakes()
+    announced.push(estimate)
+  }
+
+  var settled = List<Report>(), open = List<Report>()
+  for at, estimate in announced {
+    edit predicted = if associator.known.quakes.has(at + 1) { open } else { settled }
+    predicted.extend(associator.predictions(estimate))
+  }
+
+  for near in rng.sample(settled, 10) + rng.sample(open, 2) {
+    for error in [-101, -100, rng.between(-99, 99), 100, 101] {
+      report = Report { ..near, time: near.time + error }
+      is_late = associator.known.is_late(report)
+        or settled.any(
+          due => due.station == report.station and (due.time - report.time).abs() <= 100
+        )
+      expect (associator.hear(report, 0s) is :late) == is_late
+      expect not (is_late and associator.searches.jobs.any(job => job.seed == report))
+    }
+  }
 }
 
 // Has C send just enough around this time to be taken for chatter.
