@@ -84,11 +84,13 @@
   is settled.
 - A quake that's a coincidence counts toward settling a real one, unless it's withdrawn, since
   nothing tells them apart.
-- A settled quake stands as last published, and just its own reports are refused as late. A station
-  remembers 16 stretches of late times, and beyond that the two nearest are joined, which makes the
-  times between them late.
+- A settled quake stands as last published, and its own reports are refused as late for good. A
+  station remembers 16 stretches of those times, and beyond that the two nearest are joined, which
+  makes the times between them late.
 - So a long recording that's been shuffled has many reports refused as late, and one that runs
   newest first doesn't. That's the price of keeping few quakes open, so that each report is cheap.
+- The times that settled quakes predict are never joined, and a coincidence's count like any other's.
+  They only refuse a report as it's read, so one that was accepted earlier can still be used.
 - A line of any length is read into memory, and the worker stalls if nobody reads standard error.
 - Reading pauses while 1,000 updates are waiting for a slow subscriber. That counts any that
   `--min-shift` will leave out.

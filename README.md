@@ -65,6 +65,10 @@ many of its reports come after their neighbors' quakes have been settled, and ar
 With S waves, forward is better, since S reports that come before their P reports make more false
 quakes.
 
+A report is also late if it's within the tolerance of a time that a settled quake predicts for its
+station, as either wave, even if that quake was a coincidence. So a backlog doesn't announce old
+quakes again. **That covers the last 10,000 quakes to be settled,** but no older ones.
+
 **Sort joined logs by time.** A station remembers just 100 reports that support no quake, and then
 forgets its oldest to make room. So if one station's log follows another's, quakes are lost.
 
@@ -202,9 +206,11 @@ These gaps apply throughout, and are only tested:
   tested.
 - The end of a search loses no report, except by settling a quake. Settling leaves at least 100
   quakes open, though some may be coincidences. Which quake is settled is only tested.
-- A settled quake's reports are late for good. Other times at a station only become late once it has
-  over 16 settled reports. **Any long run gets there, and then new reports from between settled ones
-  are refused too.** That newer reports aren't refused is only tested.
+- A settled quake's reports are late for good. A new report is late if it fits one of the last
+  10,000 settled quakes, as last published. A late report isn't kept, and starts no search.
+- Other times at a station only become late once it has over 16 settled reports. **Any long run gets
+  there, and then new reports from between settled ones are refused too.** That newer reports aren't
+  refused is only tested.
 
 **Deadlines**
 - A search is only started before its deadline. A searcher that asks for work gets some, if any is

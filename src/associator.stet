@@ -1,5 +1,6 @@
 // All of the worker's state, and how it changes when a report comes or a search ends. It never
 // waits and reads no clock, so a test can try searches that end in any order.
+import ./archive { fits_recent }
 import ./catalog {
   Catalog, Evidence, QuakeId, Update, history_shares_no_report, shares_no_report, was_read,
 }
@@ -125,6 +126,10 @@ spec fn loses_none(before: Associator, after: Associator) -> Bool {
   }
 }
 
+spec fn Associator.is_too_late(self, report: Report) -> Bool {
+  @known.is_late(report) or fits_recent(@known.archive.added, @known.criteria, report)
+}
+
 spec fn Associator.is_new_job(self, job: Job, now: Duration) -> Bool {
   job.deadline == now + @searches.time_limit
 }
@@ -159,10 +164,18 @@ pub fn Associator.hear(edit self, report: Report, now: Duration) -> Verdict {
     }
   }
 
+  // Rules 8 and 13: a late report can raise no warning, since it's neither kept nor searched for.
+  claim (result is :late) == old @is_too_late(report)
+  claim if result is :late {
+    identical(@senders, old @senders)
+      and identical(@searches, old @searches)
+      and identical(@outbox, old @outbox)
+  }
+
   // Rule 5: a report is accepted just if it's in time, it's new, and its station is within its
   // limit.
   claim (result is :accepted)
-    == old (not @known.is_late(report)
+    == old (not @is_too_late(report)
       and not @senders.remembers(report)
       and not @known.holds(report)
       and @senders.has_room(report, @searches.unsearched(report.station)))
@@ -192,7 +205,9 @@ pub fn Associator.hear(edit self, report: Report, now: Duration) -> Verdict {
 
   @evidence += 1
   @known.note_input(report)
-  if @known.is_late(report) {
+
+  // The archive only refuses new reports. One that was already kept may belong to another quake.
+  if @known.is_late(report) or @known.archive.predicts(@known.criteria, report) {
     @totals.late += 1
     return :late
   }

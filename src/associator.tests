@@ -499,6 +499,20 @@ test "a settled quake isn't announced again when its reports are sent again" {
   expect associator.outline() == [] and associator.totals.late == 3
 }
 
+test "a report that was read before a quake that it fits was settled can still support another" {
+  var associator = on_the_row()
+  aftershock = exact(east, 6000, [4, 3, 2]).reports()
+  associator.play(aftershock[..1])
+  for n in 0..=100 {
+    _ = associator.known.adopt(exact(west, 60_000 * n, [0, 1, 2]), 0, none)
+    associator.known.settle_old_quakes()
+  }
+
+  expect associator.hear(aftershock[0], 0s) == :late
+  associator.play(aftershock[1..])
+  expect associator.outline() == ["102.1 east CDE"]
+}
+
 // Returns the report that an estimate predicts for each station and wave.
 fn Associator.predictions(self, estimate: Estimate) -> List<Report> {
   var predicted = List<Report>()

@@ -1,5 +1,6 @@
 // The quakes that have been announced. Every update comes from here, so this is where rules 1 to 4
 // of NOTES.md are kept, whatever the searches propose and in whatever order they end.
+import ./archive { Archive, source_of }
 import ./estimates { Criteria, Estimate, Report, are_disjoint, is_agreed }
 import ./settled { Settled }
 import ./travel { Station }
@@ -26,11 +27,12 @@ pub type Refusal = not_agreed | too_late | outdated
 
 pub type Catalog {
   pub readonly criteria: Criteria,
-  // The quakes that may still change. Those that have been settled are forgotten.
+  // The quakes that may still change. Those that have been settled go to the archive.
   pub readonly quakes: Map<QuakeId, Quake> = Map(),
   pub readonly last_id: QuakeId = 0,
   // It covers every report that supports a settled quake.
   late: Settled = Settled.new(),
+  pub readonly archive: Archive = Archive.new(),
   // Every update that has been returned, in order.
   pub readonly history: ProofOnly<List<Update>> = proof_only([]),
   // Every report that has been read, in order, whether or not it was accepted.
@@ -68,6 +70,13 @@ pub type Catalog {
   // Rule 4: an update's reports were all among the first `evidence` that were read.
   claim every update in @history {
     if update.estimate is some(estimate) { rests_on(estimate, update.evidence, @input) }
+  }
+
+  // Rule 13: a quake that stands is open, or was archived where and when it was last published.
+  claim every i in 0..@history.size {
+    if is_latest(@history, i) and @history[i].estimate is some(estimate) {
+      @quakes.has(@history[i].quake) or @archive.added.has(source_of(estimate))
+    }
   }
 
   // The rest say how the state stands for that history.
@@ -401,7 +410,7 @@ spec fn count_from(estimate: Estimate, station: Station) -> Int {
     + (if estimate.s_onsets.has(station) { 1 } else { 0 })
 }
 
-// Forgets a quake, and makes its reports late.
+// Moves a quake to the archive, and makes its reports late.
 fn Catalog.settle(edit self, id: QuakeId) {
   proved require @quakes.has(id)
   claim identical(@history, old @history) and @quakes.size == (old @quakes).size - 1
@@ -419,6 +428,9 @@ fn Catalog.settle(edit self, id: QuakeId) {
       or count_from((old @quakes)[id].estimate, report.station) > 0
   }
 
+  // Rule 13: it takes just one of the archive's places.
+  claim @archive.added == old (@archive.added + [source_of(@quakes[id].estimate)])
+
   // Only its own reports become late, except at a station that has to join two stretches.
   claim every report: Report {
     if @is_late(report) and not (old self).is_late(report) {
@@ -429,6 +441,7 @@ fn Catalog.settle(edit self, id: QuakeId) {
     }
   }
 
+  @archive.add(source_of(@quakes[id].estimate))
   @late.add_all(@quakes[id].estimate.onsets)
   @late.add_all(@quakes[id].estimate.s_onsets)
   @quakes.swap_remove(id)

@@ -20,6 +20,14 @@ pub type Table {
   rows: List<List<Span?>>,
   s_rows: List<List<Span?>> = [],
 }
+  claim every row in @rows { has_none_over(row, @longest_p) }
+  claim every row in @s_rows { has_none_over(row, @longest_s) }
+
+spec fn has_none_over(row: [Span?], longest: Span) -> Bool {
+  every cell in row {
+    if cell is some(span) { span <= longest }
+  }
+}
 
 // `place` names the row or the cell at fault, if the message gives just its line.
 pub data BadTable { message: Text, place: Text? = none }

@@ -145,9 +145,15 @@ def valley_with_an_outage():
     sent = "".join(sorted(made.stdout.splitlines(keepends=True), key=delivery_time))
     quakes = standing_quakes("valley.csv", sent, run("replay valley.csv --deadline 1m", sent).stdout, 4, 0.5)
     truth = read_truth(made)
-    twice = sum(sum(count_located([quake], [real]) for quake in quakes) > 1 for real in truth)
+    real = [{"location": location, "origin": float(origin)} for location, origin in truth]
+
+    # Two of the real quakes are at one location, and just 136 ms apart.
+    def count_at(source, among):
+        return sum(count_located([quake], [source]) for quake in among)
+
+    twice = sum(count_at(source, quakes) > count_at(source, real) for source in truth)
     print(f"located {count_located(quakes, truth)} of 300 quakes after an outage, and {twice} stand twice")
-    assert twice == 0
+    assert twice == 0 and count_located(quakes, truth) >= 285 and len(quakes) <= 305
 
 
 def valley_with_s_waves(seed):
