@@ -2,7 +2,7 @@
 // of NOTES.md are kept, whatever the searches propose and in whatever order they end.
 import ./archive { Archive, source_of }
 import ./estimates { Criteria, Estimate, Report, are_disjoint, is_agreed }
-import ./settled { Settled }
+import ./stretches { Stretches }
 import ./travel { Station }
 
 // A quake stays open to revision at least until this many newer ones stand. Those that have been
@@ -31,7 +31,7 @@ pub type Catalog {
   pub readonly quakes: Map<QuakeId, Quake> = Map(),
   pub readonly last_id: QuakeId = 0,
   // It covers every report that supports a settled quake.
-  late: Settled = Settled.new(),
+  late: Stretches = Stretches.new(),
   pub readonly archive: Archive = Archive.new(),
   // Every update that has been returned, in order.
   pub readonly history: ProofOnly<List<Update>> = proof_only([]),
@@ -124,7 +124,7 @@ spec fn have_no_common_report(first: Update, second: Update) -> Bool {
   if first.estimate is some(a) and second.estimate is some(b) { are_disjoint(a, b) } else { true }
 }
 
-spec fn is_settled(estimate: Estimate, late: Settled) -> Bool {
+spec fn is_settled(estimate: Estimate, late: Stretches) -> Bool {
   every report: Report {
     if estimate.has(report) { late.covers(report) }
   }
