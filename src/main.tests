@@ -448,6 +448,49 @@ test "a running worker announces each station's first late report" with scenario
   })
 }
 
+// What's printed for A 10, B 12 and C 14, when D then reports every second from 11 s.
+fn false_quake() -> Text {
+  update_line("1 1 8 west 9.500", "A 10, B 12, C 14, D 15")
+    + "\n"
+    + update_line("1 2 9 west 10.000", west_quakes(10))
+    + "\n"
+    + `{"quake":1,"update":3,"status":"withdrawn","evidence":10}`
+    + "\n"
+}
+
+test "chatter that's sent again doesn't bring back its false quake" with scenarios {
+  with_tool(() => {
+    sent = "A 10, B 12, C 14, {series("D", 11, 120, 1)}, D 16"
+    result = run_command("replay island.csv", input: reports(sent))
+    expect result.exit_code == 0 and result.stdout == false_quake()
+    expect result.stderr.lines()[..2] == [
+      "tremor: line 10: ignoring D while it chatters",
+      "reports: 9 accepted, 115 chatter, 0 repeated, 0 late, 0 bad, 0 forgotten",
+    ]
+  })
+}
+
+test "a station that has calmed down is heard, but not from when it chattered" with scenarios {
+  with_tool(() => {
+    sent = "A 10, B 12, C 14, {series("D", 11, 7, 1)}, {series("D", 1000, 100, 20)}, "
+      + "D 16, D 11, D 17, {west_quakes(500)}"
+    result = run_command("replay island.csv", input: reports(sent))
+    expect result.exit_code == 0 and result.stdout == false_quake() + west_warning(2, 117, 500)
+    expect result.stderr.contains("113 accepted, 4 chatter, 0 repeated")
+  })
+}
+
+test "a 17th burst makes chatter of the time between the two nearest" with scenarios {
+  with_tool(() => {
+    starts = List.filled_by(16, n => 1000 * (n + 1)) + [16_100]
+    bursts = starts.map(start => series("D", start, 6, 1)).join(",")
+    sent = "{bursts}, {west_quakes(16_040)}, {west_quakes(1500)}"
+    result = run_command("replay island.csv", input: reports(sent))
+    expect result.exit_code == 0 and result.stdout == west_warning(1, 110, 1500)
+    expect result.stderr.contains("92 accepted, 18 chatter")
+  })
+}
+
 test "a bad line is reported and skipped, and the exit code is 1" with scenarios {
   with_tool(() => {
     result = run_command(watch_row, input: reports("A 0, Z 1") + "\n" + reports("B 2, C 4"))
