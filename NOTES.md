@@ -21,6 +21,8 @@
 12. A report that a station gives up to make room is counted as forgotten, unless it was ignored.
 13. A newly read report is late, and raises no warning, if it's within the tolerance, ends included,
     of a time that one of the last 10,000 settled quakes predicts for its station, as either wave.
+14. A newly read report is chatter, and raises no warning, if it's from a stretch of time that its
+    station's chatter has covered, ends included, unless it's late or still known as a repeat.
 
 ## Other rules
 - How many stations are enough, and the tolerance, are options. By default four stations have to be

@@ -591,6 +591,35 @@ fn strays_of(station: Station) -> List<Report> {
   List.filled_by(100, n => Report { station, time: -60_000 * (1000 - 6 * n - station) })
 }
 
+test "a time that chatter has covered never raises a warning, however it was noticed" (seed: u32) {
+  set_time_limit(120s)
+  var rng = random.new(seed), associator = on_the_row()
+  var bursts = List.filled_by(rng.between(1, 20), n => {
+    burst(100_000 * n + rng.below(50_000), rng.between(4, 14))
+  })
+
+  // A backlog isn't chatter until it's judged again.
+  rng.shuffle(edit bursts)
+  for reports in bursts {
+    coming = rng.sample(reports, reports.size)
+    if rng.chance(0.5) { associator.play(coming) } else { associator.play_backlog(coming) }
+  }
+
+  associator.play(strays_of(2))
+  for reports in bursts {
+    (first, last) = (reports[0].time, reports[reports.size - 1].time)
+    time = [first, rng.between(first, last), last][rng.below(3)]
+    associator.play(exact(west, time - 4000, [0, 1]).reports())
+    expect from_c([time, time]).map(report => associator.hear(report, 0s))
+      == [:more_chatter, :repeated]
+    expect associator.is_idle()
+    if bursts.size <= 16 {
+      associator.hear_backlog(from_c([first - 1, last + 1]))
+      expect associator.start_search(1s) is none
+    }
+  }
+}
+
 test "striking chatter costs other stations nothing, even if their memories are full" {
   var associator = on_the_row()
 
