@@ -56,6 +56,10 @@
   so a plain rate limit would silence the network when it's needed most.
 - Chatter is judged by the reports' own times, in whatever order they come. A report that's one too
   many for a window is ignored, with the others in that window, and ignored reports count too.
+- A stretch of chatter runs from the first to the last report of the windows that were over the
+  limit. Stretches that overlap are one, and beyond 16 a station's two nearest are joined.
+- A new report from such a stretch is remembered and counts like any other that's ignored. Unless
+  it's also one too many for a window, it strikes nothing and its station isn't named again.
 - Ignored reports can't be explained, so an ignored station stays so while it reports more often
   than the limit allows, even of real quakes. At two quakes a second, the defaults silence most of
   the network. A higher default limit would let slow chatter make false quakes.

@@ -57,6 +57,10 @@ In a dense swarm, honest stations may be taken for chatterers. An ignored statio
 while it reports more often than `--chatter-limit` allows, even of real quakes. So set the limit to
 at least the number of quakes that you expect in one `--chatter-window`, or twice that with S waves.
 
+A report from a time that its station's chatter has covered counts as chatter, however much later it
+comes, unless it's late or a repeat. **A station keeps 16 such stretches of time.** Beyond that its
+two nearest are joined, and real reports from between them are then ignored too.
+
 One recording always gives the same replay, so long as no deadline is missed and `--searches` is 1.
 With more, searches end in any order.
 
@@ -188,14 +192,16 @@ These gaps apply throughout, and are only tested:
 - One station's reports never make another station lose a report or a waiting search, even when its
   chatter withdraws a quake. That quake's other reports are kept, but they then count toward their
   own stations' chatter limits.
-- A report is accepted unless it's late, it's a repeat, or its station is at its limit in a window
-  that includes it. Reports that are waiting for a search are excused, until the window holds four
-  times the limit or 100.
+- A report is accepted unless it's late, it's a repeat, it's from a stretch of its station's
+  chatter, or its station is at its limit in a window that includes it. Reports that are waiting for
+  a search are excused, until the window holds four times the limit or 100.
+- Those stretches cover all the chatter that has been noticed, for good, so none of it is accepted
+  if it's sent again. That they cover no more, until there are over 16, is only tested.
 - Repeats and limits go by the reports that open quakes hold and that the station remembers. Which
-  of its own reports a station remembers is only tested. **One that it has forgotten counts as new
-  if it's sent again, even if it was struck as chatter.**
-- A report that a new one pushes out is counted as forgotten. If the new one is chatter, that's only
-  tested, and so is announcing a station's first.
+  of its own reports a station remembers is only tested. One that it has forgotten counts as new if
+  it's sent again.
+- A report that a new one pushes out is counted as forgotten, unless it's from a stretch of chatter.
+  That no others are counted, and announcing a station's first, is only tested.
 - When a burst is judged again, a report is chatter exactly if a window that includes it has more
   than the limit that were ignored, or that a whole search failed to explain. No other station loses
   a report or a search, and the judgment is only put off while there's a search to wait for. Picking

@@ -157,10 +157,10 @@ pub fn Associator.hear(edit self, report: Report, now: Duration) -> Verdict {
   claim spares_others(old self, self, report.station)
   claim if result is :accepted { @senders.is_loose(report) }
 
-  // Rule 12: a report is only lost if it's counted as forgotten, or its station is chattering.
+  // Rule 12: a report is only lost if it's counted as forgotten, or is from during chatter.
   claim every other: Report {
     if (old self).keeps(other) and not @keeps(other) {
-      @totals.forgotten == old @totals.forgotten + 1 or result is :began_chatter | :more_chatter
+      @totals.forgotten == old @totals.forgotten + 1 or @senders.chattered.covers(other)
     }
   }
 
@@ -172,12 +172,18 @@ pub fn Associator.hear(edit self, report: Report, now: Duration) -> Verdict {
       and identical(@outbox, old @outbox)
   }
 
-  // Rule 5: a report is accepted just if it's in time, it's new, and its station is within its
-  // limit.
+  // Rule 14: searches can't use a report that's chatter, now or if it's sent again.
+  claim if result is :began_chatter | :more_chatter {
+    @senders.chattered.covers(report) and not @keeps(report)
+  }
+
+  // Rule 5: a report is accepted just if it's in time, it's new, it isn't from during chatter, and
+  // its station is within its limit.
   claim (result is :accepted)
     == old (not @is_too_late(report)
       and not @senders.remembers(report)
       and not @known.holds(report)
+      and not @senders.chattered.covers(report)
       and @senders.has_room(report, @searches.unsearched(report.station)))
 
   // Rules 5 and 6: a report cancels a search at most once, and only ends one if it has made its own

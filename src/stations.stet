@@ -5,6 +5,8 @@
 import ./catalog { Evidence, max_open, was_read }
 import ./estimates { Report }
 import ./millis { Span, Time }
+import ./stretches { Stretches }
+import ./travel { Station }
 
 // Once a station has this many unexplained reports, each new one replaces its oldest. There's no
 // expiry by time, since a station whose clock was wrong could then make everyone's reports expire.
@@ -33,9 +35,33 @@ pub type Reason =
 // the evidence when it was read, or else that of the update that let it go.
 data Entry { time: Time, is_loose: Bool, since: Evidence, reason: Reason = :unsearched }
 
-// `entries` has a list for each station, in the order that they came.
-pub type Stations { limit: ChatterLimit, entries: List<List<Entry>> }
+pub type Stations {
+  limit: ChatterLimit,
+  // A list for each station, in the order that they came.
+  entries: List<List<Entry>>,
+  // The times that chatter has covered, which outlast its entries.
+  pub readonly chattered: Stretches = Stretches.new(),
+}
   claim every own in @entries { own.size <= capacity }
+
+  // Rule 14: a time that chatter has covered stays covered.
+  claim every method {
+    every report: Report {
+      if (old @chattered).covers(report) { @chattered.covers(report) }
+    }
+  }
+
+// Rule 14: a station's new chatter is covered, and so is all that was. No other station's changes.
+spec fn records(before: Stations, after: Stations, station: Station, chatter: Chatter?) -> Bool {
+  every report: Report {
+    was_covered = before.chattered.covers(report)
+    if report.station == station and chatter is some(found) {
+      if was_covered or found.from <= report.time <= found.to { after.chattered.covers(report) }
+    } else {
+      after.chattered.covers(report) == was_covered
+    }
+  }
+}
 
 // Each report that's remembered had been read by the evidence that's kept with it.
 pub spec fn Stations.were_read(self, input: [Report]) -> Bool {
@@ -87,14 +113,19 @@ pub fn Stations.new(count: Size, limit: ChatterLimit) -> Stations {
 }
 
 // Keeps a new report, which is loose unless it's chatter. If it's one too many for a window, then
-// it and the station's other reports in that window are ignored.
+// it and the station's other reports in that window are ignored. If it's only from a time that
+// chatter has covered, then just it is.
 pub fn Stations.hear(
   edit self,
   report: Report,
   evidence: Evidence,
   unsearched: [Time] = [],
 ) -> Heard {
-  claim (result.chatter is none) == (old self).has_room(report, unsearched)
+  claim (result.chatter is none)
+    == old (@has_room(report, unsearched) and not @chattered.covers(report))
+  claim records(old self, self, report.station, result.chatter)
+  claim if result.chatter is some(found) { found.from <= report.time <= found.to }
+  claim if result.chatter is not none and @is_loose(report) { (old self).is_loose(report) }
   claim if result.chatter is none { @is_loose(report) }
   claim @entries[report.station].size <= max(100, old @entries[report.station].size)
 
@@ -134,7 +165,9 @@ pub fn Stations.hear(
   if starts.first_where(start => limit.is_full(own, searched, start)) is some(first) {
     last =
       starts.last_where(start => limit.is_full(own, searched, start)) else panic("the first is one")
-    chatter = ignore(edit own, report, first, last + limit.window)
+    chatter = ignore(edit own, edit @chattered, report, first, last + limit.window)
+  } else if @chattered.covers(report) {
+    chatter = Chatter { from: report.time, to: report.time, is_new: false }
   }
 
   var forgotten: Report? = none
@@ -198,8 +231,16 @@ fn window_starts(own: [Entry], time: Time, window: Window) -> List<Time> {
   starts
 }
 
-// Ignores a report, and the others from `from` until just before `end`.
-fn ignore(edit own: [Entry], report: Report, from: Time, end: Int) -> Chatter {
+// Ignores a report, and the others from `from` until just before `end`, and records their times.
+fn ignore(
+  edit own: [Entry],
+  edit chattered: Stretches,
+  report: Report,
+  from: Time,
+  end: Int,
+) -> Chatter {
+  claim every at, entry in old own { own[at] == entry or result.from <= entry.time <= result.to }
+
   var chatter = Chatter { from, to: report.time, is_new: true }
   for edit entry in own {
     if not (from <= entry.time < end) { continue }
@@ -208,6 +249,7 @@ fn ignore(edit own: [Entry], report: Report, from: Time, end: Int) -> Chatter {
     entry.is_loose = false
   }
 
+  chattered.add(report.station, chatter.from, chatter.to)
   chatter
 }
 
@@ -230,6 +272,10 @@ pub fn Stations.note_unexplained(edit self, report: Report) {
 pub fn Stations.judge_again(edit self, report: Report) -> Chatter? {
   claim (result is none) == (old self).is_within_limit(report)
   claim if result is none { identical(self, old self) }
+  claim records(old self, self, report.station, result)
+  claim every other: Report {
+    if (old self).is_loose(other) { @is_loose(other) or @chattered.covers(other) }
+  }
 
   // Rule 5: it touches no other station's reports.
   claim every station in 0..@entries.size {
@@ -241,7 +287,7 @@ pub fn Stations.judge_again(edit self, report: Report) -> Chatter? {
   counted = own.filter(entry => entry.reason is :unexplained or not entry.is_loose)
   starts = limit.overfull_windows(own, counted, report.time)
   first = try starts.first()
-  ignore(edit own, report, first, starts[starts.size - 1] + limit.window)
+  ignore(edit own, edit @chattered, report, first, starts[starts.size - 1] + limit.window)
 }
 
 // Returns the starts, in order, of the windows that include this time and have more of `counted`
