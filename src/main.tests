@@ -145,6 +145,16 @@ test "a stray report that cancels a slow search doesn't cost the warning" with s
   })
 }
 
+test "a report from a station that shares no location doesn't put off a warning" with scenarios {
+  with_tool(() => {
+    process = start_command("watch island.csv --drag 2s --deadline 4s")
+    send(process, "A 10, B 12, C 14", 1s)
+    send(process, "D 16", 1500ms)
+    send(process, "X 16", 510ms)
+    expect process.stdout() == west_warning(1, 4, 10)
+  })
+}
+
 type SearchMillis = Int where 1 <= it <= 990
 type PauseMillis = Int where 0 <= it <= 600
 
