@@ -3,7 +3,7 @@
 import ./catalog { Catalog }
 import ./estimates { Criteria, Estimate, Report }
 import ./millis { Time }
-import ./travel { Station }
+import ./travel { Location, Station }
 
 pub type SearchId = Int
 
@@ -70,6 +70,15 @@ pub fn Schedule.cancel_outdated(
   claim @jobs.size == (old @jobs).size
   claim every at, before in old @jobs {
     @jobs[at] == before or restarts(before, @jobs[at], now + @time_limit)
+  }
+
+  // A search is only put off by a report that could be of the same quake.
+  claim every at, before in old @jobs {
+    @jobs[at] == before
+      or (criteria.may_share_quake(before.seed, report) and any location: Location {
+        criteria.times.travel_time(location, before.seed.station) is not none
+          and criteria.times.travel_time(location, report.station) is not none
+      })
   }
 
   // Rule 6: a warning is put off by half of the time limit at most.
