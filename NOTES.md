@@ -46,8 +46,14 @@
 - A report that a quake lets go gets a new search, with a new deadline.
 - A report's search ends when a quake takes it, unless it could join another quake too, or a
   quake at the same location and nearly the same time has none of the same stations for either wave.
-- A newer report cancels a search only if the two could share a quake, only once, and only in the
-  first half of the search's time. The search then starts again with that report's deadline.
+- A new report cancels a search just if all of these hold. The search then starts again with that
+  report's deadline.
+  - The report is accepted.
+  - The search is running, and hasn't started again before, after a cancel or as a retry.
+  - The search has more than half of `--deadline` left.
+  - Some location is felt by both the report's station and that of the report that the search is for.
+  - The two reports' times differ by no more than the longest travel time anywhere in either table,
+    plus twice the tolerance. They needn't fit one quake.
 - A search whose result has been overtaken tries again, if its deadline allows. That includes one
   that uses a report which a newer update has let go.
 - Waiting searches go in this order: stations with the fewest searches, then restarts, then the

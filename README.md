@@ -224,6 +224,7 @@ These gaps apply throughout, and are only tested:
 - A search that a report cancels waits to start again with that report's deadline, which is at most
   half of `--deadline` later than its own was. Nothing else moves a deadline, not even a retry. Only
   a new report, or one that a quake held, gets a new one.
+- A report only cancels a search if some location is felt by both their stations.
 - New reports cancel a search at most once. They only end it for good if they're from its own
   station, and have made that station give up the report that it's for.
 - Stopping a running search at its deadline is only tested.

@@ -90,7 +90,9 @@ pub fn Schedule.cancel_outdated(
   for edit job in @jobs {
     may_cancel =
       job.search is not none and not job.is_restart and job.deadline - now > @time_limit / 2
-    if may_cancel and criteria.may_share_quake(job.seed, report) {
+    if may_cancel
+        and criteria.may_share_quake(job.seed, report)
+        and criteria.times.share_location(job.seed.station, report.station) {
       job.search = none
       job.deadline = now + @time_limit
       job.is_restart = true

@@ -50,6 +50,17 @@ test "a search isn't canceled once half of its time is gone, or by an unrelated 
   expect schedule.is_running(search)
 }
 
+test "a report only cancels a search if some location is felt by both their stations" {
+  times = travel.parse("location,A,B,C,D\nwest,0,2,,\neast,,2,0,")
+  criteria = Criteria { ..row_criteria(), times: Frozen.of(times) }
+  (searched, sender) = (each(0..4), each(0..4))
+  var schedule = with_jobs([searched])
+  _ = schedule.start()
+  cancels = [[1, 1, 0, 0], [1, 1, 1, 0], [0, 1, 1, 0], [0, 0, 0, 0]]
+  expect schedule.cancel_outdated(criteria, Report { station: sender, time: 2200 }, 499ms)
+    == cancels[searched][sender]
+}
+
 test "a job that waits past its deadline is dropped, and one that's running is left to end" {
   var schedule = with_jobs([0, 1, 2])
   search = schedule.start()

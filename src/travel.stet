@@ -1,5 +1,6 @@
 // The table of travel times. It's a CSV file with a row for each candidate location, and a column
 // for each station. The S wave's times, if there are any, come from a second such file.
+import bitset { BitSet }
 import csv
 import ./millis { Span }
 
@@ -19,9 +20,20 @@ pub type Table {
   station_by_name: Map<Text, Station>,
   rows: List<List<Span?>>,
   s_rows: List<List<Span?>> = [],
+  // The locations that each station feels. A flood of reports couldn't each look through the rows.
+  felt: List<BitSet>,
 }
   claim every row in @rows { has_none_over(row, @longest_p) }
   claim every row in @s_rows { has_none_over(row, @longest_s) }
+  claim @felt.size == @stations.size and are_felt(@felt, @rows)
+
+spec fn are_felt(felt: [BitSet], rows: [List<Span?>]) -> Bool {
+  every station, own in felt {
+    every location: Location {
+      own.has(location) == (cell_at(rows, location, station) is not none)
+    }
+  }
+}
 
 spec fn has_none_over(row: [Span?], longest: Span) -> Bool {
   every cell in row {
@@ -43,6 +55,28 @@ pub fn Table.travel_time(self, location: Location, station: Station, wave: Wave 
 fn cell_at(rows: [List<Span?>], location: Location, station: Station) -> Span? {
   row = try rows.get(location)
   try row.get(station)
+}
+
+// Returns whether some location is felt by both stations.
+pub fn Table.share_location(self, first: Station, second: Station) -> Bool {
+  claim result == any location: Location {
+    @travel_time(location, first) is not none and @travel_time(location, second) is not none
+  }
+
+  @felt[first].has_any(@felt[second])
+}
+
+fn felt_locations(rows: [List<Span?>], station_count: Size) -> List<BitSet> {
+  claim result.size == station_count and are_felt(result, rows)
+
+  var felt = List.filled(station_count, BitSet.new())
+  for location, row in rows {
+    for station, edit own in felt {
+      if row[station] is not none { own.add(location) }
+    }
+  }
+
+  felt
 }
 
 pub fn Table.find_station(self, name: Str) -> Station? { @station_by_name.get(name) }
@@ -76,7 +110,8 @@ pub fn parse(text: Str) -> Table {
   }
 
   if rows.is_empty() { fail BadTable { message: "the table has no locations" } }
-  Table { stations, locations: locations.keys(), longest_p: longest, station_by_name, rows }
+  felt = felt_locations(rows, stations.size)
+  Table { stations, locations: locations.keys(), longest_p: longest, station_by_name, rows, felt }
 }
 
 // Adds the S times from a second table, which has the same stations and locations in any order.
