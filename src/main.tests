@@ -145,6 +145,17 @@ test "a stray report that cancels a slow search doesn't cost the warning" with s
   })
 }
 
+test "nor do strays whose own searches could take its turn" with scenarios {
+  (searches, strays) = each((1, "E 15, D 19"), (4, "D 19, E 15, A 15, B 17, C 19"))
+  with_tool(() => {
+    process = start_command("watch island.csv --drag 700ms --searches {searches}")
+    send(process, "A 10, B 12, C 14", 1s)
+    send(process, "D 16", 200ms)
+    send(process, strays, 720ms)
+    expect standing_on_line("{west_quakes(10)}, {strays}", process.stdout()) == ["west 10.000 ABCD"]
+  })
+}
+
 test "a report from a station that shares no location doesn't put off a warning" with scenarios {
   with_tool(() => {
     process = start_command("watch island.csv --drag 2s --deadline 4s")
