@@ -23,6 +23,8 @@
     of a time that one of the last 10,000 settled quakes predicts for its station, as either wave.
 14. A newly read report is chatter, and raises no warning, if it's from a stretch of time that its
     station's chatter has covered, ends included, unless it's late or still known as a repeat.
+15. Canceling a search that had time to finish never costs its warning, unless its station has more
+    searches than the chatter limit. That counts those that are running or waiting, and this one.
 
 ## Other rules
 - How many stations are enough, and the tolerance, are options. By default four stations have to be

@@ -187,6 +187,39 @@ test "a search that fits its deadline warns in time, whenever strays come" (
   })
 }
 
+test "a search that's running with time to finish warns, whatever bursts of strays come" (seed: u32)
+    with scenarios {
+  var rng = random.new(seed), strays = List<Text>()
+
+  // Each station's are off by their own fraction, so they fit nothing. The quake's stations stay
+  // within the chatter limit, and E may flood.
+  for at, station in ["A", "B", "C", "D", "E", "X"] {
+    for n in 0..rng.below(if station == "E" { 30 } else { 5 }) {
+      strays.push("{station} {listener.Seconds.units(14_010 + 200 * n + 10 * at)}")
+    }
+  }
+
+  rng.shuffle(edit strays)
+  drag = 1ms * rng.between(1, 990)
+  options = "--tolerance 1ms --drag {drag} --searches {rng.between(1, 4)}"
+  with_tool(() => {
+    process = start_command("watch island.csv {options}")
+    send(process, "A 10, B 12, C 14", 1s)
+    send(process, "D 16", 1ms)
+
+    // It may be canceled for half a second, and then has to start again at once.
+    due = Clock.monotonic() + 500ms + drag + 5ms
+    for burst in strays.chunks(rng.between(1, 12)) {
+      _ = tasks.sleep(min(1ms * rng.below(300), due - Clock.monotonic()))
+      send(process, burst.join(","), 0s)
+    }
+
+    _ = tasks.sleep(due - Clock.monotonic())
+    warnings = process.stdout().lines().map(line => json.decode<listener.Heard>(line))
+    expect describe(warnings) == ["west 10.000 ABCD"]
+  })
+}
+
 // The window is too short to catch the stream as chatter, and each of its reports is near enough to
 // cancel the search.
 test "a stream of new reports cancels a search just once" with scenarios {
