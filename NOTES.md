@@ -58,8 +58,9 @@
     plus twice the tolerance. They needn't fit one quake.
 - A search whose result has been overtaken tries again, if its deadline allows. That includes one
   that uses a report which a newer update has let go.
-- Waiting searches go in this order: stations with the fewest searches, then restarts, then the
-  newest. A report whose search was skipped still counts in other searches.
+- A search that's starting again goes first, the newest of those first, unless its station has more
+  searches than the chatter limit. The rest go in this order: stations with the fewest searches,
+  then restarts, then the newest. A report whose search was skipped still counts in other searches.
 - Chatter is too many reports that support no quake. In a swarm every honest station reports often,
   so a plain rate limit would silence the network when it's needed most.
 - Chatter is judged by the reports' own times, in whatever order they come. A report that's one too

@@ -61,6 +61,11 @@ A report from a time that its station's chatter has covered counts as chatter, h
 comes, unless it's late or a repeat. **A station keeps 16 such stretches of time.** Beyond that its
 two nearest are joined, and real reports from between them are then ignored too.
 
+A search that's canceled keeps its turn, and starts again at once. So if it had time to finish, the
+cancel doesn't cost its warning, **unless its station has more searches than `--chatter-limit`,**
+running or waiting. It then goes behind stations with fewer, so that a flood can't crowd them out.
+**A search that's awaiting its first turn may run out of time,** even behind strays.
+
 One recording always gives the same replay, so long as no deadline is missed and `--searches` is 1.
 With more, searches end in any order.
 
@@ -224,6 +229,8 @@ These gaps apply throughout, and are only tested:
 - A search that a report cancels waits to start again with that report's deadline, which is at most
   half of `--deadline` later than its own was. Nothing else moves a deadline, not even a retry. Only
   a new report, or one that a quake held, gets a new one.
+- A search that's waiting to start again goes before any that's awaiting its first turn, unless its
+  station has more searches than the chatter limit. No other goes before one whose station has fewer.
 - A report only cancels a search if some location is felt by both their stations.
 - New reports cancel a search at most once. They only end it for good if they're from its own
   station, and have made that station give up the report that it's for.
@@ -250,7 +257,8 @@ These gaps apply throughout, and are only tested:
   from it as if there had been none.
 - That a report which a quake lets go gets a new search, and that a search which has been overtaken
   tries again.
-- That a search which fits its deadline gives its warning, whenever stray reports come.
+- That a search which is running with time to finish gives its warning, whenever stray reports come,
+  unless its station has more searches than the chatter limit.
 - That searches stop at their deadlines, that canceled ones stop at once, and that a flood from one
   station doesn't hold up a warning. The built program is timed too, while it's really computing and
   behind a backlog of 20,000 reports, and has to be within a second of the deadline.

@@ -145,7 +145,7 @@ pub fn Associator.new(settings: Settings) -> Associator {
   Associator {
     known: Catalog.new(settings.criteria),
     senders: Stations.new(settings.criteria.times.stations.size, settings.chatter_limit),
-    searches: Schedule.new(settings.time_limit),
+    searches: Schedule.new(settings.time_limit, settings.chatter_limit.max_reports),
     probation: Probation.new(settings.chatter_limit.window + settings.criteria.reach()),
     sieve: settings.min_shift.map(shift => Sieve.new(shift)),
   }

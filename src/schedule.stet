@@ -20,6 +20,8 @@ pub data Job {
 // The jobs are in the order that they were added.
 pub type Schedule {
   pub readonly time_limit: Duration,
+  // A station with more jobs than this is flooding.
+  job_limit: Int,
   pub readonly jobs: List<Job> = [],
   last_id: SearchId = 0,
 }
@@ -42,7 +44,9 @@ pub spec fn restarts(before: Job, after: Job, deadline: Duration) -> Bool {
     and after == Job { ..before, deadline, search: none, is_restart: true }
 }
 
-pub fn Schedule.new(time_limit: Duration) -> Schedule { Schedule { time_limit } }
+pub fn Schedule.new(time_limit: Duration, job_limit: Int) -> Schedule {
+  Schedule { time_limit, job_limit }
+}
 
 pub fn Schedule.add(edit self, seed: Report, now: Duration) {
   @jobs.push(Job { seed, deadline: now + @time_limit, added_after: @last_id })
@@ -128,19 +132,52 @@ pub fn Schedule.drop_overdue(edit self, now: Duration) -> Int {
   before - @jobs.size
 }
 
+spec fn Schedule.job_count(self, station: Station) -> Int {
+  @jobs.count(job => job.seed.station == station)
+}
+
+spec fn Schedule.keeps_turn(self, job: Job) -> Bool {
+  job.is_restart and @job_count(job.seed.station) <= @job_limit
+}
+
 // Starts the most deserving job that's waiting:
-// - A station with few jobs goes before one with many, so a flood only delays its sender.
-// - A restart goes next, as its time is running out.
+// - A restart keeps the turn that it had, unless its station is flooding.
+// - Otherwise a station with few jobs goes before one with many, so a flood only delays its sender.
+// - A flooding station's restart goes before its other jobs, as its time is running out.
 // - Then the newest goes. Its search sees the older reports too, and under overload the oldest
 //   would always be about to miss its deadline. `added_after` tells which is newer if the clock
 //   hasn't moved, so that a replay doesn't depend on when the clock ticks.
 pub fn Schedule.start_next(edit self) -> Job? {
+  // Rule 15: a restart that keeps its turn is only passed over for another that's at least as new.
+  claim every job in old @jobs {
+    if job.search is none and (old self).keeps_turn(job) {
+      result is some(started)
+        and (old self).keeps_turn(started)
+        and started.deadline >= job.deadline
+    }
+  }
+
+  // Rule 5: nothing else goes before a job whose station has fewer.
+  claim every job in old @jobs {
+    if job.search is none and result is some(started) and not (old self).keeps_turn(started) {
+      (old self).job_count(started.seed.station) <= (old self).job_count(job.seed.station)
+    }
+  }
+
   var job_counts = Map<Station, Int>()
-  for job in @jobs { job_counts.increment(job.seed.station) }
+  for done, job in @jobs {
+    invariant every station: Station {
+      (job_counts.get(station) else 0) == @jobs[..done].count(each => each.seed.station == station)
+    }
+
+    job_counts.increment(job.seed.station)
+  }
 
   at = try @jobs.find_min_by(job => {
     age = (0s - job.deadline, -job.added_after)
-    (job.search is not none, job_counts[job.seed.station], not job.is_restart, age)
+    count = job_counts[job.seed.station]
+    rank = if job.is_restart and count <= @job_limit { 0 } else { count }
+    (job.search is not none, rank, not job.is_restart, age)
   })
 
   if @jobs[at].search is not none { return none }

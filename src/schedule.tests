@@ -2,9 +2,10 @@ import ./samples { row_criteria }
 
 fn from(station: Station) -> Report { Report { station, time: 0 } }
 
-// Returns a schedule with a time limit of 1 s, and a job from each of these stations 1 ms apart.
+// Returns a schedule with limits of 1 s and three jobs, and a job from each of these stations 1 ms
+// apart.
 fn with_jobs(stations: [Station]) -> Schedule {
-  var schedule = Schedule.new(1s)
+  var schedule = Schedule.new(1s, 3)
   for at, station in stations { schedule.add(Report { station, time: Int(at) }, 1ms * at) }
   schedule
 }
@@ -40,6 +41,33 @@ test "newer evidence restarts a search once, ahead of newer jobs and with its ow
   second = schedule.start()
   expect schedule.cancel_outdated(row_criteria(), from(2), 20ms) == 0
   expect schedule.finish(second)?.deadline == 1010ms
+}
+
+test "a restart keeps its turn, unless its station has more jobs than the limit" {
+  (more, is_retry) = (each(0..=4), each(false, true))
+  var schedule = with_jobs([0])
+  search = schedule.start()
+  if is_retry {
+    schedule.retry(schedule.finish(search) else panic("it was running"))
+  } else {
+    expect schedule.cancel_outdated(row_criteria(), from(1), 10ms) == 1
+  }
+
+  schedule.add(from(1), 10ms)
+  for time in 1..=more { schedule.add(Report { station: 0, time }, 10ms) }
+  expect schedule.start_next()?.seed == from(if more < 3 { 0 } else { 1 })
+}
+
+test "a restart that lost its turn in a flood doesn't take that of one that was just canceled" {
+  var schedule = with_jobs([0, 0, 0, 0])
+  _ = schedule.start()
+  _ = schedule.cancel_outdated(row_criteria(), from(1), 400ms)
+  schedule.add(from(1), 900ms)
+  expect schedule.start_next()?.seed == from(1)
+
+  expect schedule.cancel_outdated(row_criteria(), Report { station: 1, time: 1 }, 1100ms) == 1
+  schedule.add(Report { station: 1, time: 1 }, 1100ms)
+  expect schedule.drop_overdue(1100ms) == 3 and schedule.start_next()?.seed == from(1)
 }
 
 test "a search isn't canceled once half of its time is gone, or by an unrelated report" {
