@@ -156,6 +156,18 @@ test "nor do strays whose own searches could take its turn" with scenarios {
   })
 }
 
+test "nor does one that fits the quake, and turns out to be chatter" with scenarios {
+  with_tool(() => {
+    process = start_command("watch island.csv --drag 700ms")
+    send(process, "A 10, B 12, C 14", 1s)
+    send(process, "D 16", 200ms)
+    send(process, "E 18", 200ms)
+    send(process, List.filled_by(20, n => "E 19.{n.zero_pad(2)}").join(","), 520ms)
+    expect process.stderr() == "tremor: line 25: ignoring E while it chatters\n"
+    expect process.stdout() == west_warning(1, 5, 10)
+  })
+}
+
 test "a report from a station that shares no location doesn't put off a warning" with scenarios {
   with_tool(() => {
     process = start_command("watch island.csv --drag 2s --deadline 4s")
