@@ -446,6 +446,61 @@ test "a search that's overtaken at its deadline isn't tried again" {
   expect associator.start_search(1s) is none and associator.is_idle()
 }
 
+test "a search with no time to try again warns once, if enough of what it found is left" (
+  seed: u32,
+) {
+  var rng = random.new(seed), associator = in_a_ring()
+  real =
+    List.filled_by(rng.between(4, 12), station => Report { station, time: rng.between(-100, 100) })
+  associator.hear_backlog(real[1..])
+  associator.hear_backlog(real[..1], 1s)
+  slow = associator.start(1s)
+
+  // Meanwhile its other reports may be ignored, or go to newer quakes.
+  var left = copy real[..1], spare: Station = 12
+  for report in real[1..] {
+    match rng.below(4) {
+      0 => for n in 1..=20 {
+        _ = associator.hear(Report { ..report, time: 5000 + n }, 1600ms)
+      }
+      1 if spare < 30 => {
+        others = List.filled_by(3, n => Report { station: spare + n, time: 850 })
+        spare += 3
+        associator.hear_backlog(others, 1600ms)
+        onsets = Map.of(others + [report], each => (each.station, each.time))
+        _ = associator.known.adopt(
+          Estimate { location: 0, origin: 400, onsets },
+          associator.evidence,
+          none,
+        )
+        for taken in others + [report] { associator.senders.remove(taken) }
+      }
+      else => left.push(report)
+    }
+  }
+
+  associator.complete(slow, 2s)
+  warnings = associator.take_updates().filter_map(update => update.estimate)
+  expect warnings.map(estimate => Set.of(estimate.reports()))
+    == if left.size >= 4 { [Set.of(left)] } else { [] }
+}
+
+test "what's left of an overtaken search isn't announced if its quake has been" {
+  var associator = in_a_ring()
+  real = List.filled_by(9, station => Report { station, time: 0 })
+  associator.hear_backlog(real[..8])
+  slow = associator.start(0s)
+  associator.hear_backlog(real[8..], 600ms)
+  onsets = Map.of(real[5..], report => (report.station, report.time))
+  associator.finish_search(
+    associator.start(600ms),
+    found(Estimate { location: 0, origin: 0, onsets }),
+    700ms,
+  )
+  associator.complete(slow, 1s)
+  expect associator.take_updates().size == 1 and associator.totals.outdated == 1
+}
+
 fn found(estimate: Estimate) -> Outcome { Outcome { estimate, is_complete: true } }
 
 test "an estimate is refused if it has a report that came after its search began" {
