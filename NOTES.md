@@ -1,5 +1,12 @@
 # Notes
 
+## Open questions
+- Should a search get a second new deadline if chatter or a newer quake spoils its whole result?
+  Take `west,0,2,4,6,8` and `east,8,6,4,2,0` with `--drag 700ms`, and let E 14, C 18 and B 20 cancel
+  the search for A 10.3, B 12, C 14 and D 16. It starts again, and finds that D fits the east better.
+  If E is ignored as chatter meanwhile, too few are left there, and the retry has no time to find
+  the west. Rule 15 would give it more, but rule 6 forbids that, so today it gets none.
+
 ## Rules that must always hold
 1. No quake is announced or revised unless enough distinct stations' P reports agree, and every
    report that it lists is within the tolerance for its wave.
@@ -57,7 +64,8 @@
   - The two reports' times differ by no more than the longest travel time anywhere in either table,
     plus twice the tolerance. They needn't fit one quake.
 - A search whose result has been overtaken tries again, if its deadline allows. That includes one
-  that uses a report which a newer update has let go.
+  that uses a report which a newer update has let go. If the result would have been a new quake,
+  and has enough reports without those that are now ignored or in a quake, they're announced first.
 - A search that's starting again goes first, the newest of those first, unless its station has more
   searches than the chatter limit. The rest go in this order: stations with the fewest searches,
   then restarts, then the newest. A report whose search was skipped still counts in other searches.

@@ -66,6 +66,10 @@ cancel doesn't cost its warning, **unless its station has more searches than `--
 running or waiting. It then goes behind stations with fewer, so that a flood can't crowd them out.
 **A search that's awaiting its first turn may run out of time,** even behind strays.
 
+If some of a search's reports are ignored or go to a newer quake while it runs, it announces the
+rest, if they're enough, and tries again. A retry gets no more time, so if too few are left, it may
+miss another quake that its report also fits.
+
 One recording always gives the same replay, so long as no deadline is missed and `--searches` is 1.
 With more, searches end in any order.
 
@@ -256,9 +260,9 @@ These gaps apply throughout, and are only tested:
 - That stray reports don't split a lone quake, and that it's as good once chatter has been struck
   from it as if there had been none.
 - That a report which a quake lets go gets a new search, and that a search which has been overtaken
-  tries again.
-- That a search which is running with time to finish gives its warning, whenever stray reports come,
-  unless its station has more searches than the chatter limit.
+  announces what's left of a new quake and tries again.
+- That a search which is running with time to finish gives its warning, whenever reports come that
+  fit no quake, unless its station has more searches than the chatter limit.
 - That searches stop at their deadlines, that canceled ones stop at once, and that a flood from one
   station doesn't hold up a warning. The built program is timed too, while it's really computing and
   behind a backlog of 20,000 reports, and has to be within a second of the deadline.

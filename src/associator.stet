@@ -504,10 +504,33 @@ pub fn Associator.finish_search(
     return
   }
 
-  if not @adopt(job.seed, estimate, assignment.snapshot.evidence, now) {
-    @totals.outdated += 1
-    @searches.retry(job)
+  evidence = assignment.snapshot.evidence
+  if @adopt(job.seed, estimate, evidence, now) { return }
+
+  // The retry may not have time, so a warning that can still be given doesn't wait for it.
+  if @remaining_warning(estimate) is some(rest) { _ = @adopt(job.seed, rest, evidence, now) }
+  @totals.outdated += 1
+  @searches.retry(job)
+}
+
+// Returns an overtaken estimate with just its loose reports, if they're enough. One that would be a
+// quake's revision has had its warning.
+fn Associator.remaining_warning(self, estimate: Estimate) -> Estimate? {
+  claim if result is some(left) {
+    every report: Report {
+      if left.has(report) { estimate.has(report) }
+    }
   }
+
+  var rest = copy estimate
+  rest.remove_where(report => not @senders.is_loose(report))
+  if not @known.criteria.accepts(rest) { return none }
+  is_revision = @known.quakes.any((_, quake) => {
+    2 * quake.estimate.reports().count(report => estimate.has(report))
+      > quake.estimate.report_count()
+  })
+
+  if is_revision { none } else { rest }
 }
 
 // Returns false if the estimate has been overtaken by what happened during its search.
@@ -519,6 +542,7 @@ fn Associator.adopt(
   now: Duration,
 ) -> Bool {
   proved require evidence <= @evidence
+  claim result or identical(self, old self)
   claim adds_updates(old @outbox, @outbox, evidence)
   claim loses_none(old self, self)
   claim adds_jobs_for_held(old self, self, now)

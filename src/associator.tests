@@ -926,10 +926,19 @@ fn Audit.start(edit self) {
 fn Audit.finish(edit self, at: Int) {
   assignment = @running.remove(at)
   published = @associator.outbox.size
+  outdated = @associator.totals.outdated
   @associator.complete(assignment, @now)
   expect @associator.outbox[published..].all(
     update => update.evidence == assignment.snapshot.evidence
   )
+
+  // An overtaken search may only announce one new quake, and tries again even if that has its seed.
+  if @associator.totals.outdated > outdated and @associator.outbox.size > published {
+    expect @associator.outbox[published..].map(update => update.number) == [1]
+    for edit due in @due {
+      if due.is_for(assignment.snapshot.seed, assignment.deadline) { due.may_be_held = true }
+    }
+  }
 }
 
 // Returns an estimate with one more report, as each wave. Its station's other report is the other.
