@@ -271,5 +271,5 @@ These gaps apply throughout, and are only tested:
 - That a recording gives the same replay each time.
 - That `--min-shift` changes neither the grouping nor standard error, and holds up no line. Its
   output is compared with what a slow model makes of the output without it.
-- Size: a swarm of 2,000 quakes, both in order and newest first, and overload on a table of 200
-  stations and 40,000 locations, with and without an S table.
+- Size: a swarm of 2,000 quakes, both in order and newest first, a backlog of 10,000 settled ones,
+  and overload on a table of 200 stations and 40,000 locations, with and without an S table.

@@ -156,6 +156,26 @@ def valley_with_an_outage():
     assert twice == 0 and count_located(quakes, truth) >= 285 and len(quakes) <= 305
 
 
+def valley_by_station():
+    """Each station's log follows the last one's, so the first three wait too long for a fourth."""
+    made = run("swarm valley.csv --quakes 300 --gap 30s --chatterers 0")
+    lines = sorted(made.stdout.splitlines(keepends=True), key=lambda line: json.loads(line)["station"])
+    errors = run("replay valley.csv --deadline 1m", "".join(lines)).stderr
+    assert errors.startswith("tremor: line 101: forgetting old reports from ALDER\n")
+    overflow = sum(made.stdout.count(station) - 100 for station in ["ALDER", "BIRCH", "CEDAR"])
+    assert int(re.search(r"0 bad, (\d+) forgotten\n", errors)[1]) >= overflow
+
+
+def longest_backlog():
+    """Half of the stations deliver their reports of the 10,000 quakes that have been settled."""
+    with open("eight.csv", "w") as file:
+        file.write("location,A,B,C,D,E,F,G,H\nhere,0,0,0,0,0,0,0,0\n")
+    halves = [("ABCD", 10_100), ("EFGH", 10_000)]
+    reports = [{"station": s, "time": 60 * n} for half, count in halves for n in range(count) for s in half]
+    result = run("replay eight.csv --deadline 1m", "".join(json.dumps(report) + "\n" for report in reports))
+    assert result.stdout.count("\n") == 10_100 and " 40000 late" in result.stderr
+
+
 def valley_with_s_waves(seed):
     tables = "valley.csv --s-table valley-s.csv"
     made = run(f"swarm {tables} --quakes 300 --gap 30s --chatterers 0 --seed {seed}")
@@ -231,6 +251,8 @@ def overload():
 long_swarm()
 copy_valley()
 valley_with_an_outage()
+valley_by_station()
+longest_backlog()
 for seed in range(1, 6):
     valley_with_s_waves(seed)
 same_replays()
