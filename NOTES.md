@@ -3,9 +3,9 @@
 ## Open questions
 - Should a search get a second new deadline if chatter or a newer quake spoils its whole result?
   Take `west,0,2,4,6,8` and `east,8,6,4,2,0` with `--drag 700ms`, and let E 14, C 18 and B 20 cancel
-  the search for A 10.3, B 12, C 14 and D 16. It starts again, and finds that D fits the east better.
-  If E is ignored as chatter meanwhile, too few are left there, and the retry has no time to find
-  the west. Rule 15 would give it more, but rule 6 forbids that, so today it gets none.
+  the search for A 10.3, B 12, C 14 and D 16. It starts again, and finds that D fits the east
+  better. If E is ignored as chatter meanwhile, too few are left there, and the retry has no time to
+  find the west. Rule 15 would give it more, but rule 6 forbids that, so today it gets none.
 
 ## Rules that must always hold
 1. No quake is announced or revised unless enough distinct stations' P reports agree, and every
@@ -32,6 +32,7 @@
     station's chatter has covered, ends included, unless it's late or still known as a repeat.
 15. Canceling a search that had time to finish never costs its warning, unless its station has more
     searches than the chatter limit. That counts those that are running or waiting, and this one.
+    Rule 6 outranks this in one case, which is the open question above.
 
 ## Other rules
 - How many stations are enough, and the tolerance, are options. By default four stations have to be
@@ -60,9 +61,9 @@
   - The report is accepted.
   - The search is running, and hasn't started again before, after a cancel or as a retry.
   - The search has more than half of `--deadline` left.
-  - Some location is felt by both the report's station and that of the report that the search is for.
-  - The two reports' times differ by no more than the longest travel time anywhere in either table,
-    plus twice the tolerance. They needn't fit one quake.
+  - Some location is felt by both the report's station and the search's.
+  - The report's time differs from that of the search's own report by no more than the longest
+    travel time anywhere in either table, plus twice the tolerance. They needn't fit one quake.
 - A search whose result has been overtaken tries again, if its deadline allows. That includes one
   that uses a report which a newer update has let go. If the result would have been a new quake,
   and has enough reports without those that are now ignored or in a quake, they're announced first.
@@ -112,7 +113,7 @@
   makes the times between them late.
 - So a long recording that's been shuffled has many reports refused as late, and one that runs
   newest first doesn't. That's the price of keeping few quakes open, so that each report is cheap.
-- The times that settled quakes predict are never joined, and a coincidence's count like any other's.
+- The times that settled quakes predict are never joined, and a coincidence counts as a quake.
   They only refuse a report as it's read, so one that was accepted earlier can still be used.
 - A line of any length is read into memory, and the worker stalls if nobody reads standard error.
 - Reading pauses while 1,000 updates are waiting for a slow subscriber. That counts any that

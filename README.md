@@ -67,8 +67,8 @@ running or waiting. It then goes behind stations with fewer, so that a flood can
 **A search that's awaiting its first turn may run out of time,** even behind strays.
 
 If some of a search's reports are ignored or go to a newer quake while it runs, it announces the
-rest, if they're enough, and tries again. A retry gets no more time, so if too few are left, it may
-miss another quake that its report also fits.
+rest, if they're enough, and tries again. A retry gets no more time. So if strays had led it to the
+wrong quake, and too few of that one's reports are left, **the right one's warning may be lost.**
 
 One recording always gives the same replay, so long as no deadline is missed and `--searches` is 1.
 With more, searches end in any order.
@@ -234,7 +234,8 @@ These gaps apply throughout, and are only tested:
   half of `--deadline` later than its own was. Nothing else moves a deadline, not even a retry. Only
   a new report, or one that a quake held, gets a new one.
 - A search that's waiting to start again goes before any that's awaiting its first turn, unless its
-  station has more searches than the chatter limit. No other goes before one whose station has fewer.
+  station has more searches than the chatter limit. No other goes before one whose station has
+  fewer.
 - A report only cancels a search if some location is felt by both their stations.
 - New reports cancel a search at most once. They only end it for good if they're from its own
   station, and have made that station give up the report that it's for.
