@@ -1,12 +1,5 @@
 # Notes
 
-## Open questions
-- Should a search get a second new deadline if chatter or a newer quake spoils its whole result?
-  Take `west,0,2,4,6,8` and `east,8,6,4,2,0` with `--drag 700ms`, and let E 14, C 18 and B 20 cancel
-  the search for A 10.3, B 12, C 14 and D 16. It starts again, and finds that D fits the east
-  better. If E is ignored as chatter meanwhile, too few are left there, and the retry has no time to
-  find the west. Rule 15 would give it more, but rule 6 forbids that, so today it gets none.
-
 ## Rules that must always hold
 1. No quake is announced or revised unless enough distinct stations' P reports agree, and every
    report that it lists is within the tolerance for its wave.
@@ -32,7 +25,9 @@
     station's chatter has covered, ends included, unless it's late or still known as a repeat.
 15. Canceling a search that had time to finish never costs its warning, unless its station has more
     searches than the chatter limit. That counts those that are running or waiting, and this one.
-    Rule 6 outranks this in one case, which is the open question above.
+    There's one exception, since rule 6 gives a search no second new deadline. If strays lead it to
+    another quake when it starts again, and chatter or a newer quake then leaves that one too few
+    reports, its retry may have no time to find the first.
 
 ## Other rules
 - How many stations are enough, and the tolerance, are options. By default four stations have to be
