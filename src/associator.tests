@@ -501,6 +501,20 @@ test "what's left of an overtaken search isn't announced if its quake has been" 
   expect associator.take_updates().size == 1 and associator.totals.outdated == 1
 }
 
+test "what's left of an overtaken search is announced if it found just half of a newer quake" {
+  var associator = in_a_ring()
+  real = List.filled_by(10, station => Report { station, time: 0 })
+  associator.hear_backlog(real[..8])
+  slow = associator.start(0s)
+  associator.hear_backlog(real[8..], 600ms)
+  onsets = Map.of(real[6..], report => (report.station, report.time))
+  newer = Estimate { location: 0, origin: 0, onsets }
+  associator.finish_search(associator.start(600ms), found(newer), 700ms)
+  associator.complete(slow, 1s)
+  warnings = associator.take_updates().filter_map(update => update.estimate)
+  expect warnings.map(estimate => estimate.onsets.keys()) == [[6, 7, 8, 9], [0, 1, 2, 3, 4, 5]]
+}
+
 fn found(estimate: Estimate) -> Outcome { Outcome { estimate, is_complete: true } }
 
 test "an estimate is refused if it has a report that came after its search began" {

@@ -164,6 +164,14 @@ test "a twin may have the same stations, but not for the same wave" {
   expect not catalog.has_twin(exact(middle, 150, [3, 4, 5], [0, 3]), seed)
 }
 
+test "a twin may be twice the tolerance from the report, and no more" {
+  (gap, is_twin) = each((200, true), (-200, true), (201, false), (-201, false))
+  var catalog = Catalog.new(row_criteria())
+  _ = catalog.adopt(exact(middle, 0, [0, 1, 2]), 3, none)
+  other_half = exact(middle, gap, [3, 4, 5])
+  expect catalog.has_twin(other_half, other_half.reports()[0]) == is_twin
+}
+
 test "a settled quake's reports can't be used again as either wave" {
   var catalog = with_both_waves()
   catalog.announce_many(100, 60_000)

@@ -65,3 +65,17 @@ test could_add {
   3, 10_510 => false
   4, 14_000 => true
 }
+
+// The estimate has nothing from E, a P from B and an S from D.
+test "a report could be added at either edge of the tolerance, as either wave" {
+  (station, due) = each((4, 8000), (4, 14_000), (1, 3500), (3, 6000))
+  sign = each(1, -1)
+  expect could_add(station, due + sign * 100) and not could_add(station, due + sign * 101)
+}
+
+test "a report that makes way for another may be at the edge of the tolerance as its new wave" {
+  (held, fits_as_s) = each((-50, true), (-51, false))
+  var estimate = exact(west, 0, [1, 2])
+  estimate.onsets[0] = held
+  expect two_wave_criteria().could_add(estimate, Report { station: 0, time: -60 }) == fits_as_s
+}
