@@ -1,9 +1,8 @@
 import random
 import ./listener
 import ./messages
-import ./samples {
-  east, exact, middle, row_criteria, row_s_table, row_table, two_wave_criteria, west,
-}
+import ./networks { row, row_with_s }
+import ./samples { east, exact, middle, row_criteria, two_wave_criteria, west }
 import ./search
 import ./travel { Wave }
 
@@ -1067,8 +1066,8 @@ fn run_audit(seed: u32, is_full: Bool, has_s_times: Bool = false) {
   times = row_criteria().times
   input = audit.sent.map(report => messages.format_report(times, report))
   output = audit.associator.take_updates().map(update => messages.format_update(times, update))
-  s_table = if has_s_times { row_s_table } else { "location" }
-  standing = listener.check_output(row_table, 3, 0.1, input.join(""), output.join(""), s_table)
+  network = if has_s_times { row_with_s } else { row }
+  standing = listener.check_output(network, input.join(""), output.join(""))
   expect standing.size == audit.associator.known.quakes.size
 }
 
@@ -1098,14 +1097,14 @@ test "a shift leaves out what a slow model does, and the rules hold of the rest"
   times = row_criteria().times
   input = reports.map(report => messages.format_report(times, report)).join("")
   whole = print_at_random(reports, seed, none)
-  current = listener.check_output(row_table, 3, 0.1, input, whole, row_s_table)
+  current = listener.check_output(row_with_s, input, whole)
 
   for milliseconds in [1, rng.between(2, 60), 86_400_000] {
     shift = listener.Seconds.units(milliseconds)
     output = print_at_random(reports, seed, 1ms * milliseconds)
     expect output == listener.leave_out_small_moves(whole, shift)
 
-    shown = listener.check_output(row_table, 3, 0.1, input, output, row_s_table, may_skip: true)
+    shown = listener.check_output(row_with_s, input, output, may_skip: true)
     expect shown.map(last => (last.quake, last.location))
       == current.map(quake => (quake.quake, quake.location))
     for at, last in shown { expect (last.origin - current[at].origin).abs() < shift }

@@ -17,19 +17,24 @@ pub data Heard is Json {
 
 data Sent is Json { station: Text, time: Seconds }
 
+// The tables that a worker was given, as CSV, and the options that the rules go by.
+pub data Network {
+  p_table: Text,
+  s_table: Text? = none,
+  min_stations: Int = 4,
+  tolerance: Seconds = 0.5,
+}
+
 // Returns the last update of each quake that stands at the end.
 pub fn check_output(
-  table_csv: Str,
-  min_stations: Int,
-  tolerance: Seconds,
+  network: Network,
   input: Str,
   output: Str,
-  s_table_csv: Str = "location",
   may_skip: Bool = false,
 ) -> List<Heard> {
-  travel_times = read_table(table_csv)
-  s_travel_times = read_table(s_table_csv)
-  sent = read_input(table_csv, input)
+  travel_times = read_table(network.p_table)
+  s_travel_times = network.s_table.map(table_csv => read_table(table_csv)) else Map()
+  sent = read_input(network.p_table, input)
   var latest = Map<Int, Heard>(), supported = Map<(Text, Seconds), Int>()
   for line in output.lines() {
     heard = json.decode<Heard>(line)
@@ -43,7 +48,7 @@ pub fn check_output(
       expect heard.update == 1 and heard.status == "early"
     }
 
-    expect heard.status == "withdrawn" or heard.reports.size >= min_stations
+    expect heard.status == "withdrawn" or heard.reports.size >= network.min_stations
     expect 1 <= heard.evidence <= sent.size
     listed = heard.reports.map(
       (station, time) => (station, time, travel_times[(heard.location, station)])
@@ -53,7 +58,7 @@ pub fn check_output(
       )
     for (station, time, travel_time) in listed {
       expect sent[..heard.evidence].has(Sent { station, time })
-      expect (time - heard.origin - travel_time).abs() <= tolerance
+      expect (time - heard.origin - travel_time).abs() <= network.tolerance
       expect not supported.has((station, time))
       supported[(station, time)] = heard.quake
     }
