@@ -1,6 +1,6 @@
 import ./samples { row_criteria, west }
 
-test "just the last 10,000 to be settled count, whatever their times" {
+test "just the last 10,000 quakes to be settled make reports late, whatever their times" {
   set_time_limit(120s)
   (count, step) = (each(10_001, 11_000), each(1, 4001, -1))
   origins = List.filled_by(count, n => 60_000 * (n * step % count))

@@ -203,7 +203,9 @@ fn dense_quakes() -> List<Report> {
   List.filled_by(8, n => exact(west, 700 * n, [0, 1, 2])).flat_map(quake => quake.reports())
 }
 
-test "nor is a backlog whose first searches began before the rest was read" (seed: u32) {
+test "a backlog isn't chatter even if its first searches began before the rest was read" (
+  seed: u32,
+) {
   var rng = random.new(seed), associator = on_the_row(), running = List<Assignment>()
   var coming = dense_quakes()
   if rng.chance(0.5) { rng.shuffle(edit coming) } else { coming.sort_by(report => report.station) }
@@ -733,7 +735,7 @@ fn Associator.hear_chatter(edit self, from: Time, to: Time) {
   expect flood.map(report => @hear(report, 0s)).last() == :began_chatter
 }
 
-test "nor does it cost them their S reports" {
+test "striking chatter costs other stations none of their S reports" {
   var associator = on_the_row(has_s_times: true), misled = List<Report>()
   for n in reverse 0..200 {
     estimate = exact(west, 2 * n, [0, 1, 2], [1, 3])
@@ -1031,7 +1033,10 @@ test "the rules hold in whatever order reports come and searches end" (seed: u32
   run_audit(seed, is_full)
 }
 
-test "and they hold with S reports" (seed: u32, is_full: Bool) {
+test "the rules hold with S reports, in whatever order they come and searches end" (
+  seed: u32,
+  is_full: Bool,
+) {
   run_audit(seed, is_full, has_s_times: true)
 }
 

@@ -119,7 +119,8 @@ test "a stray report that cancels a slow search doesn't cost the warning" with s
   })
 }
 
-test "nor do strays whose own searches could take its turn" with scenarios {
+test "strays whose own searches could take a canceled one's turn don't cost the warning"
+    with scenarios {
   (searches, strays) = each((1, "E 15, D 19"), (4, "D 19, E 15, A 15, B 17, C 19"))
   with_network(island, () => {
     process = start_command("watch p.csv --drag 700ms --searches {searches}")
@@ -130,7 +131,8 @@ test "nor do strays whose own searches could take its turn" with scenarios {
   })
 }
 
-test "nor does one that fits the quake, and turns out to be chatter" with scenarios {
+test "a cancel by a report that fits the quake, but is chatter, doesn't cost the warning"
+    with scenarios {
   with_network(island, () => {
     process = start_command("watch p.csv --drag 700ms")
     send(process, "A 10, B 12, C 14", 1s)
@@ -391,7 +393,7 @@ test "chatter that's delayed doesn't strike a report from after it" with scenari
   })
 }
 
-test "a flood is caught under a high chatter limit too" with scenarios {
+test "a flood is caught under a high chatter limit" with scenarios {
   with_network(row, () => {
     flood = List.filled_by(500, n => "C 3.{n.zero_pad(3)}").join(",")
     result = run_command(
@@ -702,7 +704,7 @@ test "other stations' backlog is late for a settled quake, and revises an open o
   })
 }
 
-test "it's late just within the tolerance of either wave" with scenarios {
+test "a backlog is late just within the tolerance of a settled quake's P or S" with scenarios {
   with_network(eight_with_s, () => {
     edges = "E 18.5, F 19.5, G 33.5, E 18.501, F 19.499, G 33.501"
     another = "E 48, F 50, G 52, H 54"
@@ -758,7 +760,7 @@ test "small moves are printed once they add up to the shift" with scenarios {
   })
 }
 
-test "a move to an earlier origin is printed too" with scenarios {
+test "a move of the shift to an earlier origin is printed" with scenarios {
   with_network(line_of_nine, () => {
     four = "A 10, B 11, C 12, D 12.8"
     six = "{four}, E 13.8, F 14.8"
@@ -828,7 +830,8 @@ test "a quake that doesn't move is seen to give up a report before another takes
   })
 }
 
-test "so is one that lets a report go before there's another quake to take it" with scenarios {
+test "a quake that doesn't move is seen to let a report go, though none takes it yet"
+    with scenarios {
   with_network(line_of_six, () => {
     sent = "A 10, B 12, C 14, D 16.3, D 16, F 12.3, E 14.3, C 18.3"
     expect replay_shifted("replay p.csv", "24h", sent).stdout.lines() == [

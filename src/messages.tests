@@ -32,7 +32,7 @@ test "an estimate lists its reports in the order that shaking began" {
   expect format_update(row_criteria().times, Update { ..update, number: 2 }).contains(`"revised"`)
 }
 
-test "S reports come last, in the same form and order" {
+test "an update lists its S reports last, in the same form and order as its P reports" {
   update = Update { quake: 7, number: 1, evidence: 30, estimate: exact(east, 0, [3, 4, 5], [2, 4]) }
   expect format_update(row_criteria().times, update).ends_with(
     `"reports":{"F":0.000,"E":2.000,"D":4.000},"s_reports":{"E":3.500,"C":10.500}}` + "\n"

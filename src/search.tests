@@ -219,7 +219,11 @@ test "passing over hopeless locations loses nothing" (drawn: List<Drawn>) {
   check_shortcuts(row_criteria(), reports_of(drawn))
 }
 
-test "nor does it with S reports" (drawn: List<Drawn>, drawn_s: List<Drawn>, seed: u8) {
+test "passing over hopeless locations loses nothing with S reports" (
+  drawn: List<Drawn>,
+  drawn_s: List<Drawn>,
+  seed: u8,
+) {
   criteria = two_wave_criteria()
   s_reports = drawn_s.filter_map(each => Report {
     station: each.station,

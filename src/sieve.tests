@@ -44,12 +44,12 @@ test "a revision that gives up a printed report of either wave is printed" {
   expect printed_numbers(24h, [first, second]) == [1, 2]
 }
 
-test "one that gives up a report which was never printed is left out" {
+test "a revision that gives up a report which was never printed is left out" {
   first = exact(west, 0, [0, 1, 2])
   expect printed_numbers(1ms, [first, exact(west, 0, [0, 1, 2, 3], [1]), first]) == [1]
 }
 
-test "so is one in which a report only changes its wave" {
+test "a revision in which a report only changes its wave is left out" {
   first = exact(west, 0, [0, 1, 2])
   var second = copy first
   second.s_onsets[0] = first.onsets[0]

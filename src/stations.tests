@@ -79,7 +79,7 @@ test "chatter is new once, and doesn't silence another station" {
   expect stations.loose_reports() == [other]
 }
 
-test "reports that quakes take don't count" {
+test "reports that quakes take don't count toward the chatter limit" {
   var stations = two_stations()
   for time in 0..50 {
     expect stations.hear(at(time), 0).chatter is none
