@@ -3,8 +3,8 @@
 import tasks
 import server/scenarios { CommandResult, HostProcess, run_command, start_command }
 import ./listener { Network }
-import ./networks { line_of_six, overlap, row, row_options, two_waves }
-import ./outlines { reports, standing, two_quakes }
+import ./networks { line_of_five, line_of_six, overlap, row, row_options, two_waves }
+import ./outlines { reports, standing, two_quakes, update_line, west_quakes, west_warning }
 
 pub const watch_row = "watch p.csv {row_options}"
 pub const replay_both = "replay p.csv --s-table s.csv"
@@ -68,6 +68,45 @@ test "an estimate that takes just half of a quake's reports is a new quake" with
   })
 }
 
+test "two reports agree if they're off by twice the tolerance, and no more" with scenarios {
+  with_network(Network { p_table: "location,A,B\nhere,0,2\n" }, () => {
+    sent = reports("A 10, B 12.2, A 100, B 102.201")
+    result = run_command("replay p.csv --min-stations 2 --tolerance 100ms", input: sent)
+    expect result.exit_code == 0 and result.stderr.contains("4 accepted")
+    expect result.stdout == update_line("1 1 2 here 10.100", "A 10, B 12.2") + "\n"
+  })
+}
+
+test "times are rounded to the millisecond before they're compared" with scenarios {
+  with_network(line_of_five, () => {
+    sent = reports("A -5.0004, A -4.9996, B -3, C -1.0004, D 0.9996")
+    result = run_command("replay p.csv", input: sent)
+    expect result.exit_code == 0 and result.stdout == west_warning(1, 5, -5)
+    expect result.stderr.contains("4 accepted, 0 chatter, 1 repeated")
+  })
+}
+
+test "a time may be 10^12 seconds from zero, and no more" with scenarios {
+  with_network(line_of_five, () => {
+    sent = "A 999999999994, B 999999999996, C 999999999998, D 1000000000000.001, D 1000000000000"
+    result = run_command("replay p.csv", input: reports(sent))
+    expect result.exit_code == 1 and result.stdout == west_warning(1, 4, 999_999_999_994)
+    expect result.stderr.contains("line 4: the time is over 10^12 seconds from zero")
+  })
+}
+
+test "bad lines are counted, and blank lines and unknown fields are skipped" with scenarios {
+  with_network(line_of_five, () => {
+    sent = `{"time":10,"peak":0.2,"station":"A"}`
+      + "\n\nnot a report\n{reports("Z 11, B 12")}"
+      + `{"station":"C"}`
+      + "\n{reports("C 14, D 16")}"
+    result = run_command("replay p.csv", input: sent)
+    expect result.exit_code == 1 and result.stdout == west_warning(1, 4, 10)
+    expect result.stderr.contains("4 accepted, 0 chatter, 0 repeated, 0 late, 3 bad, 0 forgotten")
+  })
+}
+
 test "a bad line is reported and skipped, and the exit code is 1" with scenarios {
   with_network(row, () => {
     result = run_command(watch_row, input: reports("A 0, Z 1") + "\n" + reports("B 2, C 4"))
@@ -79,14 +118,23 @@ test "a bad line is reported and skipped, and the exit code is 1" with scenarios
 
 test "a bad table or option stops the program with 2" with scenarios {
   bad = Network { p_table: "location,A,B\nx,1,soon\n" }
+  twice = Network { p_table: "location,A,B,C,D\nwest,0,2,4,6\nwest,6,4,2,0\n" }
   (network, arguments, message) = each(
     (row, "watch none.csv", `"none.csv": no such file or folder`),
     (bad, "watch p.csv", "p.csv: line 2: soon isn't a travel time from 0 to 86400 seconds"),
+    (twice, "watch p.csv", "p.csv: line 3: location west is listed twice"),
+    (
+      line_of_five,
+      "replay p.csv --min-stations 6",
+      "--min-stations is 6, but the table has just 5",
+    ),
     (row, "watch p.csv --min-stations 7", "--min-stations is 7, but the table has just 6"),
     (row, "swarm p.csv --chatterers 7", "--chatterers is 7, but the table has just 6"),
   )
+  sent = each("", reports("{west_quakes(10)}, E 18"))
   with_network(network, () => {
-    expect run_command(arguments) == CommandResult { exit_code: 2, stderr: "tremor: {message}\n" }
+    expect run_command(arguments, input: sent)
+      == CommandResult { exit_code: 2, stderr: "tremor: {message}\n" }
   })
 }
 

@@ -29,6 +29,15 @@ test "chatter is reported once, and the other stations are still heard" with sce
   })
 }
 
+test "two reports that are exactly a chatter window apart aren't in the same one" with scenarios {
+  with_network(line_of_five, () => {
+    sent = "D 11, D 13.5, D 16, A 10, B 12, C 14, D 111.001, D 113.5, D 116, A 110, B 112, C 114"
+    result = run_command("replay p.csv --chatter-limit 2 --chatter-window 5s", input: reports(sent))
+    expect result.exit_code == 0 and result.stdout == west_warning(1, 6, 10)
+    expect result.stderr.starts_with("tremor: line 9: ignoring D while it chatters\n")
+  })
+}
+
 test "watch names a station whose burst came all at once, and no quake stands" with scenarios {
   with_network(line_of_five, () => {
     burst = List.filled_by(19, n => "D {(13.0 + 0.3 * F64(n)).to_fixed(1)}").join(",")

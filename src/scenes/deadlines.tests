@@ -36,6 +36,14 @@ test "searches that could never end still stop at their deadlines" with scenario
   })
 }
 
+test "a replay's search is cut short at its deadline" with scenarios {
+  with_network(line_of_five, () => {
+    result = run_command("replay p.csv --drag 1h", input: reports(west_quakes(10)))
+    expect result.exit_code == 0 and result.stdout == ""
+    expect result.stderr.ends_with("searches: 0 outdated, 1 cut short, 0 skipped\n")
+  })
+}
+
 test "slow searches run side by side" with scenarios {
   (searches, found) = each((1, 1), (2, 2))
   with_network(row, () => {

@@ -135,3 +135,16 @@ test "a replay goes on after a revision that's left out, in whatever order the t
     ]
   })
 }
+
+test "the exit code is 0 if only a line that's left out would have met a closed pipe"
+    with scenarios {
+  (option, exit_code) = each(("", 3), ("--min-shift 1s", 0))
+  with_network(line_of_six, () => {
+    process = start_command("watch p.csv {option}")
+    send(process, west_quakes(10), 1s)
+    process.close_output()
+    send(process, "E 18", 0s)
+    process.close_input()
+    expect process.wait_for_exit(5s) == exit_code
+  })
+}
