@@ -87,18 +87,18 @@ spec fn Associator.keeps(self, report: Report) -> Bool {
   @senders.is_loose(report) or @known.holds(report)
 }
 
-// No other station has lost a report, or had one made late.
+// No other station has lost a report, and no time has been settled.
 spec fn spares_others(before: Associator, after: Associator, station: Station) -> Bool {
   every report: Report {
-    after.known.is_late(report) == before.known.is_late(report)
+    after.known.is_settled_time(report) == before.known.is_settled_time(report)
       and if report.station != station and before.keeps(report) { after.keeps(report) }
   }
 }
 
-// Rule 5: only these chatterers have lost a report or a search, and no report has been made late.
+// Rule 5: only these chatterers have lost a report or a search, and no time has been settled.
 spec fn spares_all_but(before: Associator, after: Associator, chatterers: [Chatterer]) -> Bool {
   every report: Report {
-    after.known.is_late(report) == before.known.is_late(report)
+    after.known.is_settled_time(report) == before.known.is_settled_time(report)
       and if before.keeps(report) { after.keeps(report) or names(chatterers, report.station) }
   }
     and every job in before.searches.jobs {
@@ -116,18 +116,18 @@ spec fn holds_no_more(before: Catalog, after: Catalog) -> Bool {
   }
 }
 
-// No report is lost or made late, except by settling a quake with 100 others left open.
+// No report is lost and no time is settled, except by settling a quake with 100 others left open.
 spec fn loses_none(before: Associator, after: Associator) -> Bool {
   every report: Report {
-    may_be_settled = after.known.quakes.size >= 100 and after.known.is_late(report)
+    may_be_settled = after.known.quakes.size >= 100 and after.known.is_settled_time(report)
     may_be_settled
-      or (after.known.is_late(report) == before.known.is_late(report)
+      or (after.known.is_settled_time(report) == before.known.is_settled_time(report)
         and if before.keeps(report) { after.keeps(report) })
   }
 }
 
-spec fn Associator.is_too_late(self, report: Report) -> Bool {
-  @known.is_late(report) or fits_recent(@known.archive.added, @known.criteria, report)
+spec fn Associator.is_late(self, report: Report) -> Bool {
+  @known.is_settled_time(report) or fits_recent(@known.archive.added, @known.criteria, report)
 }
 
 spec fn Associator.is_new_job(self, job: Job, now: Duration) -> Bool {
@@ -165,7 +165,7 @@ pub fn Associator.hear(edit self, report: Report, now: Duration) -> Verdict {
   }
 
   // Rules 8 and 13: a late report can raise no warning, since it's neither kept nor searched for.
-  claim (result is :late) == old @is_too_late(report)
+  claim (result is :late) == old @is_late(report)
   claim if result is :late {
     identical(@senders, old @senders)
       and identical(@searches, old @searches)
@@ -180,7 +180,7 @@ pub fn Associator.hear(edit self, report: Report, now: Duration) -> Verdict {
   // Rule 5: a report is accepted just if it's in time, it's new, it isn't from during chatter, and
   // its station is within its limit.
   claim (result is :accepted)
-    == old (not @is_too_late(report)
+    == old (not @is_late(report)
       and not @senders.remembers(report)
       and not @known.holds(report)
       and not @senders.chattered.covers(report)
@@ -212,8 +212,7 @@ pub fn Associator.hear(edit self, report: Report, now: Duration) -> Verdict {
   @evidence += 1
   @known.note_input(report)
 
-  // The archive only refuses new reports. One that was already kept may belong to another quake.
-  if @known.is_late(report) or @known.archive.predicts(@known.criteria, report) {
+  if @known.is_late(report) {
     @totals.late += 1
     return :late
   }
@@ -499,8 +498,11 @@ pub fn Associator.finish_search(
   job = @searches.finish(assignment.id) else return
   if not outcome.is_complete { @totals.cut_short += 1 }
   estimate = outcome.estimate else {
-    // A seed that became late while it waited has had no real search.
-    if outcome.is_complete and not @known.is_late(job.seed) { @senders.note_unexplained(job.seed) }
+    // A seed whose time was settled while it waited has had no real search.
+    if outcome.is_complete and not @known.is_settled_time(job.seed) {
+      @senders.note_unexplained(job.seed)
+    }
+
     return
   }
 
@@ -563,7 +565,7 @@ fn Associator.adopt(
     match refusal {
       :outdated => return false
       :not_agreed => panic("a search only proposes what enough stations agree with")
-      :too_late => panic("an estimate with a late report has no appraisal")
+      :settled_time => panic("an estimate with a settled time has no appraisal")
     }
   }
 

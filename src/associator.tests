@@ -271,7 +271,7 @@ test "a report whose search was skipped or cut short stays excused" {
   expect associator.is_idle()
 }
 
-test "a report that became late while it waited stays excused" {
+test "a report whose time was settled while it waited stays excused" {
   var associator = on_the_row()
   associator.hear_backlog(burst(10_000, 8))
 
@@ -281,7 +281,7 @@ test "a report that became late while it waited stays excused" {
     associator.known.settle_old_quakes()
   }
 
-  expect burst(10_000, 8).all(report => associator.known.is_late(report))
+  expect burst(10_000, 8).all(report => associator.known.is_settled_time(report))
   expect associator.catch_up() == []
 }
 
@@ -597,7 +597,7 @@ fn Associator.predictions(self, estimate: Estimate) -> List<Report> {
   predicted
 }
 
-test "a report is late just if it fits a settled quake or a late stretch, and gets no search" (
+test "a report is late just if it fits a settled quake or a settled time, and gets no search" (
   seed: u32,
   is_backward: Bool,
 ) {
@@ -622,7 +622,7 @@ test "a report is late just if it fits a settled quake or a late stretch, and ge
   for near in rng.sample(settled, 10) + rng.sample(open, 2) {
     for error in [-101, -100, rng.between(-99, 99), 100, 101] {
       report = Report { ..near, time: near.time + error }
-      is_late = associator.known.is_late(report)
+      is_late = associator.known.is_settled_time(report)
         or settled.any(
           due => due.station == report.station and (due.time - report.time).abs() <= 100
         )

@@ -23,15 +23,15 @@ pub data Quake { number: Int, evidence: Evidence, estimate: Estimate }
 // An update with no estimate withdraws its quake.
 pub data Update { quake: QuakeId, number: Int, evidence: Evidence, estimate: Estimate? }
 
-pub type Refusal = not_agreed | too_late | outdated
+pub type Refusal = not_agreed | settled_time | outdated
 
 pub type Catalog {
   pub readonly criteria: Criteria,
   // The quakes that may still change. Those that have been settled go to the archive.
   pub readonly quakes: Map<QuakeId, Quake> = Map(),
   pub readonly last_id: QuakeId = 0,
-  // It covers every report that supports a settled quake.
-  late: Stretches = Stretches.new(),
+  // The times of settled quakes' reports, and any between them that joining stretches has covered.
+  settled_times: Stretches = Stretches.new(),
   pub readonly archive: Archive = Archive.new(),
   // Every update that has been returned, in order.
   pub readonly history: ProofOnly<List<Update>> = proof_only([]),
@@ -99,7 +99,7 @@ pub type Catalog {
     if is_latest(@history, i) and @history[i].estimate is some(estimate) {
       match @quakes.get(@history[i].quake) {
         some(quake) => identical(quake.estimate, estimate)
-        none => is_settled(estimate, @late)
+        none => is_settled(estimate, @settled_times)
           and every _, quake in @quakes { are_disjoint(estimate, quake.estimate) }
       }
     }
@@ -124,9 +124,9 @@ spec fn have_no_common_report(first: Update, second: Update) -> Bool {
   if first.estimate is some(a) and second.estimate is some(b) { are_disjoint(a, b) } else { true }
 }
 
-spec fn is_settled(estimate: Estimate, late: Stretches) -> Bool {
+spec fn is_settled(estimate: Estimate, settled_times: Stretches) -> Bool {
   every report: Report {
-    if estimate.has(report) { late.covers(report) }
+    if estimate.has(report) { settled_times.covers(report) }
   }
 }
 
@@ -192,13 +192,13 @@ pub fn Catalog.adopt(
   claim if fails { identical(self, old self) }
   claim fails
     == old (not is_agreed(@criteria, estimate)
-      or @has_late(estimate)
+      or @has_settled_time(estimate)
       or @has_newer(estimate, evidence, revises))
   claim if succeeds {
     result.last() is some(update) and identical(update.estimate, estimate)
   }
 
-  claim identical(@late, old @late)
+  claim identical(@settled_times, old @settled_times)
   claim if succeeds {
     @quakes.any((_, quake) => identical(quake.estimate, estimate))
   }
@@ -206,16 +206,17 @@ pub fn Catalog.adopt(
   claim @leaves_bystanders(old self, estimate, revises)
 
   if not @criteria.accepts(estimate) { fail Refusal.not_agreed }
-  if @has_late(estimate) { fail Refusal.too_late }
+  if @has_settled_time(estimate) { fail Refusal.settled_time }
   if @has_newer(estimate, evidence, revises) { fail Refusal.outdated }
 
   var updates = List<Update>()
   while @find_rival(estimate, revises) is some(id) {
     invariant identical(@history, old @history + updates) and identical(@criteria, old @criteria)
-    invariant not @has_late(estimate) and not @has_newer(estimate, evidence, revises)
+    invariant not @has_settled_time(estimate) and not @has_newer(estimate, evidence, revises)
     invariant if revises is some(revised) { @quakes.has(revised) }
     invariant every update in updates { update.evidence == evidence }
-    invariant identical(@late, old @late) and @leaves_bystanders(old self, estimate, revises)
+    invariant identical(@settled_times, old @settled_times)
+      and @leaves_bystanders(old self, estimate, revises)
 
     var remainder = copy @quakes[id].estimate
     remainder.remove_where(report => estimate.has(report))
@@ -244,8 +245,14 @@ pub spec fn Catalog.leaves_bystanders(
   }
 }
 
-// A late report can't be used, since it might support a quake that has been forgotten.
-pub fn Catalog.is_late(self, report: Report) -> Bool { @late.covers(report) }
+// Returns whether to refuse a report that has just been read, by rule 8 or rule 13. One that was
+// already kept can still be used if it only fits a settled quake, since it may belong to another.
+pub fn Catalog.is_late(self, report: Report) -> Bool {
+  @is_settled_time(report) or @archive.predicts(@criteria, report)
+}
+
+// A report from a settled time can never be used, since it might support a settled quake.
+pub fn Catalog.is_settled_time(self, report: Report) -> Bool { @settled_times.covers(report) }
 
 // Returns whether a report supports a quake that's open.
 pub fn Catalog.holds(self, report: Report) -> Bool {
@@ -298,8 +305,8 @@ pub fn Catalog.reports_at_stake(self, estimate: Estimate, revises: QuakeId?) -> 
   reports
 }
 
-fn Catalog.has_late(self, estimate: Estimate) -> Bool {
-  estimate.has_any(report => @is_late(report))
+fn Catalog.has_settled_time(self, estimate: Estimate) -> Bool {
+  estimate.has_any(report => @is_settled_time(report))
 }
 
 // Returns whether adopting an estimate would change a quake that is based on newer evidence.
@@ -330,7 +337,7 @@ pub fn Catalog.strike(edit self, id: QuakeId, struck: [Report], evidence: Eviden
     }
   }
 
-  claim identical(@late, old @late) and @quakes.size <= (old @quakes).size
+  claim identical(@settled_times, old @settled_times) and @quakes.size <= (old @quakes).size
   claim every report: Report {
     if not struck.has(report) and (old self).holds(report) {
       @holds(report) or (result.estimate is none and (old @quakes)[id].estimate.has(report))
@@ -357,14 +364,14 @@ pub fn Catalog.strike(edit self, id: QuakeId, struck: [Report], evidence: Eviden
   @shrink(id, remainder, evidence)
 }
 
-// Forgets old quakes, which stand as they were last published.
+// Closes old quakes to revision, so that they stand as they were last published.
 pub fn Catalog.settle_old_quakes(edit self) {
   claim identical(@history, old @history)
   claim @quakes.size <= 200  // Rule 7
   claim is_settling(old self, self)
   claim every report: Report {
-    (@quakes.size >= 100 and @is_late(report))
-      or (@is_late(report) == (old self).is_late(report)
+    (@quakes.size >= 100 and @is_settled_time(report))
+      or (@is_settled_time(report) == (old self).is_settled_time(report)
         and @holds(report) == (old self).holds(report))
   }
 
@@ -387,21 +394,23 @@ pub fn Catalog.settle_old_quakes(edit self) {
   }
 }
 
-// Rule 5: settling changes no quake, and only forgets one once 100 others are left open. Its
-// reports are then late, and nothing new is late at any station that it doesn't have.
+// Rule 5: settling changes no quake, and only closes one once 100 others are left open. Its
+// reports' times are then settled, and no more are at any station that it doesn't have.
 pub spec fn is_settling(before: Catalog, after: Catalog) -> Bool {
   opaque
   every id, quake in after.quakes { identical(before.quakes.get(id), quake) }
     and every id, quake in before.quakes {
-      after.quakes.has(id) or (after.quakes.size >= 100 and is_settled(quake.estimate, after.late))
+      after.quakes.has(id)
+        or (after.quakes.size >= 100 and is_settled(quake.estimate, after.settled_times))
     }
     and every report: Report {
-      if before.is_late(report) { after.is_late(report) }
+      if before.is_settled_time(report) { after.is_settled_time(report) }
     }
     and every report: Report {
-      after.is_late(report) == before.is_late(report) or any id, quake in before.quakes {
-        not after.quakes.has(id) and count_from(quake.estimate, report.station) > 0
-      }
+      after.is_settled_time(report) == before.is_settled_time(report)
+        or any id, quake in before.quakes {
+          not after.quakes.has(id) and count_from(quake.estimate, report.station) > 0
+        }
     }
 }
 
@@ -410,40 +419,40 @@ spec fn count_from(estimate: Estimate, station: Station) -> Int {
     + (if estimate.s_onsets.has(station) { 1 } else { 0 })
 }
 
-// Moves a quake to the archive, and makes its reports late.
+// Moves a quake to the archive, and settles its reports' times.
 fn Catalog.settle(edit self, id: QuakeId) {
   proved require @quakes.has(id)
   claim identical(@history, old @history) and @quakes.size == (old @quakes).size - 1
-  claim not @quakes.has(id) and is_settled((old @quakes)[id].estimate, @late)
+  claim not @quakes.has(id) and is_settled((old @quakes)[id].estimate, @settled_times)
   claim every other: QuakeId {
     other == id or identical(@quakes.get(other), (old @quakes).get(other))
   }
 
   claim every report: Report {
-    if (old self).is_late(report) { @is_late(report) }
+    if (old self).is_settled_time(report) { @is_settled_time(report) }
   }
 
   claim every report: Report {
-    @is_late(report) == (old self).is_late(report)
+    @is_settled_time(report) == (old self).is_settled_time(report)
       or count_from((old @quakes)[id].estimate, report.station) > 0
   }
 
   // Rule 13: it takes just one of the archive's places.
   claim @archive.added == old (@archive.added + [source_of(@quakes[id].estimate)])
 
-  // Only its own reports become late, except at a station that has to join two stretches.
+  // Only its own reports' times are settled, except at a station that has to join two stretches.
   claim every report: Report {
-    if @is_late(report) and not (old self).is_late(report) {
+    if @is_settled_time(report) and not (old self).is_settled_time(report) {
       (old @quakes)[id].estimate.has(report)
-        or (old @late).stretch_count(report.station)
+        or (old @settled_times).stretch_count(report.station)
             + count_from((old @quakes)[id].estimate, report.station)
           > 16
     }
   }
 
   @archive.add(source_of(@quakes[id].estimate))
-  @late.add_all(@quakes[id].estimate.onsets)
-  @late.add_all(@quakes[id].estimate.s_onsets)
+  @settled_times.add_all(@quakes[id].estimate.onsets)
+  @settled_times.add_all(@quakes[id].estimate.s_onsets)
   @quakes.swap_remove(id)
 }
 
@@ -463,7 +472,7 @@ fn Catalog.shrink(edit self, id: QuakeId, remainder: Estimate, evidence: Evidenc
 }
 
 fn Catalog.announce(edit self, estimate: Estimate, evidence: Evidence) -> Update {
-  proved require is_agreed(@criteria, estimate) and not @has_late(estimate)
+  proved require is_agreed(@criteria, estimate) and not @has_settled_time(estimate)
   proved require every _, quake in @quakes { are_disjoint(quake.estimate, estimate) }
   proved require rests_on(estimate, evidence, @input)
 
@@ -478,7 +487,7 @@ fn Catalog.revise(edit self, id: QuakeId, estimate: Estimate, evidence: Evidence
   proved require is_agreed(@criteria, estimate) and rests_on(estimate, evidence, @input)
   proved require @quakes.get(id) is some(quake) and quake.evidence <= evidence
   proved require every report: Report {
-    if estimate.has(report) and @is_late(report) { @quakes[id].estimate.has(report) }
+    if estimate.has(report) and @is_settled_time(report) { @quakes[id].estimate.has(report) }
   }
 
   proved require every other_id, other in @quakes {

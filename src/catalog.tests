@@ -65,24 +65,24 @@ fn Catalog.announce_many(edit self, count: Int, first_origin: Time) {
 test "a quake is settled after 100 more, and its reports can't be used again" {
   var catalog = with_one_quake()
   catalog.announce_many(99, 60_000)
-  expect catalog.quakes.has(1) and not catalog.is_late(Report { station: 0, time: 0 })
+  expect catalog.quakes.has(1) and not catalog.is_settled_time(Report { station: 0, time: 0 })
 
   catalog.announce_many(1, 30_000)
   expect not catalog.quakes.has(1) and catalog.quakes.size == 100
-  expect catalog.is_late(Report { station: 3, time: 6000 })
-  expect not [5999, 6001].any(time => catalog.is_late(Report { station: 3, time }))
-  expect catalog.adopt(exact(middle, 4000, [3, 4, 5]), 9, none) fails :too_late
+  expect catalog.is_settled_time(Report { station: 3, time: 6000 })
+  expect not [5999, 6001].any(time => catalog.is_settled_time(Report { station: 3, time }))
+  expect catalog.adopt(exact(middle, 4000, [3, 4, 5]), 9, none) fails :settled_time
 }
 
-test "a quake far in the future doesn't make later reports late" {
+test "a quake far in the future doesn't settle the times of later reports" {
   var catalog = Catalog.new(row_criteria())
   catalog.announce_many(1, 999_000_000_000_000)
   catalog.announce_many(150, 0)
   expect catalog.quakes.size == 101
-    and not catalog.is_late(Report { station: 0, time: 150 * 60_000 })
+    and not catalog.is_settled_time(Report { station: 0, time: 150 * 60_000 })
 }
 
-test "stations that keep agreeing on wrong times don't make other stations late" {
+test "stations that keep agreeing on wrong times don't settle other stations' times" {
   var catalog = Catalog.new(row_criteria())
   catalog.announce_many(150, 999_000_000_000_000)
   expect catalog.adopt(exact(east, 0, [3, 4, 5]), 9, none) succeeds
@@ -97,7 +97,7 @@ test "open quakes stay few when the newest come first, and the earlier ones are 
 
   expect catalog.quakes.keys().min() == 301
   for n in 200..500 {
-    expect catalog.adopt(exact(west, 60_000 * n, [0, 1, 2]), 9, none) fails :too_late
+    expect catalog.adopt(exact(west, 60_000 * n, [0, 1, 2]), 9, none) fails :settled_time
   }
 }
 
@@ -113,7 +113,7 @@ test "open quakes stay few while some stations' clocks are far ahead of the othe
   expect catalog.adopt(exact(west, 60_000 * 500, [0, 1, 2]), 9, none) succeeds
 }
 
-test "however the clocks jump, only the times among settled quakes are late" (seed: u32) {
+test "however the clocks jump, only the times among settled quakes are settled" (seed: u32) {
   set_time_limit(120s)
   var rng = random.new(seed), catalog = Catalog.new(row_criteria()), origins = List<Time>()
 
@@ -128,11 +128,11 @@ test "however the clocks jump, only the times among settled quakes are late" (se
   for origin in origins { catalog.announce_many(1, origin) }
   open = Set.of(catalog.quakes.map((_, quake) => quake.estimate.origin))
   settled = origins.filter(origin => not open.has(origin))
-  expect settled.all(time => catalog.is_late(Report { station: 0, time }))
+  expect settled.all(time => catalog.is_settled_time(Report { station: 0, time }))
   for number in -7..7 {
     own = settled.filter(time => time.floor_div(day) == number)
     outside = [(own.min() else number * day) - 1, (own.max() else number * day) + 1]
-    expect not outside.any(time => catalog.is_late(Report { station: 0, time }))
+    expect not outside.any(time => catalog.is_settled_time(Report { station: 0, time }))
   }
 }
 
@@ -175,8 +175,8 @@ test "a twin may be twice the tolerance from the report, and no more" {
 test "a settled quake's reports can't be used again as either wave" {
   var catalog = with_both_waves()
   catalog.announce_many(100, 60_000)
-  expect [4000, 5000, 7000].map(time => catalog.is_late(Report { station: 2, time }))
+  expect [4000, 5000, 7000].map(time => catalog.is_settled_time(Report { station: 2, time }))
     == [true, false, true]
   taker = each(exact(west, 3000, [0, 1, 2]), exact(east, -6500, [3, 4, 5], [2]))
-  expect catalog.adopt(taker, 9, none) fails :too_late
+  expect catalog.adopt(taker, 9, none) fails :settled_time
 }

@@ -146,6 +146,7 @@ pub fn Criteria.best_fitting(self, estimate: Estimate) -> Report {
 // Returns the longest time that can separate two reports of one quake.
 pub fn Criteria.reach(self) -> Int { max(@times.longest_p, @times.longest_s) + 2 * @tolerance }
 
-pub fn Criteria.may_share_quake(self, first: Report, second: Report) -> Bool {
+// It compares just their times, so two reports that are within reach needn't fit any one quake.
+pub fn Criteria.are_within_reach(self, first: Report, second: Report) -> Bool {
   (first.time - second.time).abs() <= @reach()
 }

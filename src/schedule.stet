@@ -12,9 +12,10 @@ pub data Job {
   deadline: Duration,
   // The latest search to have started when it was added.
   added_after: SearchId,
-  // The search that's working on it now. A restart gets a new id.
+  // The search that's working on it now. Each run gets a new id.
   search: SearchId? = none,
-  is_restart: Bool = false,
+  // Whether it's a restart after a cancel, or a retry after its result was overtaken.
+  has_run_before: Bool = false,
 }
 
 // The jobs are in the order that they were added.
@@ -26,13 +27,13 @@ pub type Schedule {
   last_id: SearchId = 0,
 }
 
-// Rule 6: a job carries on from one of these. It has no more time, and a restart is still a
-// restart.
+// Rule 6: a job carries on from one of these. It has no more time, and if it had run before
+// then it's still marked so.
 pub spec fn carries_on(job: Job, before: [Job]) -> Bool {
   any earlier in before {
     job.seed == earlier.seed
       and job.deadline == earlier.deadline
-      and (job.is_restart or not earlier.is_restart)
+      and (job.has_run_before or not earlier.has_run_before)
   }
 }
 
@@ -40,8 +41,8 @@ pub spec fn carries_on(job: Job, before: [Job]) -> Bool {
 // deadline. A restart is never canceled, so that's the only time that its deadline moves.
 pub spec fn restarts(before: Job, after: Job, deadline: Duration) -> Bool {
   before.search is not none
-    and not before.is_restart
-    and after == Job { ..before, deadline, search: none, is_restart: true }
+    and not before.has_run_before
+    and after == Job { ..before, deadline, search: none, has_run_before: true }
 }
 
 pub fn Schedule.new(time_limit: Duration, job_limit: Int) -> Schedule {
@@ -63,23 +64,24 @@ pub fn Schedule.unsearched(self, station: Station) -> List<Time> {
 
 // Cancels the running searches that a new report bears on, so that they start again with it and
 // with its deadline, and returns how many. In a swarm there's always a newer report, so a search is
-// left to finish if it has been restarted already or has used half of its time.
+// left to finish if its job has run before or has used half of its time.
 pub fn Schedule.cancel_outdated(
   edit self,
   criteria: Criteria,
   report: Report,
   now: Duration,
 ) -> Int {
-  // Rule 6: no job is lost, and a restarted search isn't canceled again.
+  // Rule 6: no job is lost, and one that has run before isn't canceled.
   claim @jobs.size == (old @jobs).size
   claim every at, before in old @jobs {
     @jobs[at] == before or restarts(before, @jobs[at], now + @time_limit)
   }
 
-  // A search is only put off by a report that could be of the same quake.
+  // A search is only put off by a report that's within reach, from a station that shares a
+  // location.
   claim every at, before in old @jobs {
     @jobs[at] == before
-      or (criteria.may_share_quake(before.seed, report) and any location: Location {
+      or (criteria.are_within_reach(before.seed, report) and any location: Location {
         criteria.times.travel_time(location, before.seed.station) is not none
           and criteria.times.travel_time(location, report.station) is not none
       })
@@ -93,13 +95,13 @@ pub fn Schedule.cancel_outdated(
   var canceled = 0
   for edit job in @jobs {
     may_cancel =
-      job.search is not none and not job.is_restart and job.deadline - now > @time_limit / 2
+      job.search is not none and not job.has_run_before and job.deadline - now > @time_limit / 2
     if may_cancel
-        and criteria.may_share_quake(job.seed, report)
+        and criteria.are_within_reach(job.seed, report)
         and criteria.times.share_location(job.seed.station, report.station) {
       job.search = none
       job.deadline = now + @time_limit
-      job.is_restart = true
+      job.has_run_before = true
       canceled += 1
     }
   }
@@ -137,18 +139,18 @@ spec fn Schedule.job_count(self, station: Station) -> Int {
 }
 
 spec fn Schedule.keeps_turn(self, job: Job) -> Bool {
-  job.is_restart and @job_count(job.seed.station) <= @job_limit
+  job.has_run_before and @job_count(job.seed.station) <= @job_limit
 }
 
 // Starts the most deserving job that's waiting:
-// - A restart keeps the turn that it had, unless its station is flooding.
+// - A restart or a retry keeps the turn that it had, unless its station is flooding.
 // - Otherwise a station with few jobs goes before one with many, so a flood only delays its sender.
-// - A flooding station's restart goes before its other jobs, as its time is running out.
+// - A flooding station's restart or retry goes before its other jobs, as its time is running out.
 // - Then the newest goes. Its search sees the older reports too, and under overload the oldest
 //   would always be about to miss its deadline. `added_after` tells which is newer if the clock
 //   hasn't moved, so that a replay doesn't depend on when the clock ticks.
 pub fn Schedule.start_next(edit self) -> Job? {
-  // Rule 15: a restart that keeps its turn is only passed over for another that's at least as new.
+  // Rule 15: a job that keeps its turn is only passed over for another that's at least as new.
   claim every job in old @jobs {
     if job.search is none and (old self).keeps_turn(job) {
       result is some(started)
@@ -176,8 +178,8 @@ pub fn Schedule.start_next(edit self) -> Job? {
   at = try @jobs.find_min_by(job => {
     age = (0s - job.deadline, -job.added_after)
     count = job_counts[job.seed.station]
-    rank = if job.is_restart and count <= @job_limit { 0 } else { count }
-    (job.search is not none, rank, not job.is_restart, age)
+    rank = if job.has_run_before and count <= @job_limit { 0 } else { count }
+    (job.search is not none, rank, not job.has_run_before, age)
   })
 
   if @jobs[at].search is not none { return none }
@@ -197,5 +199,5 @@ pub fn Schedule.finish(edit self, search: SearchId) -> Job? {
 
 // Gives a finished job another try, within its old deadline.
 pub fn Schedule.retry(edit self, job: Job) {
-  @jobs.push(Job { ..job, search: none, is_restart: true })
+  @jobs.push(Job { ..job, search: none, has_run_before: true })
 }

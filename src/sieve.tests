@@ -57,7 +57,7 @@ test "a revision in which a report only changes its wave is left out" {
   expect printed_numbers(1ms, [first, second]) == [1]
 }
 
-test "settled quakes are forgotten, but only once their last revisions have been sifted" {
+test "a sieve drops settled quakes, but only once their last revisions have been sifted" {
   batch_size = each(1, 7, 250)
   var catalog = Catalog.new(row_criteria()), sieve = Sieve.new(100ms), updates = List<Update>()
   for id in 1..=500 {

@@ -21,8 +21,7 @@ pub data Snapshot {
   // quake. If it does support one, that may be the wrong one or have had chatter struck from it.
   seed: Report,
   // The reports that are close enough in time to share a quake with the seed. That includes the
-  // seed, unless it has become late.
-  // They're listed by station, in order of time.
+  // seed, unless its time has been settled. They're listed by station, in order of time.
   clues: List<List<Clue>>,
   holders: Map<QuakeId, Holder>,
 }
@@ -48,7 +47,7 @@ pub fn score(criteria: Criteria, estimate: Estimate) -> Int {
 pub fn Snapshot.new(known: Catalog, loose: [Report], seed: Report, evidence: Evidence) -> Snapshot {
   criteria = known.criteria
   var clues =
-    loose.filter(report => criteria.may_share_quake(seed, report)).map(report => Clue { report })
+    loose.filter(report => criteria.are_within_reach(seed, report)).map(report => Clue { report })
   var holders = Map<QuakeId, Holder>()
   for id, quake in known.quakes {
     estimate = quake.estimate
@@ -62,7 +61,7 @@ pub fn Snapshot.new(known: Catalog, loose: [Report], seed: Report, evidence: Evi
     }
 
     for report in estimate.reports() {
-      if criteria.may_share_quake(seed, report) {
+      if criteria.are_within_reach(seed, report) {
         is_p = estimate.wave_of(report) is :p
         clues.push(Clue { report, holder: id, worth: worth_in(criteria, estimate, report), is_p })
       }
@@ -71,7 +70,7 @@ pub fn Snapshot.new(known: Catalog, loose: [Report], seed: Report, evidence: Evi
 
   var by_station = List.filled(criteria.times.stations.size, List<Clue>())
   for clue in clues {
-    if not known.is_late(clue.report) { by_station[clue.report.station].push(clue) }
+    if not known.is_settled_time(clue.report) { by_station[clue.report.station].push(clue) }
   }
 
   for edit own in by_station { own.sort_by(clue => clue.report.time) }

@@ -34,7 +34,7 @@ test "an estimate can't be appraised once one of its reports has been dropped" {
   expect Snapshot.new(Catalog.new(row_criteria()), loose, loose[0], 0).appraise(estimate) is none
 }
 
-test "a snapshot has just the reports that could share a quake with its seed" {
+test "a snapshot has just the reports that are within reach of its seed" {
   var known = Catalog.new(row_criteria())
   _ = known.adopt(exact(west, 0, [0, 1, 2]), 0, none)
   seed = Report { station: 5, time: 12_200 }
@@ -60,7 +60,7 @@ test "taking a P report can cost a whole quake, and taking an S report can't" {
   expect appraise_beside([quake], exact(middle, 7000, [2, 3, 4, 5]))?.gain == 701 - 400
 }
 
-test "reports could share a quake if they're within the longest S time" {
+test "with an S table, a snapshot's reach goes by the longest S time" {
   loose = [0, 14_200, 14_201].map(time => Report { station: 0, time })
   expect Snapshot.new(Catalog.new(two_wave_criteria()), loose, loose[0], 0).clues[0].size == 2
 }

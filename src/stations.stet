@@ -299,7 +299,7 @@ fn ChatterLimit.overfull_windows(self, own: [Entry], counted: [Entry], time: Tim
     .filter(start => count_in(counted, start, @window) > @max_reports)
 }
 
-// Forgets a report, because a quake has taken it.
+// Removes a report that a quake has taken.
 pub fn Stations.remove(edit self, report: Report) {
   claim every other: Report {
     @is_loose(other) == (other != report and (old self).is_loose(other))
