@@ -112,9 +112,7 @@ pub fn Stations.new(count: Size, limit: ChatterLimit) -> Stations {
   Stations { limit, entries: List.filled(count, []) }
 }
 
-// Keeps a new report, which is loose unless it's chatter. If it's one too many for a window, then
-// it and the station's other reports in that window are ignored. If it's only from a time that
-// chatter has covered, then just it is.
+// Keeps a new report, which is loose unless it's chatter.
 pub fn Stations.hear(
   edit self,
   report: Report,
@@ -147,37 +145,125 @@ pub fn Stations.hear(
     station == report.station or @entries[station] == old @entries[station]
   }
 
-  limit = @limit
-  edit own = @entries[report.station]
+  chatter = @judge_new(report, unsearched)
+  forgotten = @make_room(report.station)
+  @entries[report.station].push(Entry {
+    time: report.time,
+    is_loose: chatter is none,
+    since: evidence,
+  })
+
+  Heard { chatter, forgotten }
+}
+
+// If a new report is one too many for a window, then it and the station's other reports in that
+// window are chatter. If it's only from a time that chatter has covered, then just it is.
+fn Stations.judge_new(edit self, report: Report, unsearched: [Time]) -> Chatter? {
+  if @find_full_windows(report, unsearched) is some(windows) { return @ignore(report, windows) }
+  if not @chattered.covers(report) { return none }
+  Chatter { from: report.time, to: report.time, is_new: false }
+}
+
+// Removes a full station's oldest report. If that was loose, it's returned as forgotten.
+fn Stations.make_room(edit self, station: Station) -> Report? {
+  edit own = @entries[station]
+  if own.size < max_remembered { return none }
+  oldest = own.remove(0)
+  if oldest.is_loose { Report { station, time: oldest.time } } else { none }
+}
+
+// Returns whether a window that includes this report would be over the limit if none were excused,
+// which means counting every report that its station remembers.
+pub fn Stations.needs_excuse(self, report: Report) -> Bool {
+  @find_overfull_windows(report, counted: @entries[report.station]) is not none
+}
+
+pub fn Stations.note_unexplained(edit self, report: Report) {
+  claim every other: Report { @is_loose(other) == (old self).is_loose(other) }
+
+  for edit entry in @entries[report.station] {
+    if entry.time == report.time and entry.reason is :unsearched { entry.reason = :unexplained }
+  }
+}
+
+// Judges a report that needed an excuse, even if a quake has taken it since. If a window that
+// includes it is over the limit, then the station's reports in that window are ignored.
+pub fn Stations.judge_again(edit self, report: Report) -> Chatter? {
+  claim (result is none) == (old self).is_within_limit(report)
+  claim if result is none { identical(self, old self) }
+  claim records(old self, self, report.station, result)
+  claim every other: Report {
+    if (old self).is_loose(other) { @is_loose(other) or @chattered.covers(other) }
+  }
+
+  // Rule 5: it touches no other station's reports.
+  claim every station in 0..@entries.size {
+    station == report.station or @entries[station] == old @entries[station]
+  }
+
+  counted =
+    @entries[report.station].filter(entry => entry.reason is :unexplained or not entry.is_loose)
+  @ignore(report, try @find_overfull_windows(report, counted))
+}
+
+// Ignores a station's reports in some windows that include this one, and records their stretch.
+fn Stations.ignore(edit self, report: Report, windows: Windows) -> Chatter {
+  claim every at, entry in old @entries[report.station] {
+    @entries[report.station][at] == entry or result.from <= entry.time <= result.to
+  }
+
+  var chatter = Chatter { from: windows.from, to: report.time, is_new: true }
+  for edit entry in @entries[report.station] {
+    if not (windows.from <= entry.time < windows.end) { continue }
+    chatter.to = max(chatter.to, entry.time)
+    if not entry.is_loose { chatter.is_new = false }
+    entry.is_loose = false
+  }
+
+  @chattered.add(report.station, chatter.from, chatter.to)
+  chatter
+}
+
+// Finds the windows that would include a new report, and have no room for it.
+fn Stations.find_full_windows(self, report: Report, unsearched: [Time]) -> Windows? {
+  claim (result is none) == @has_room(report, unsearched)
+
+  own = @entries[report.station]
   searched = own.filter(entry => not unsearched.has(entry.time))
-  starts = window_starts(own, report.time, limit.window)
+  starts = window_starts(own, report.time, @limit.window)
   prove every from: Int {
-    if from <= report.time < from + limit.window and limit.is_full(own, searched, from) {
-      any start in starts { limit.is_full(own, searched, start) }
+    if from <= report.time < from + @limit.window and @limit.is_full(own, searched, from) {
+      any start in starts { @limit.is_full(own, searched, start) }
     }
   } by {
-    if starts.first_where(start => has_all_of(own, start, from, limit.window)) is some(start) {
-      prove count_in(own, from, limit.window) <= count_in(own, start, limit.window)
+    if starts.first_where(start => has_all_of(own, start, from, @limit.window)) is some(start) {
+      prove count_in(own, from, @limit.window) <= count_in(own, start, @limit.window)
     }
   }
 
-  var chatter: Chatter? = none
-  if starts.first_where(start => limit.is_full(own, searched, start)) is some(first) {
-    last =
-      starts.last_where(start => limit.is_full(own, searched, start)) else panic("the first is one")
-    chatter = ignore(edit own, edit @chattered, report, first, last + limit.window)
-  } else if @chattered.covers(report) {
-    chatter = Chatter { from: report.time, to: report.time, is_new: false }
-  }
+  @limit.windows_where(starts, start => @limit.is_full(own, searched, start))
+}
 
-  var forgotten: Report? = none
-  if own.size >= max_remembered {
-    oldest = own.remove(0)
-    if oldest.is_loose { forgotten = Report { ..report, time: oldest.time } }
-  }
+// Finds the windows that include a report, and have more of `counted` than the limit. A window may
+// begin at any of its station's reports, whether or not that one is counted.
+fn Stations.find_overfull_windows(self, report: Report, counted: [Entry]) -> Windows? {
+  // Under overload, thousands of reports that were never searched may be judged at once.
+  if counted.size <= @limit.max_reports { return none }
+  starts = window_starts(@entries[report.station], report.time, @limit.window)
+  @limit.windows_where(
+    starts,
+    start => count_in(counted, start, @limit.window) > @limit.max_reports,
+  )
+}
 
-  own.push(Entry { time: report.time, is_loose: chatter is none, since: evidence })
-  Heard { chatter, forgotten }
+// Windows that overlap, from the start of the first until just before the `end` of the last.
+data Windows { from: Time, end: Int }
+
+// The starts have to be in order. Those between the first match and the last aren't tested.
+inline fn ChatterLimit.windows_where(self, starts: [Time], matches: fn(Time) -> Bool) -> Windows? {
+  first = try starts.first_where(start => matches(start))
+  last = starts.last_where(start => matches(start)) else panic("the first is one")
+  Windows { from: first, end: last + @window }
 }
 
 // Returns whether the window that starts at `from` has no room for another of a station's reports.
@@ -229,74 +315,6 @@ fn window_starts(own: [Entry], time: Time, window: Window) -> List<Time> {
   }
 
   starts
-}
-
-// Ignores a report, and the others from `from` until just before `end`, and records their times.
-fn ignore(
-  edit own: [Entry],
-  edit chattered: Stretches,
-  report: Report,
-  from: Time,
-  end: Int,
-) -> Chatter {
-  claim every at, entry in old own { own[at] == entry or result.from <= entry.time <= result.to }
-
-  var chatter = Chatter { from, to: report.time, is_new: true }
-  for edit entry in own {
-    if not (from <= entry.time < end) { continue }
-    chatter.to = max(chatter.to, entry.time)
-    if not entry.is_loose { chatter.is_new = false }
-    entry.is_loose = false
-  }
-
-  chattered.add(report.station, chatter.from, chatter.to)
-  chatter
-}
-
-// Returns whether a window that includes this report is over the limit if none are excused.
-pub fn Stations.needs_excuse(self, report: Report) -> Bool {
-  own = @entries[report.station]
-  not @limit.overfull_windows(own, own, report.time).is_empty()
-}
-
-pub fn Stations.note_unexplained(edit self, report: Report) {
-  claim every other: Report { @is_loose(other) == (old self).is_loose(other) }
-
-  for edit entry in @entries[report.station] {
-    if entry.time == report.time and entry.reason is :unsearched { entry.reason = :unexplained }
-  }
-}
-
-// Judges a report that needed an excuse, even if a quake has taken it since. If a window that
-// includes it is over the limit, then the station's reports in that window are ignored.
-pub fn Stations.judge_again(edit self, report: Report) -> Chatter? {
-  claim (result is none) == (old self).is_within_limit(report)
-  claim if result is none { identical(self, old self) }
-  claim records(old self, self, report.station, result)
-  claim every other: Report {
-    if (old self).is_loose(other) { @is_loose(other) or @chattered.covers(other) }
-  }
-
-  // Rule 5: it touches no other station's reports.
-  claim every station in 0..@entries.size {
-    station == report.station or @entries[station] == old @entries[station]
-  }
-
-  limit = @limit
-  edit own = @entries[report.station]
-  counted = own.filter(entry => entry.reason is :unexplained or not entry.is_loose)
-  starts = limit.overfull_windows(own, counted, report.time)
-  first = try starts.first()
-  ignore(edit own, edit @chattered, report, first, starts[starts.size - 1] + limit.window)
-}
-
-// Returns the starts, in order, of the windows that include this time and have more of `counted`
-// than the limit.
-fn ChatterLimit.overfull_windows(self, own: [Entry], counted: [Entry], time: Time) -> List<Time> {
-  // Under overload, thousands of reports that were never searched may be judged at once.
-  if counted.size <= @max_reports { return [] }
-  window_starts(own, time, @window)
-    .filter(start => count_in(counted, start, @window) > @max_reports)
 }
 
 // Removes a report that a quake has taken.
