@@ -7,10 +7,11 @@ import ./catalog {
 import ./estimates { Criteria, Estimate, Report }
 import ./millis { Time }
 import ./probation { Probation, Suspect }
+import ./receipts { Chatter, Receipt }
 import ./schedule { Job, Schedule, SearchId, carries_on, restarts }
 import ./sieve { MinShift, Sieve }
 import ./snapshots { Snapshot }
-import ./stations { Chatter, ChatterLimit, Reason, Stations }
+import ./stations { ChatterLimit, Reason, Stations }
 import ./travel { Station }
 
 pub data Settings {
@@ -19,9 +20,6 @@ pub data Settings {
   time_limit: Duration,
   min_shift: MinShift? = none,
 }
-
-// What became of a report.
-pub type Verdict = accepted | late | repeated | began_chatter | more_chatter
 
 // A station whose burst has been judged again and is chatter, and whether that's news.
 pub data Chatterer { station: Station, is_new: Bool }
@@ -151,11 +149,11 @@ pub fn Associator.new(settings: Settings) -> Associator {
   }
 }
 
-pub fn Associator.hear(edit self, report: Report, now: Duration) -> Verdict {
+pub fn Associator.hear(edit self, report: Report, now: Duration) -> Receipt {
   claim @known.input == old @known.input + [report]
   claim adds_updates(old @outbox, @outbox, @known.input.size)
   claim spares_others(old self, self, report.station)
-  claim if result is :accepted { @senders.is_loose(report) }
+  claim if result.verdict is :accepted { @senders.is_loose(report) }
 
   // Rule 12: a report is only lost if it's counted as forgotten, or is from during chatter.
   claim every other: Report {
@@ -165,21 +163,21 @@ pub fn Associator.hear(edit self, report: Report, now: Duration) -> Verdict {
   }
 
   // Rules 8 and 13: a late report can raise no warning, since it's neither kept nor searched for.
-  claim (result is :late) == old @is_late(report)
-  claim if result is :late {
+  claim (result.verdict is :late) == old @is_late(report)
+  claim if result.verdict is :late {
     identical(@senders, old @senders)
       and identical(@searches, old @searches)
       and identical(@outbox, old @outbox)
   }
 
   // Rule 14: searches can't use a report that's chatter, now or if it's sent again.
-  claim if result is :began_chatter | :more_chatter {
+  claim if result.verdict is :chatter(_) {
     @senders.chattered.covers(report) and not @keeps(report)
   }
 
   // Rule 5: a report is accepted just if it's in time, it's new, it isn't from during chatter, and
   // its station is within its limit.
-  claim (result is :accepted)
+  claim (result.verdict is :accepted)
     == old (not @is_late(report)
       and not @senders.remembers(report)
       and not @known.holds(report)
@@ -214,22 +212,22 @@ pub fn Associator.hear(edit self, report: Report, now: Duration) -> Verdict {
 
   if @known.is_late(report) {
     @totals.late += 1
-    return :late
+    return Receipt { verdict: :late }
   }
 
   if @senders.remembers(report) or @known.holds(report) {
     @totals.repeated += 1
-    return :repeated
+    return Receipt { verdict: :repeated }
   }
 
   unsearched = @searches.unsearched(report.station)
-  heard = @senders.hear(report, @evidence, unsearched)
-  if heard.forgotten is not none { @totals.forgotten += 1 }
-  if heard.chatter is some(chatter) {
+  receipt = @senders.hear(report, @evidence, unsearched)
+  if receipt.forgotten is not none { @totals.forgotten += 1 }
+  if receipt.verdict is :chatter(chatter) {
     @totals.chatter += 1
     @strike_chatter(report.station, chatter, now)
     _ = @drop_needless_jobs(report)
-    return if chatter.is_new { :began_chatter } else { :more_chatter }
+    return receipt
   }
 
   @totals.accepted += 1
@@ -243,7 +241,7 @@ pub fn Associator.hear(edit self, report: Report, now: Duration) -> Verdict {
 
   // The station may have had to forget a report to make room for this one.
   @totals.skipped += @drop_needless_jobs(report)
-  :accepted
+  receipt
 }
 
 // Judges the reports that were let in only because others were waiting, once the searches have run.

@@ -45,7 +45,7 @@ fn Associator.play(edit self, reports: [Report], now: Duration = 0s) {
 }
 
 fn Associator.hear_backlog(edit self, reports: [Report], now: Duration = 0s) {
-  for report in reports { expect @hear(report, now) == :accepted }
+  for report in reports { expect @hear(report, now).verdict == :accepted }
 }
 
 fn Associator.start(edit self, now: Duration) -> Assignment {
@@ -170,12 +170,17 @@ test "a chattering station doesn't count toward a quake" {
   var associator = on_the_row()
   chatter = List.filled_by(100, n => Report { station: 2, time: 100 * n })
   associator.play(chatter[..3])
-  expect chatter[3..5].map(report => associator.hear(report, 0s)) == [:began_chatter, :more_chatter]
+  expect associator.hear(chatter[3], 0s).begins_chatter()
+  expect associator.hear(chatter[4], 0s).continues_chatter()
   expect associator.is_idle()
 
   associator.play(chatter[5..] + exact(west, 0, [0, 1, 3, 4]).reports())
   expect associator.outline() == ["1.1 west ABD", "1.2 west ABDE"]
 }
+
+fn Receipt.begins_chatter(self) -> Bool { @verdict is :chatter(chatter) and chatter.is_new }
+
+fn Receipt.continues_chatter(self) -> Bool { @verdict is :chatter(chatter) and not chatter.is_new }
 
 fn from_c(times: [Time]) -> List<Report> { times.map(time => Report { station: 2, time }) }
 
@@ -191,7 +196,7 @@ test "a backlog of real reports isn't taken for chatter" {
   var associator = on_the_row()
   for n in 0..8 {
     for report in exact(west, 700 * n, [0, 1, 2]).reports() {
-      expect associator.hear(report, 0s) == :accepted
+      expect associator.hear(report, 0s).verdict == :accepted
     }
   }
 
@@ -327,7 +332,7 @@ test "a report that's waiting for a search doesn't excuse those that have had on
 test "a flood is chatter at four times the limit, even before it has been searched" {
   var associator = on_the_row()
   flood = from_c(List.filled_by(13, n => Time(n)))
-  expect flood.map(report => associator.hear(report, 0s)).find(:began_chatter) == 12
+  expect flood.map(report => associator.hear(report, 0s).begins_chatter()).find(true) == 12
   expect associator.searches.jobs.is_empty()
   expect associator.catch_up() == [] and associator.is_idle()
 }
@@ -578,7 +583,7 @@ test "a report that was read before a quake that it fits was settled can still s
     associator.known.settle_old_quakes()
   }
 
-  expect associator.hear(aftershock[0], 0s) == :late
+  expect associator.hear(aftershock[0], 0s).verdict == :late
   associator.play(aftershock[1..])
   expect associator.outline() == ["102.1 east CDE"]
 }
@@ -626,7 +631,7 @@ test "a report is late just if it fits a settled quake or a settled time, and ge
         or settled.any(
           due => due.station == report.station and (due.time - report.time).abs() <= 100
         )
-      expect (associator.hear(report, 0s) is :late) == is_late
+      expect (associator.hear(report, 0s).verdict is :late) == is_late
       expect not (is_late and associator.searches.jobs.any(job => job.seed == report))
     }
   }
@@ -680,8 +685,9 @@ test "a time that chatter has covered never raises a warning, however it was not
     (first, last) = (reports[0].time, reports[reports.size - 1].time)
     time = [first, rng.between(first, last), last][rng.below(3)]
     associator.play(exact(west, time - 4000, [0, 1]).reports())
-    expect from_c([time, time]).map(report => associator.hear(report, 0s))
-      == [:more_chatter, :repeated]
+    report = Report { station: 2, time }
+    expect associator.hear(report, 0s).continues_chatter()
+    expect associator.hear(report, 0s).verdict == :repeated
     expect associator.is_idle()
     if bursts.size <= 16 {
       associator.hear_backlog(from_c([first - 1, last + 1]))
@@ -732,7 +738,7 @@ test "a lone quake ends up with both waves, in any order and at any pace" (seed:
 
 fn Associator.hear_chatter(edit self, from: Time, to: Time) {
   flood = from_c(List.filled_by(12, n => Time(from + n)) + [to])
-  expect flood.map(report => @hear(report, 0s)).last() == :began_chatter
+  expect flood.map(report => @hear(report, 0s).begins_chatter()).last() == true
 }
 
 test "striking chatter costs other stations none of their S reports" {
@@ -867,7 +873,7 @@ fn Audit.hear(edit self, report: Report) {
   published = @associator.outbox.size
   jobs_before = @associator.searches.jobs
   forgotten_before = @associator.totals.forgotten
-  verdict = @associator.hear(report, @now)
+  Receipt { verdict, forgotten } = @associator.hear(report, @now)
   @sent.push(report)
   if verdict is :accepted { expect @owed.add(report) }
   expect @associator.outbox[published..].all(update => update.evidence == @sent.size)
@@ -884,12 +890,12 @@ fn Audit.hear(edit self, report: Report) {
   var lost = @owed.difference(@associator.checked_reports()).keys()
   expect lost.all(each => each.station == report.station)
   for each in lost { @owed.swap_remove(each) }
-  if verdict is :began_chatter | :more_chatter {
+  if verdict is :chatter(_) {
     lost.retain(each => (each.time - report.time).abs() >= 10_000)
   }
 
   expect lost.size <= 1 and lost.all(each => strays_of(report.station).has(each))
-  expect @associator.totals.forgotten == forgotten_before + lost.size
+  expect @associator.totals.forgotten == forgotten_before + lost.size and forgotten == lost.first()
 
   for assignment in wanted {
     seed = assignment.snapshot.seed

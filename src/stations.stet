@@ -5,6 +5,7 @@
 import ./catalog { Evidence, max_open, was_read }
 import ./estimates { Report }
 import ./millis { Span, Time }
+import ./receipts { Chatter, Receipt, Verdict }
 import ./stretches { Stretches }
 import ./travel { Station }
 
@@ -102,12 +103,6 @@ spec fn sent_within(own: [Entry], from: Int, window: Window) -> Int {
   own.count(entry => 0 <= entry.time - from < window)
 }
 
-// The times that a station's chatter covers, and whether it has only now been noticed.
-pub data Chatter { from: Time, to: Time, is_new: Bool }
-
-// The chatter that a new report is part of, and the loose report that was given up to make room.
-pub data Heard { chatter: Chatter?, forgotten: Report? }
-
 pub fn Stations.new(count: Size, limit: ChatterLimit) -> Stations {
   Stations { limit, entries: List.filled(count, []) }
 }
@@ -118,13 +113,18 @@ pub fn Stations.hear(
   report: Report,
   evidence: Evidence,
   unsearched: [Time] = [],
-) -> Heard {
-  claim (result.chatter is none)
+) -> Receipt {
+  claim (result.verdict is :accepted)
     == old (@has_room(report, unsearched) and not @chattered.covers(report))
-  claim records(old self, self, report.station, result.chatter)
-  claim if result.chatter is some(found) { found.from <= report.time <= found.to }
-  claim if result.chatter is not none and @is_loose(report) { (old self).is_loose(report) }
-  claim if result.chatter is none { @is_loose(report) }
+  claim match result.verdict {
+    :accepted => records(old self, self, report.station, none)
+    :chatter(found) => records(old self, self, report.station, found)
+    :late | :repeated => false
+  }
+
+  claim if result.verdict is :chatter(found) { found.from <= report.time <= found.to }
+  claim if result.verdict is :chatter(_) and @is_loose(report) { (old self).is_loose(report) }
+  claim if result.verdict is :accepted { @is_loose(report) }
   claim @entries[report.station].size <= max(100, old @entries[report.station].size)
 
   // Rule 12: a loose report stays so, unless it's the one that's forgotten or is part of the
@@ -132,7 +132,7 @@ pub fn Stations.hear(
   claim every other: Report {
     if (old self).is_loose(other) and not @is_loose(other) {
       other == result.forgotten
-        or (result.chatter is some(found) and found.from <= other.time <= found.to)
+        or (result.verdict is :chatter(found) and found.from <= other.time <= found.to)
     }
   }
 
@@ -145,23 +145,27 @@ pub fn Stations.hear(
     station == report.station or @entries[station] == old @entries[station]
   }
 
-  chatter = @judge_new(report, unsearched)
+  verdict = @judge_new(report, unsearched)
   forgotten = @make_room(report.station)
   @entries[report.station].push(Entry {
     time: report.time,
-    is_loose: chatter is none,
+    is_loose: verdict is :accepted,
     since: evidence,
   })
 
-  Heard { chatter, forgotten }
+  Receipt { verdict, forgotten }
 }
 
 // If a new report is one too many for a window, then it and the station's other reports in that
 // window are chatter. If it's only from a time that chatter has covered, then just it is.
-fn Stations.judge_new(edit self, report: Report, unsearched: [Time]) -> Chatter? {
-  if @find_full_windows(report, unsearched) is some(windows) { return @ignore(report, windows) }
-  if not @chattered.covers(report) { return none }
-  Chatter { from: report.time, to: report.time, is_new: false }
+fn Stations.judge_new(edit self, report: Report, unsearched: [Time]) -> Verdict {
+  if @find_full_windows(report, unsearched) is some(windows) {
+    :chatter(@ignore(report, windows))
+  } else if @chattered.covers(report) {
+    :chatter(Chatter { from: report.time, to: report.time, is_new: false })
+  } else {
+    :accepted
+  }
 }
 
 // Removes a full station's oldest report. If that was loose, it's returned as forgotten.

@@ -37,7 +37,8 @@ test "just the reports in an overfull window are chatter, in any order" (ticks: 
   var stations = two_stations(), ignored = Set<Time>()
   for count in 1..=times.size {
     expected = model_chatter(times[..count])
-    chatter = stations.hear(at(times[count - 1]), 0).chatter
+    verdict = stations.hear(at(times[count - 1]), 0).verdict
+    chatter = if verdict is :chatter(found) { some(found) } else { none }
     expect chatter?.from == expected.keys().min() and chatter?.to == expected.keys().max()
 
     ignored.add_all(expected)
@@ -53,7 +54,7 @@ test "a report that's judged again takes along just those in an overfull window"
   last = times.last() else return
   var stations = two_stations()
   for time in times {
-    expect stations.hear(at(time), 0, unsearched: times).chatter is none
+    expect stations.hear(at(time), 0, unsearched: times).verdict is :accepted
     stations.note_unexplained(at(time))
   }
 
@@ -73,16 +74,16 @@ test "a station is ignored for as long as it chatters, and no longer" {
 test "chatter is new once, and doesn't silence another station" {
   var stations = two_stations()
   other = Report { station: 1, time: 1 }
-  for report in [at(0), other, at(2)] { expect stations.hear(report, 0).chatter is none }
-  expect stations.hear(at(1), 0).chatter == Chatter { from: 0, to: 2, is_new: true }
-  expect stations.hear(at(3), 0).chatter == Chatter { from: 0, to: 3, is_new: false }
+  for report in [at(0), other, at(2)] { expect stations.hear(report, 0).verdict is :accepted }
+  expect stations.hear(at(1), 0).verdict == :chatter(Chatter { from: 0, to: 2, is_new: true })
+  expect stations.hear(at(3), 0).verdict == :chatter(Chatter { from: 0, to: 3, is_new: false })
   expect stations.loose_reports() == [other]
 }
 
 test "reports that quakes take don't count toward the chatter limit" {
   var stations = two_stations()
   for time in 0..50 {
-    expect stations.hear(at(time), 0).chatter is none
+    expect stations.hear(at(time), 0).verdict is :accepted
     stations.remove(at(time))
   }
 

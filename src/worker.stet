@@ -4,10 +4,12 @@ import cores
 import io
 import system
 import tasks
-import ./associator { Assignment, Associator, Outcome, Settings, Totals, Verdict }
+import ./associator { Assignment, Associator, Outcome, Settings, Totals }
 import ./catalog { Update }
 import ./estimates { Report }
 import ./messages
+import ./notices { Notice, Notices }
+import ./receipts { Receipt }
 import ./schedule { SearchId }
 import ./search
 import ./travel { Station, Table }
@@ -56,13 +58,10 @@ type Shared {
 
 fn Shared.now(self) -> Duration { Clock.monotonic() - @started }
 
-// Also returns whether the report's station forgot another to make room for it.
-fn Shared.hear(edit self, report: Report) -> (Verdict, Bool) {
+fn Shared.hear(edit self, report: Report) -> Receipt {
   jobs_changed.wake_all()
   progressed.wake_all()
-  forgotten = @state.totals.forgotten
-  verdict = @state.hear(report, @now())
-  (verdict, @state.totals.forgotten > forgotten)
+  @state.hear(report, @now())
 }
 
 fn Shared.end_input(edit self) {
@@ -77,7 +76,7 @@ fn Shared.start_search(edit self) -> Assignment? {
   for chatterer in @state.judge_bursts(now) {
     jobs_changed.wake_all()
     if chatterer.is_new {
-      Log.line("tremor: ignoring {@times.stations[chatterer.station]} while it chatters")
+      Log.line("tremor: {Notice.chatter.wording(@times.stations[chatterer.station])}")
     }
   }
 
@@ -134,42 +133,37 @@ pub fn run(options: Options, take input: io.Reader) -> Summary {
 
 // Returns how many lines weren't reports.
 fn read_reports(times: Table, pace: Pace, edit input: io.Reader) -> Int {
-  var line_number = 0, bad_lines = 0
+  var intake = Intake {}
+  while input.read_line() is some(line) and wait_for_turn(pace) { intake.hear_line(times, line) }
+  Desk.end_input()
+  intake.bad_lines
+}
 
-  // A running worker prints no totals, so each station's first loss of each kind is announced.
-  var forgetful = Set<Station>(), late = Set<Station>()
-  while input.read_line() is some(line) {
-    line_number += 1
+// Waits until the worker is ready for another line. Returns false if the reader has been canceled.
+fn wait_for_turn(pace: Pace) -> Bool {
+  // Even in a flood of input, the searchers and the printer get their turns.
+  tasks.yield_now() and progressed.wait_until(forever, () => Desk.is_ready_for_report(pace))
+}
 
-    // Even in a flood of input, the searchers and the printer get their turns.
-    if not tasks.yield_now() { break }
-    if not progressed.wait_until(forever, () => Desk.is_ready_for_report(pace)) { break }
+// What the reader has made of its input so far.
+type Intake { line_number: Int = 0, bad_lines: Int = 0, notices: Notices = Notices.new() }
 
-    if line.trim().is_empty() { continue }
-    report = messages.parse_report(times, line) catch e {
-      Log.line("tremor: line {line_number}: {system.unquoted_line(e.message)}")
-      bad_lines += 1
-      continue
-    }
-
-    (verdict, has_forgotten) = Desk.hear(report)
-    name = times.stations[report.station]
-    if verdict is :began_chatter {
-      Log.line("tremor: line {line_number}: ignoring {name} while it chatters")
-    }
-
-    if verdict is :late and late.add(report.station) {
-      Log.line("tremor: line {line_number}: refusing late reports from {name}")
-    }
-
-    if has_forgotten and forgetful.add(report.station) {
-      Log.line("tremor: line {line_number}: forgetting old reports from {name}")
-    }
+fn Intake.hear_line(edit self, times: Table, line: [u8]) {
+  @line_number += 1
+  if line.trim().is_empty() { return }
+  report = messages.parse_report(times, line) catch e {
+    @log(system.unquoted_line(e.message))
+    @bad_lines += 1
+    return
   }
 
-  Desk.end_input()
-  bad_lines
+  receipt = Desk.hear(report)
+  for notice in @notices.take_due(report.station, receipt) {
+    @log(notice.wording(times.stations[report.station]))
+  }
 }
+
+fn Intake.log(self, message: LogLine) { Log.line("tremor: line {@line_number}: {message}") }
 
 fn keep_searching(drag: Duration) {
   while jobs_changed.wait_for_item(() => Desk.start_search()) is :ok(assignment) {
