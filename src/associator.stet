@@ -505,32 +505,42 @@ pub fn Associator.finish_search(
   }
 
   evidence = assignment.snapshot.evidence
-  if @adopt(job.seed, estimate, evidence, now) { return }
-
-  // The retry may not have time, so a warning that can still be given doesn't wait for it.
-  if @remaining_warning(estimate) is some(rest) { _ = @adopt(job.seed, rest, evidence, now) }
-  @totals.outdated += 1
-  @searches.retry(job)
+  if not @adopt(job.seed, estimate, evidence, now) {
+    @announce_remainder(job.seed, estimate, evidence, now)
+    @totals.outdated += 1
+    @searches.retry(job)
+  }
 }
 
-// Returns an overtaken estimate with just its loose reports, if they're enough. One that would be a
-// quake's revision has had its warning.
-fn Associator.remaining_warning(self, estimate: Estimate) -> Estimate? {
-  claim if result is some(left) {
-    every report: Report {
-      if left.has(report) { estimate.has(report) }
-    }
+// Announces the loose reports of an estimate that has been overtaken, if they're enough, since its
+// retry may not have time to. One that would have been a revision has had its warning.
+fn Associator.announce_remainder(
+  edit self,
+  seed: Report,
+  overtaken: Estimate,
+  evidence: Evidence,
+  now: Duration,
+) {
+  proved require evidence <= @evidence
+  claim adds_updates(old @outbox, @outbox, evidence)
+  claim loses_none(old self, self)
+  claim adds_jobs_for_held(old self, self, now)
+  claim every job in old @searches.jobs { @searches.jobs.has(job) or overtaken.has(job.seed) }
+
+  remainder = @loose_part(overtaken)
+  if @known.criteria.accepts(remainder) and not @known.is_revision(overtaken) {
+    _ = @adopt(seed, remainder, evidence, now)
+  }
+}
+
+fn Associator.loose_part(self, estimate: Estimate) -> Estimate {
+  claim every report: Report {
+    result.has(report) == (estimate.has(report) and @senders.is_loose(report))
   }
 
-  var rest = copy estimate
-  rest.remove_where(report => not @senders.is_loose(report))
-  if not @known.criteria.accepts(rest) { return none }
-  is_revision = @known.quakes.any((_, quake) => {
-    2 * quake.estimate.reports().count(report => estimate.has(report))
-      > quake.estimate.report_count()
-  })
-
-  if is_revision { none } else { rest }
+  var remainder = copy estimate
+  remainder.remove_where(report => not @senders.is_loose(report))
+  remainder
 }
 
 // Returns false if the estimate has been overtaken by what happened during its search.

@@ -1,7 +1,7 @@
 // The quakes that have been announced. Every update comes from here, so this is where rules 1 to 4
 // of NOTES.md are kept, whatever the searches propose and in whatever order they end.
 import ./archive { Archive, source_of }
-import ./estimates { Criteria, Estimate, Report, are_disjoint, is_agreed }
+import ./estimates { Criteria, Estimate, Report, are_disjoint, is_agreed, is_enough_to_revise }
 import ./stretches { Stretches }
 import ./travel { Station }
 
@@ -262,6 +262,14 @@ pub fn Catalog.holds(self, report: Report) -> Bool {
 // Returns whether an open quake could take a report without giving one up.
 pub fn Catalog.has_place_for(self, report: Report) -> Bool {
   @quakes.any((_, quake) => @criteria.could_add(quake.estimate, report))
+}
+
+// Returns whether an estimate is of a quake that's open, and not of a new one.
+pub fn Catalog.is_revision(self, estimate: Estimate) -> Bool {
+  @quakes.any((_, quake) => {
+    taken = quake.estimate.reports().count(report => estimate.has(report))
+    is_enough_to_revise(taken, quake.estimate.report_count())
+  })
 }
 
 // Returns whether an open quake may be the other half of an estimate. It's at the same location and

@@ -66,6 +66,9 @@ pub spec fn are_disjoint(first: Estimate, second: Estimate) -> Bool {
   every report: Report { not (first.has(report) and second.has(report)) }
 }
 
+// An estimate is a quake's revision if it takes over half of that quake's reports.
+pub fn is_enough_to_revise(taken: Size, report_count: Size) -> Bool { 2 * taken > report_count }
+
 // One station would agree with itself at every location.
 pub type MinStations = Int where it >= 2
 pub type Tolerance = Span where it >= 1

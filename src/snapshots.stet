@@ -5,7 +5,7 @@
 // quakes. So two overlapping quakes aren't traded for one mixture of them, and reports can't be
 // passed back and forth forever.
 import ./catalog { Catalog, Evidence, QuakeId }
-import ./estimates { Criteria, Estimate, Report }
+import ./estimates { Criteria, Estimate, Report, is_enough_to_revise }
 
 // A report, with the quake that holds it, what it adds to that quake's score, and whether it's one
 // of that quake's P reports.
@@ -171,7 +171,7 @@ pub fn shares(clues: [Clue]) -> List<Share> {
 }
 
 pub fn Snapshot.is_majority(self, share: Share) -> Bool {
-  2 * share.report_count > @holders[share.quake].report_count
+  is_enough_to_revise(share.report_count, @holders[share.quake].report_count)
 }
 
 fn Snapshot.leaves_too_few(self, share: Share) -> Bool {
