@@ -62,6 +62,56 @@ fn Associator.outline(edit self) -> List<Text> {
   })
 }
 
+type Step = hear | start | judge | finish | print
+
+// What a step did.
+type Event =
+  | heard(Report, Receipt)
+  | started(Assignment)
+  | judged(List<Chatterer>)
+  | finished(Assignment)
+  | printed(List<Update>)
+
+// An associator whose reports come, and whose searches start and end, in a random order.
+type Race {
+  associator: Associator,
+  // The steps to draw from. One that's listed twice is twice as likely.
+  steps: List<Step>,
+  coming: List<Report> = [],
+  running: List<Assignment> = [],
+  now: Duration = 0s,
+}
+
+fn Race.has_work(self) -> Bool {
+  not @coming.is_empty() or not @associator.searches.jobs.is_empty()
+}
+
+// Returns none if the step that it drew had nothing to do.
+fn Race.step(edit self, edit rng: random.Rng) -> Event? {
+  match @steps[rng.below(@steps.size)] {
+    :hear => {
+      if @coming.is_empty() { return none }
+      report = @coming.remove(0)
+      :heard(report, @associator.hear(report, @now))
+    }
+    :start => :started(try @start())
+    :judge => :judged(@associator.judge_bursts(@now))
+    :finish => {
+      if @running.is_empty() { return none }
+      assignment = @running.remove(rng.below(@running.size))
+      @associator.complete(assignment, @now)
+      :finished(assignment)
+    }
+    :print => :printed(@associator.take_updates())
+  }
+}
+
+fn Race.start(edit self) -> Assignment? {
+  assignment = try @associator.start_search(@now)
+  @running.push(assignment)
+  assignment
+}
+
 test "an early estimate comes as soon as enough stations agree, and then its revisions" {
   var associator = on_the_row()
   reports = exact(west, 0, [0, 1, 2, 3, 4]).reports()
@@ -211,26 +261,25 @@ fn dense_quakes() -> List<Report> {
 test "a backlog isn't chatter even if its first searches began before the rest was read" (
   seed: u32,
 ) {
-  var rng = random.new(seed), associator = on_the_row(), running = List<Assignment>()
-  var coming = dense_quakes()
-  if rng.chance(0.5) { rng.shuffle(edit coming) } else { coming.sort_by(report => report.station) }
-  for report in coming {
-    associator.hear_backlog([report])
-    if rng.chance(0.7) and associator.start_search(0s) is some(assignment) {
-      running.push(assignment)
-    }
+  var rng = random.new(seed), backlog = dense_quakes()
+  if rng.chance(0.5) {
+    rng.shuffle(edit backlog)
+  } else {
+    backlog.sort_by(report => report.station)
   }
 
-  while not associator.searches.jobs.is_empty() {
-    expect associator.judge_bursts(0s) == []
-    if rng.chance(0.3) {
-      if associator.start_search(0s) is some(assignment) { running.push(assignment) }
-    } else if not running.is_empty() {
-      associator.complete(running.remove(rng.below(running.size)))
-    }
+  var race = Race { associator: on_the_row(), steps: [:start, :finish, :finish] }
+  for report in backlog {
+    race.associator.hear_backlog([report])
+    if rng.chance(0.7) { _ = race.start() }
   }
 
-  expect associator.catch_up() == [] and associator.known.quakes.size == 8
+  while race.has_work() {
+    expect race.associator.judge_bursts(0s) == []
+    _ = race.step(edit rng)
+  }
+
+  expect race.associator.catch_up() == [] and race.associator.known.quakes.size == 8
 }
 
 // Returns reports from C that are 500 ms apart.
@@ -407,7 +456,8 @@ test "a search that newer evidence has canceled publishes nothing" {
   expect associator.outline() == ["1.1 west ABCD"] and associator.is_idle()
 }
 
-test "a slow search doesn't overwrite a newer estimate, and tries again instead" {
+// Returns an associator with a slow search, due at 1 s, whose result has been overtaken.
+fn with_overtaken_search() -> (Associator, Assignment) {
   var associator = on_the_row()
 
   // C, D and E fit the west and the middle alike. A would settle it for the west.
@@ -418,20 +468,15 @@ test "a slow search doesn't overwrite a newer estimate, and tries again instead"
   // F's report for the middle fits less well, so only its being newer protects it.
   associator.play([Report { station: 5, time: 10_090 }], 600ms)
   expect associator.outline() == ["1.1 west CDE", "1.2 middle CDEF"]
+  (associator, slow)
+}
+
+test "a slow search doesn't overwrite a newer estimate, and tries again instead" {
+  (start, slow) = with_overtaken_search()
+  var associator = start
   associator.complete(slow, 700ms)
   expect associator.outline() == [] and associator.totals.outdated == 1
   expect associator.start(700ms).snapshot.evidence == 5
-}
-
-// Returns an associator with a slow search, due at 1 s, whose result has been overtaken.
-fn with_overtaken_search() -> (Associator, Assignment) {
-  var associator = on_the_row()
-  associator.play(exact(middle, 4000, [2, 3, 4]).reports())
-  _ = associator.hear(Report { station: 0, time: 0 }, 0s)
-  slow = associator.start(0s)
-  associator.play([Report { station: 5, time: 10_090 }], 600ms)
-  _ = associator.outline()
-  (associator, slow)
 }
 
 test "a retry keeps its deadline, and publishes with the newer evidence" {
@@ -855,39 +900,50 @@ fn Due.is_for(self, seed: Report, deadline: Duration) -> Bool {
   @seed == seed and @deadline == deadline
 }
 
-// Drives an associator, and keeps its own account of what rules 4 to 6 allow.
+// Watches a race, and keeps its own account of what rules 4 to 6 and 12 allow.
 type Audit {
-  associator: Associator,
-  now: Duration = 0s,
+  race: Race,
   sent: List<Report>,
   // The reports that the associator has to keep.
   owed: Set<Report>,
   due: List<Due> = [],
-  running: List<Assignment> = [],
   // The seeds of the searches that this step's judging of bursts has added for quakes.
   strike_seeds: List<Report> = [],
 }
 
-fn Audit.hear(edit self, report: Report) {
-  wanted = @running.filter(each => @associator.is_wanted(each.id))
-  published = @associator.outbox.size
-  jobs_before = @associator.searches.jobs
-  forgotten_before = @associator.totals.forgotten
-  Receipt { verdict, forgotten } = @associator.hear(report, @now)
+fn Audit.step(edit self, edit rng: random.Rng) {
+  @race.now += 1ms * rng.below(100)
+  before = @race.associator
+  match @race.step(edit rng) {
+    some(:heard(report, receipt)) => @check_hearing(before, report, receipt)
+    some(:started(assignment)) => @check_start(assignment)
+    some(:judged(chatterers)) => @check_judging(before, chatterers.map(each => each.station))
+    some(:finished(assignment)) => @check_finish(before, assignment)
+    some(:printed(_)) => panic("an audit leaves the updates for its listener")
+    none => {}
+  }
+
+  @check_accounts(before)
+}
+
+fn Audit.check_hearing(edit self, before: Associator, report: Report, receipt: Receipt) {
+  after = @race.associator
+  published = after.outbox[before.outbox.size..]
+  Receipt { verdict, forgotten } = receipt
   @sent.push(report)
   if verdict is :accepted { expect @owed.add(report) }
-  expect @associator.outbox[published..].all(update => update.evidence == @sent.size)
+  expect published.all(update => update.evidence == @sent.size)
 
   // A quake that stands once chatter has been struck from it gets one search.
-  for update in @associator.outbox[published..] {
+  for update in published {
     estimate = update.estimate else continue
-    seeds = estimate.reports().filter(each => @added_jobs(jobs_before, each) > 0)
-    expect seeds.size == 1 and @added_jobs(jobs_before, seeds[0]) == 1
-    @due.push(Due { seed: seeds[0], deadline: @now + 1s, may_be_held: true })
+    seeds = estimate.reports().filter(each => @added_jobs(before.searches.jobs, each) > 0)
+    expect seeds.size == 1 and @added_jobs(before.searches.jobs, seeds[0]) == 1
+    @due.push(Due { seed: seeds[0], deadline: @race.now + 1s, may_be_held: true })
   }
 
   // It may push out its own station's oldest, and chatter takes along those within the window.
-  var lost = @owed.difference(@associator.checked_reports()).keys()
+  var lost = @owed.difference(after.checked_reports()).keys()
   expect lost.all(each => each.station == report.station)
   for each in lost { @owed.swap_remove(each) }
   if verdict is :chatter(_) {
@@ -895,34 +951,34 @@ fn Audit.hear(edit self, report: Report) {
   }
 
   expect lost.size <= 1 and lost.all(each => strays_of(report.station).has(each))
-  expect @associator.totals.forgotten == forgotten_before + lost.size and forgotten == lost.first()
+  expect after.totals.forgotten == before.totals.forgotten + lost.size and forgotten == lost.first()
 
-  for assignment in wanted {
+  for assignment in @race.running.filter(each => before.is_wanted(each.id)) {
     seed = assignment.snapshot.seed
-    if @associator.is_wanted(assignment.id) or not @owed.has(seed) { continue }
-    expect verdict is :accepted and @associator.searches.jobs.any(job => job.seed == seed)
+    if after.is_wanted(assignment.id) or not @owed.has(seed) { continue }
+    expect verdict is :accepted and after.searches.jobs.any(job => job.seed == seed)
     edit due = @due.first_where(
       each => each.is_for(seed, assignment.deadline) and not each.was_canceled
     ) else panic("a search was canceled twice")
     due.was_canceled = true
-    due.deadline = @now + 1s
+    due.deadline = @race.now + 1s
   }
 }
 
 // Only a station that has sent more than its limit within a window may lose reports.
-fn Audit.judge(edit self) {
-  published = @associator.outbox.size
-  chatterers = @associator.judge_bursts(@now).map(each => each.station)
+fn Audit.check_judging(edit self, before: Associator, chatterers: [Station]) {
+  after = @race.associator
+  published = after.outbox[before.outbox.size..]
 
   // Several stations may be struck from one quake, and each strike that leaves it adds a search.
-  for update in @associator.outbox[published..] {
+  for update in published {
     expect update.evidence == @sent.size
-    seed = @associator.known.criteria.best_fitting(update.estimate else continue)
+    seed = after.known.criteria.best_fitting(update.estimate else continue)
     @strike_seeds.push(seed)
-    @due.push(Due { seed, deadline: @now + 1s, may_be_held: true })
+    @due.push(Due { seed, deadline: @race.now + 1s, may_be_held: true })
   }
 
-  for lost in @owed.difference(@associator.checked_reports()).keys() {
+  for lost in @owed.difference(after.checked_reports()).keys() {
     near =
       @sent.count(each => each.station == lost.station and (each.time - lost.time).abs() < 10_000)
     expect chatterers.has(lost.station) and near > 3
@@ -932,30 +988,24 @@ fn Audit.judge(edit self) {
 
 // Returns how many jobs with a new deadline this step has added for a report.
 fn Audit.added_jobs(self, before: [Job], seed: Report) -> Int {
-  @associator.searches.jobs.count(job => job.seed == seed and job.deadline == @now + 1s)
-    - before.count(job => job.seed == seed and job.deadline == @now + 1s)
+  @race.associator.searches.jobs.count(job => job.seed == seed and job.deadline == @race.now + 1s)
+    - before.count(job => job.seed == seed and job.deadline == @race.now + 1s)
 }
 
-fn Audit.start(edit self) {
-  assignment = @associator.start_search(@now) else return
+fn Audit.check_start(self, assignment: Assignment) {
   expect assignment.snapshot.evidence == @sent.size
-  expect assignment.deadline > @now
+  expect assignment.deadline > @race.now
   expect @due.any(due => due.is_for(assignment.snapshot.seed, assignment.deadline))
-  @running.push(assignment)
 }
 
-fn Audit.finish(edit self, at: Int) {
-  assignment = @running.remove(at)
-  published = @associator.outbox.size
-  outdated = @associator.totals.outdated
-  @associator.complete(assignment, @now)
-  expect @associator.outbox[published..].all(
-    update => update.evidence == assignment.snapshot.evidence
-  )
+fn Audit.check_finish(edit self, before: Associator, assignment: Assignment) {
+  after = @race.associator
+  published = after.outbox[before.outbox.size..]
+  expect published.all(update => update.evidence == assignment.snapshot.evidence)
 
   // An overtaken search may only announce one new quake, and tries again even if that has its seed.
-  if @associator.totals.outdated > outdated and @associator.outbox.size > published {
-    expect @associator.outbox[published..].map(update => update.number) == [1]
+  if after.totals.outdated > before.totals.outdated and not published.is_empty() {
+    expect published.map(update => update.number) == [1]
     for edit due in @due {
       if due.is_for(assignment.snapshot.seed, assignment.deadline) { due.may_be_held = true }
     }
@@ -977,12 +1027,13 @@ fn ways_to_add(estimate: Estimate, report: Report) -> List<Estimate> {
 
 // Checks that no report has been lost, that each one that has just become loose gets a search, and
 // that every search is due.
-fn Audit.end_step(edit self, before: Associator) {
-  expect @associator.checked_reports() == @owed
-  loose = Set.of(@associator.senders.loose_reports())
+fn Audit.check_accounts(edit self, before: Associator) {
+  after = @race.associator
+  expect after.checked_reports() == @owed
+  loose = Set.of(after.senders.loose_reports())
   freed = loose.difference(Set.of(before.senders.loose_reports()))
   for seed in freed {
-    @due.push(Due { seed, deadline: @now + 1s, may_be_held: false })
+    @due.push(Due { seed, deadline: @race.now + 1s, may_be_held: false })
   }
 
   owed_searches = freed.keys() + replace(edit @strike_seeds, []).filter(seed => @owed.has(seed))
@@ -992,7 +1043,7 @@ fn Audit.end_step(edit self, before: Associator) {
 
   // A search may outlast its seed's being taken, if another quake could have taken it too, or is a
   // twin of the one that did.
-  known = @associator.known
+  known = after.known
   for edit due in @due {
     if loose.has(due.seed) { continue }
     for _, quake in known.quakes {
@@ -1006,7 +1057,7 @@ fn Audit.end_step(edit self, before: Associator) {
     }
   }
 
-  jobs = @associator.searches.jobs
+  jobs = after.searches.jobs
   @due.retain(due => {
     (due.may_be_held or loose.has(due.seed)) and jobs.any(job => due.is_for(job.seed, job.deadline))
   })
@@ -1016,20 +1067,15 @@ fn Audit.end_step(edit self, before: Associator) {
 
 test "with time to spare, no quake is left unannounced, however the searches overlap" (seed: u32) {
   has_s_times = each(false, true)
-  var rng = random.new(seed), associator = on_the_row(has_s_times), running = List<Assignment>()
-  var coming = tangle(edit rng, has_s_times).reversed()
-  while not coming.is_empty() or not associator.searches.jobs.is_empty() {
-    _ = associator.judge_bursts(0s)
-    match rng.below(3) {
-      0 => if coming.pop() is some(report) { _ = associator.hear(report, 0s) }
-      1 => if associator.start_search(0s) is some(assignment) { running.push(assignment) }
-      else => if not running.is_empty() {
-        associator.complete(running.remove(rng.below(running.size)))
-      }
-    }
+  var rng = random.new(seed)
+  coming = tangle(edit rng, has_s_times)
+  var race = Race { associator: on_the_row(has_s_times), steps: [:hear, :start, :finish], coming }
+  while race.has_work() {
+    _ = race.associator.judge_bursts(0s)
+    _ = race.step(edit rng)
   }
 
-  loose = associator.senders.loose_reports()
+  loose = race.associator.senders.loose_reports()
   for report in loose {
     expect search.run_pass(Snapshot.new(Catalog.new(row_criteria()), loose, report, 0), 0) is none
   }
@@ -1057,48 +1103,36 @@ fn run_audit(seed: u32, is_full: Bool, has_s_times: Bool = false) {
   strays = if is_full { [0, 2, 4].flat_map(station => strays_of(Station(station))) } else { [] }
   associator.play(strays)
 
-  var audit = Audit { associator, sent: strays, owed: Set.of(strays) }
-  var coming = tangle(edit rng, has_s_times).reversed()
-  while not coming.is_empty()
-      or not audit.associator.searches.jobs.is_empty()
-      or not audit.associator.probation.suspects.is_empty() {
-    audit.now += 1ms * rng.below(100)
-    before = audit.associator
-    match rng.below(4) {
-      0 => if coming.pop() is some(report) { audit.hear(report) }
-      1 => audit.start()
-      2 => audit.judge()
-      else => if not audit.running.is_empty() { audit.finish(rng.below(audit.running.size)) }
-    }
-
-    audit.end_step(before)
+  coming = tangle(edit rng, has_s_times)
+  race = Race { associator, steps: [:hear, :start, :judge, :finish], coming }
+  var audit = Audit { race, sent: strays, owed: Set.of(strays) }
+  while audit.race.has_work() or not audit.race.associator.probation.suspects.is_empty() {
+    audit.step(edit rng)
   }
 
   times = row_criteria().times
   input = audit.sent.map(report => messages.format_report(times, report))
-  output = audit.associator.take_updates().map(update => messages.format_update(times, update))
+  output = audit.race.associator.take_updates().map(update => messages.format_update(times, update))
   network = if has_s_times { row_with_s } else { row }
   standing = listener.check_output(network, input.join(""), output.join(""))
-  expect standing.size == audit.associator.known.quakes.size
+  expect standing.size == audit.race.associator.known.quakes.size
 }
 
 // Returns what's printed when searches end, and updates are taken, in an order that the seed sets.
 fn print_at_random(reports: [Report], seed: u32, min_shift: MinShift?) -> Text {
-  var rng = random.new(seed), associator = on_the_row(true, min_shift)
-  var coming = reports.reversed(), running = List<Assignment>(), printed = List<Update>()
-  while not coming.is_empty() or not associator.is_idle() {
-    _ = associator.judge_bursts(0s)
-    match rng.below(7) {
-      0 => if coming.pop() is some(report) { _ = associator.hear(report, 0s) }
-      1 | 2 => if associator.start_search(0s) is some(assignment) { running.push(assignment) }
-      3 => printed += associator.take_updates()
-      else => if not running.is_empty() {
-        associator.complete(running.remove(rng.below(running.size)))
-      }
-    }
+  var rng = random.new(seed), printed = List<Update>()
+  var race = Race {
+    associator: on_the_row(has_s_times: true, min_shift: min_shift),
+    steps: [:hear, :start, :start, :print, :finish, :finish, :finish],
+    coming: reports,
   }
 
-  times = associator.known.criteria.times
+  while race.has_work() or not race.associator.is_idle() {
+    _ = race.associator.judge_bursts(0s)
+    if race.step(edit rng) is some(:printed(updates)) { printed += updates }
+  }
+
+  times = race.associator.known.criteria.times
   printed.map(update => messages.format_update(times, update)).join("")
 }
 
