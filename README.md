@@ -155,6 +155,8 @@ output was lost.
 - In a dense swarm, honest stations may be taken for chatterers. An ignored station stays ignored
   while it's over the limit, even if it reports real quakes. So set `--chatter-limit` to at least
   the number of quakes that you expect in one `--chatter-window`, or twice that with S waves.
+  At two quakes a second, the defaults silence most of the network. A higher limit has its price,
+  since it lets slow chatter make false quakes.
 - A backlog is only let in until a window holds four times the chatter limit, or 100 reports.
 - When many stations chatter at once, their reports can explain each other, and false quakes may
   stand.

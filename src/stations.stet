@@ -26,7 +26,9 @@ pub type ReportLimit = Int where 1 <= it <= max_remembered
 pub type Window = Span where it >= 1
 pub data ChatterLimit { max_reports: ReportLimit, window: Window }
 
-// Why a report supports no quake. Only `unexplained` counts when a burst is judged again.
+// Why a report supports no quake. Only `unexplained` counts when a burst is judged again. Against a
+// new report they all count, unless they're waiting for a search. Otherwise a chatterer could send
+// four times the limit whenever the worker is overloaded.
 pub type Reason =
   | unsearched   // Its search is still to end, or was skipped or cut short.
   | unexplained  // A whole search found no quake for it.
