@@ -45,7 +45,8 @@ These are the rules that neither SPEC.md nor README.md gives.
 ### Grouping
 - An estimate is adopted only if all the quakes together then explain the reports better, so it
   leaves out a report that would drag its origin too far from the rest. It may take reports from
-  other quakes, which are first revised, or withdrawn if too few P reports are left.
+  other quakes, which are first revised, or withdrawn if too few P reports are left. A withdrawn
+  quake's id is never used again in that run.
 - Gaining or losing a report of either wave is a revision, and a revision may move a quake anywhere.
   A report that a quake lets go gets a new search, with a new deadline. It counts as its station's
   newest, and makes it forget none.
@@ -54,6 +55,8 @@ These are the rules that neither SPEC.md nor README.md gives.
   revises its quake.
 
 ### Searches
+- A report's search ends when a quake takes it, unless it could join another quake too, or a
+  quake at the same location and nearly the same time has none of the same stations for either wave.
 - A new report cancels a search just if all of these hold:
   - The report is accepted, and some location is felt by both its station and the search's.
   - The search is running for the first time, with more than half of `--deadline` left.
