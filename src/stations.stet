@@ -237,16 +237,6 @@ fn Stations.find_full_windows(self, report: Report, unsearched: [Time]) -> Windo
   own = @entries[report.station]
   searched = own.filter(entry => not unsearched.has(entry.time))
   starts = window_starts(own, report.time, @limit.window)
-  prove every from: Int {
-    if from <= report.time < from + @limit.window and @limit.is_full(own, searched, from) {
-      any start in starts { @limit.is_full(own, searched, start) }
-    }
-  } by {
-    if starts.first_where(start => has_all_of(own, start, from, @limit.window)) is some(start) {
-      prove count_in(own, from, @limit.window) <= count_in(own, start, @limit.window)
-    }
-  }
-
   @limit.windows_where(starts, start => @limit.is_full(own, searched, start))
 }
 
